@@ -1,0 +1,9 @@
+// What the routes' inputs have in common.
+import server/owned
+
+pub type Name = Text
+  where 1 <= it.char_count() <= 200 and not it.is_blank(),
+    "must have 1 to 200 characters, and can't be blank"
+
+// Reads a list's `after` and `limit` from the query string.
+pub type Paging = owned.Wanted<100>

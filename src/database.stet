@@ -1,0 +1,23 @@
+// The tables. Every statement in the program is checked against them.
+import server/db
+
+pub type Migrations {}
+
+// At startup the server runs any of these that it hasn't run before. To change a table, add a step
+// at the end, and never edit one that has run.
+pub Migrations is db.Schema {
+  steps = [
+    // Another app has another id, so neither starts on the other's database.
+    db.app_id("5cecb72c0c9bd7d2"),
+    db.step(
+      "create_gallery",
+      """
+        create table gallery (
+          id bigserial primary key,
+          name text not null unique,
+          time_zone text not null,
+          idle_seconds integer not null check (idle_seconds between 1 and 3600))
+        """,
+    ),
+  ]
+}

@@ -1,0 +1,42 @@
+// A gallery has the settings that its tables' taps are read by.
+import error
+import json { Json }
+import sql { Row }
+import tzdata
+import server/db { Page, Tx }
+import server/http { Created }
+import server/row
+import server/verbs { Verbs }
+import ./access { Admin }
+import ./api { Name, Paging }
+
+pub fn add_routes(edit router: http.Router<Text>) {
+  router.read("GET /galleries", list_galleries)
+  router.change("POST /galleries", create_gallery)
+  router.change("PUT /galleries/:id", replace_gallery)
+}
+
+type ZoneName = Text where tzdata.load(it) is not none, "must be a zone such as Europe/London"
+type IdleSeconds = Int where 1 <= it <= 3600
+
+pub data Gallery is Json, Row { id: Int, name: Text, time_zone: Text, idle_seconds: IdleSeconds }
+data NewGallery is Json { name: Name, time_zone: ZoneName, idle_seconds: IdleSeconds = 90 }
+
+fn list_galleries(admin: Admin, paging: Paging) -> Page<Gallery> {
+  db.page<Gallery>(access.galleries(admin), "id", paging.page())
+}
+
+fn create_gallery(admin: Admin, edit tx: Tx, new: NewGallery) -> Created<Gallery> {
+  Created(row.required(tx.execute_one<Gallery>("""
+    insert into {access.galleries_to_edit(admin)} (name, time_zone, idle_seconds)
+    values ({new.name}, {new.time_zone}, {new.idle_seconds}) returning *
+    """)))
+}
+
+fn replace_gallery(admin: Admin, edit tx: Tx, id: Int, new: NewGallery) -> Gallery {
+  error.found(tx.execute_one<Gallery>("""
+    update {access.galleries_to_edit(admin)}
+    set name = {new.name}, time_zone = {new.time_zone}, idle_seconds = {new.idle_seconds}
+    where id = {id} returning *
+    """))
+}
