@@ -1,0 +1,35 @@
+fn touch(second: Int, seat: Int = 1, table_id: Int = 1) -> Tap {
+  Tap { seat: Seat { table_id, number: seat }, at: Moment.from_seconds(second), action: :touch }
+}
+
+fn sizes(taps: [Tap]) -> List<Int> {
+  var visits = List<Visit>()
+  add_taps(edit visits, taps, 90s)
+  visits.map(visit => visit.taps.size)
+}
+
+expect sizes([]) == []
+expect sizes([touch(5), touch(5)]) == [2]
+
+test "a pause of the whole idle gap starts a new visit, and a shorter one doesn't" {
+  expect sizes([touch(0), touch(89), touch(178), touch(268)]) == [3, 1]
+}
+
+test "taps at one moment stay apart if their seats or their tables differ" {
+  expect sizes([touch(0), touch(0, seat: 2), touch(0, seat: 2, table_id: 2)]) == [1, 1, 1]
+}
+
+test "a tap that's out of order is kept, in a visit of its own" {
+  expect sizes([touch(10), touch(5)]) == [1, 1]
+}
+
+test "the visits are the same if the taps come in two parts" (pauses: List<u8>, cut: u8) {
+  taps = List.filled_by(pauses.size, i => touch(pauses[..=i].sum(pause => Int(pause))))
+  at = Int(cut) % (taps.size + 1)
+
+  var visits = List<Visit>()
+  add_taps(edit visits, taps[..at], 90s)
+  add_taps(edit visits, taps[at..], 90s)
+  expect visits.map(visit => visit.taps.size) == sizes(taps)
+  expect visits.flat_map(visit => copy visit.taps) == taps
+}
