@@ -1,33 +1,54 @@
 // Who is calling, and which rows they may reach. A statement takes each table from one of these
 // functions, so a handler can't write what its caller may not.
 
+import json { Json }
 import keys
-import sql
+import sql { Row }
 import server/auth
-import server/http { Staff }
+import server/http { SignedIn, Staff }
 import server/tables
+import server/verbs
 
 // ## Callers
 
 // The library knows a role by its position here, and takes the last as its staff.
 pub type Role = touch_table | curator | designer | admin
+pub Role is Json
+pub Role is Row
 
 pub type Admin = Staff<Text>
 
-// The first admin's token is a setting.
+// Any of the museum's people, which is every caller but a table.
+pub type Employee = verbs.HasRole<Text, 1>
+
+data Account is Row { id: Int, role: Role }
+
+// The first admin's token is a setting. Every other is stored, as its hash.
 pub fn sign_in(request: http.SignInRequest, admin_token: keys.Key) -> auth.SignIn<Text> {
   proof = auth.verify_key("ADMIN_TOKEN", request.bearer(), admin_token) catch e {
     return auth.key_unavailable(e)
   }
 
-  auth.by_proof_lookup(proof, _ => :found("admin", Int(Role.admin)))
+  if proof is not none {
+    return auth.by_proof_lookup(proof, _ => :found("admin", Int(Role.admin)))
+  }
+
+  auth.by_hash(request.bearer(), hash => {
+    account = Accounts.whole().find_by_token<Account>("token_hash", hash) else return :unknown
+    :found("account:{account.id}", Int(account.role))
+  })
 }
 
 // ## Tables
 // The service has one museum, so no row has an owner. The caller's role says what may be done.
 
+pub type Accounts {}
+Accounts is tables.Shared { name = "account" }
+
+pub fn accounts(_: Admin) -> sql.Writable<Accounts, sql.Everyone> { Accounts.rows() }
+
 pub type Galleries {}
 Galleries is tables.Shared { name = "gallery" }
 
-pub fn galleries(_: Admin) -> sql.Rows<Galleries> { Galleries.rows().read_only() }
+pub fn galleries(_: Employee) -> sql.Rows<Galleries> { Galleries.rows().read_only() }
 pub fn galleries_to_edit(_: Admin) -> sql.Writable<Galleries, sql.Everyone> { Galleries.rows() }

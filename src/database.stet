@@ -19,5 +19,15 @@ pub Migrations is db.Schema {
           idle_seconds integer not null check (idle_seconds between 1 and 3600))
         """,
     ),
+    db.step(
+      "create_account",
+      """
+        create table account (
+          id bigserial primary key,
+          name text not null unique,
+          role text not null check (role in ('curator', 'designer', 'admin')),
+          token_hash bytea unique)
+        """,
+    ),
   ]
 }

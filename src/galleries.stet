@@ -7,7 +7,7 @@ import server/db { Page, Tx }
 import server/http { Created }
 import server/row
 import server/verbs { Verbs }
-import ./access { Admin }
+import ./access { Admin, Employee }
 import ./api { Name, Paging }
 
 pub fn add_routes(edit router: http.Router<Text>) {
@@ -22,8 +22,8 @@ type IdleSeconds = Int where 1 <= it <= 3600
 pub data Gallery is Json, Row { id: Int, name: Text, time_zone: Text, idle_seconds: IdleSeconds }
 data NewGallery is Json { name: Name, time_zone: ZoneName, idle_seconds: IdleSeconds = 90 }
 
-fn list_galleries(admin: Admin, paging: Paging) -> Page<Gallery> {
-  db.page<Gallery>(access.galleries(admin), "id", paging.page())
+fn list_galleries(employee: Employee, paging: Paging) -> Page<Gallery> {
+  db.page<Gallery>(access.galleries(employee), "id", paging.page())
 }
 
 fn create_gallery(admin: Admin, edit tx: Tx, new: NewGallery) -> Created<Gallery> {

@@ -9,6 +9,7 @@ import server/config
 import server/db { Db }
 import server/http
 import ./access { Role }
+import ./accounts
 import ./database
 import ./galleries
 
@@ -17,6 +18,7 @@ fn add_routes(edit router: http.Router<Text>) {
   router.ignore_idempotency_keys()
 
   galleries.add_routes(edit router)
+  accounts.add_routes(edit router)
   router.health("/healthz", () => true)
 }
 

@@ -26,3 +26,9 @@ pub fn add_gallery(name: Str, time_zone: Str = "UTC") -> Int {
   body = json.object().put("name", name).put("time_zone", time_zone).finish()
   admin().post("/galleries", body).int_at("id")
 }
+
+pub fn add_person(name: Str, role: Str) -> TestClient {
+  body = json.object().put("name", name).put("role", role).finish()
+  id = admin().post("/accounts", body).int_at("id")
+  with_token(name, admin().post("/accounts/{id}/token", "").text_at("token"))
+}

@@ -1,0 +1,32 @@
+import keys
+import server/scenarios
+import ./scenes { add_person, admin, with_server, with_token }
+
+with scenarios
+with Keys, KeyChecks = scenes.test_keys()
+
+test "only an admin hands out tokens, and a new token ends the last one" {
+  with_server(() => {
+    ann = add_person("ann", "curator")
+    expect ann.get("/galleries").status() == 200
+    expect ann.post("/accounts/1/token", "").status() == 403
+    expect admin().post("/accounts/1/token", "").status() == 201
+    expect ann.get("/galleries").status() == 401
+    expect with_token("stranger", "a token that was never issued").get("/galleries").status() == 401
+  })
+}
+
+test "a deleted account's token stops working" {
+  with_server(() => {
+    ann = add_person("ann", "admin")
+    expect ann.get("/accounts").json_at("items") == `[{"id":1,"name":"ann","role":"admin"}]`
+    expect admin().delete("/accounts/1").status() == 204
+    expect ann.get("/accounts").status() == 401
+  })
+}
+
+test "a person can't be given a table's role" {
+  with_server(() => {
+    expect admin().post("/accounts", `{"name":"ann","role":"touch_table"}`).status() == 400
+  })
+}
