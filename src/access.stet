@@ -1,6 +1,7 @@
 // Who is calling, and which rows they may reach. A statement takes each table from one of these
 // functions, so a handler can't write what its caller may not.
 
+import error
 import json { Json }
 import keys
 import sql { Row }
@@ -20,6 +21,21 @@ pub type Admin = Staff<Text>
 
 // Any of the museum's people, which is every caller but a table.
 pub type Employee = verbs.HasRole<Text, 1>
+
+// Fails with 403 unless the caller has this role or is an admin.
+fn require_role(by: SignedIn<Text>, role: Role) {
+  if by.role != Int(role) and by.role != Int(Role.admin) { fail error.forbidden() }
+}
+
+pub check Designer {}
+
+pub Designer is verbs.Caller<Text> {
+  checks = ["designer"]
+  fn admit(take by: SignedIn<Text>, _given: (), edit _tx: verbs.NoDatabase) -> Designer {
+    require_role(by, :designer)
+    Designer {}
+  }
+}
 
 data Account is Row { id: Int, role: Role }
 
@@ -52,3 +68,9 @@ Galleries is tables.Shared { name = "gallery" }
 
 pub fn galleries(_: Employee) -> sql.Rows<Galleries> { Galleries.rows().read_only() }
 pub fn galleries_to_edit(_: Admin) -> sql.Writable<Galleries, sql.Everyone> { Galleries.rows() }
+
+pub type Stories {}
+Stories is tables.Shared { name = "story" }
+
+pub fn stories() -> sql.Rows<Stories> { Stories.rows().read_only() }
+pub fn stories_to_edit(_: Designer) -> sql.Writable<Stories, sql.Everyone> { Stories.rows() }

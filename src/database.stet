@@ -29,5 +29,14 @@ pub Migrations is db.Schema {
           token_hash bytea unique)
         """,
     ),
+    db.step(
+      "create_story",
+      """
+        create table story (
+          id bigserial primary key,
+          title text not null unique,
+          length_seconds integer not null check (length_seconds between 1 and 86400))
+        """,
+    ),
   ]
 }

@@ -12,6 +12,7 @@ import ./access { Role }
 import ./accounts
 import ./database
 import ./galleries
+import ./stories
 
 fn add_routes(edit router: http.Router<Text>) {
   // Names and taps' numbers are unique, so a write that's sent twice can't add anything twice.
@@ -19,6 +20,7 @@ fn add_routes(edit router: http.Router<Text>) {
 
   galleries.add_routes(edit router)
   accounts.add_routes(edit router)
+  stories.add_routes(edit router)
   router.health("/healthz", () => true)
 }
 
