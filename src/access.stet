@@ -38,6 +38,7 @@ pub Designer is verbs.Caller<Text> {
 }
 
 data Account is Row { id: Int, role: Role }
+data TableId is Row { id: Int }
 
 // The first admin's token is a setting. Every other is stored, as its hash.
 pub fn sign_in(request: http.SignInRequest, admin_token: keys.Key) -> auth.SignIn<Text> {
@@ -50,6 +51,10 @@ pub fn sign_in(request: http.SignInRequest, admin_token: keys.Key) -> auth.SignI
   }
 
   auth.by_hash(request.bearer(), hash => {
+    if TouchTables.whole().find_by_token<TableId>("token_hash", hash) is some(found) {
+      return :found("table:{found.id}", Int(Role.touch_table))
+    }
+
     account = Accounts.whole().find_by_token<Account>("token_hash", hash) else return :unknown
     :found("account:{account.id}", Int(account.role))
   })
@@ -66,7 +71,7 @@ pub fn accounts(_: Admin) -> sql.Writable<Accounts, sql.Everyone> { Accounts.row
 pub type Galleries {}
 Galleries is tables.Shared { name = "gallery" }
 
-pub fn galleries(_: Employee) -> sql.Rows<Galleries> { Galleries.rows().read_only() }
+pub fn galleries() -> sql.Rows<Galleries> { Galleries.rows().read_only() }
 pub fn galleries_to_edit(_: Admin) -> sql.Writable<Galleries, sql.Everyone> { Galleries.rows() }
 
 pub type Stories {}
@@ -74,3 +79,16 @@ Stories is tables.Shared { name = "story" }
 
 pub fn stories() -> sql.Rows<Stories> { Stories.rows().read_only() }
 pub fn stories_to_edit(_: Designer) -> sql.Writable<Stories, sql.Everyone> { Stories.rows() }
+
+pub type TouchTables {}
+
+TouchTables is tables.Shared {
+  name = "touch_table"
+  fixed = ["gallery_id", "seats"]
+}
+
+pub fn touch_tables() -> sql.Rows<TouchTables> { TouchTables.rows().read_only() }
+
+pub fn touch_tables_to_edit(_: Admin) -> sql.Writable<TouchTables, sql.Everyone> {
+  TouchTables.rows()
+}

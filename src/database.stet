@@ -38,5 +38,17 @@ pub Migrations is db.Schema {
           length_seconds integer not null check (length_seconds between 1 and 86400))
         """,
     ),
+    db.step(
+      "create_touch_table",
+      """
+        create table touch_table (
+          id bigserial primary key,
+          gallery_id bigint not null references gallery,
+          name text not null,
+          seats integer not null check (seats between 1 and 64),
+          token_hash bytea unique,
+          unique (gallery_id, name))
+        """,
+    ),
   ]
 }

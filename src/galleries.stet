@@ -22,8 +22,13 @@ type IdleSeconds = Int where 1 <= it <= 3600
 pub data Gallery is Json, Row { id: Int, name: Text, time_zone: Text, idle_seconds: IdleSeconds }
 data NewGallery is Json { name: Name, time_zone: ZoneName, idle_seconds: IdleSeconds = 90 }
 
-fn list_galleries(employee: Employee, paging: Paging) -> Page<Gallery> {
-  db.page<Gallery>(access.galleries(employee), "id", paging.page())
+// Fails with 404 if there's no such gallery.
+pub fn find(edit tx: Tx, id: Int) -> Gallery {
+  error.found(tx.find<Gallery>(access.galleries(), id))
+}
+
+fn list_galleries(_: Employee, paging: Paging) -> Page<Gallery> {
+  db.page<Gallery>(access.galleries(), "id", paging.page())
 }
 
 fn create_gallery(admin: Admin, edit tx: Tx, new: NewGallery) -> Created<Gallery> {

@@ -13,6 +13,7 @@ import ./accounts
 import ./database
 import ./galleries
 import ./stories
+import ./touch_tables
 
 fn add_routes(edit router: http.Router<Text>) {
   // Names and taps' numbers are unique, so a write that's sent twice can't add anything twice.
@@ -21,6 +22,7 @@ fn add_routes(edit router: http.Router<Text>) {
   galleries.add_routes(edit router)
   accounts.add_routes(edit router)
   stories.add_routes(edit router)
+  touch_tables.add_routes(edit router)
   router.health("/healthz", () => true)
 }
 

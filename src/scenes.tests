@@ -32,3 +32,13 @@ pub fn add_person(name: Str, role: Str) -> TestClient {
   id = admin().post("/accounts", body).int_at("id")
   with_token(name, admin().post("/accounts/{id}/token", "").text_at("token"))
 }
+
+pub data TestTable { id: Int, client: TestClient }
+
+// It has four seats.
+pub fn add_table(gallery_id: Int, name: Str) -> TestTable {
+  body = json.object().put("name", name).put("seats", 4).finish()
+  id = admin().post("/galleries/{gallery_id}/tables", body).int_at("id")
+  token = admin().post("/tables/{id}/token", "").text_at("token")
+  TestTable { id, client: with_token(name, token) }
+}
