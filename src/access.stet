@@ -37,6 +37,17 @@ pub Designer is verbs.Caller<Text> {
   }
 }
 
+// A touch table, which is known by its token and can't name another.
+pub check Uploader { pub readonly table_id: Int }
+
+pub Uploader is verbs.Caller<Text> {
+  checks = ["touch_table"]
+  fn admit(take by: SignedIn<Text>, _given: (), edit _tx: verbs.NoDatabase) -> Uploader {
+    id = by.id.strip_prefix("table:") else fail error.forbidden()
+    Uploader { table_id: id.to_int() else panic("sign_in writes a table's id as a number") }
+  }
+}
+
 data Account is Row { id: Int, role: Role }
 data TableId is Row { id: Int }
 
@@ -61,7 +72,7 @@ pub fn sign_in(request: http.SignInRequest, admin_token: keys.Key) -> auth.SignI
 }
 
 // ## Tables
-// The service has one museum, so no row has an owner. The caller's role says what may be done.
+// The service has one museum, so its people share every row, and their roles say what they may do.
 
 pub type Accounts {}
 Accounts is tables.Shared { name = "account" }
@@ -91,4 +102,11 @@ pub fn touch_tables() -> sql.Rows<TouchTables> { TouchTables.rows().read_only() 
 
 pub fn touch_tables_to_edit(_: Admin) -> sql.Writable<TouchTables, sql.Everyone> {
   TouchTables.rows()
+}
+
+pub type Taps {}
+Taps is tables.Shared { name = "tap" }
+
+pub fn own_taps(uploader: Uploader) -> sql.Writable<Taps, sql.Everyone> {
+  Taps.rows().restrict_to("table_id = {uploader.table_id}")
 }

@@ -50,5 +50,22 @@ pub Migrations is db.Schema {
           unique (gallery_id, name))
         """,
     ),
+    db.step(
+      "create_tap",
+      """
+        create table tap (
+          table_id bigint not null references touch_table,
+          number bigint not null,
+          seat integer not null,
+          at timestamptz not null,
+          action text not null check (action in ('open', 'progress', 'close', 'touch')),
+          story_id bigint references story,
+          percent integer check (percent between 0 and 100),
+          primary key (table_id, number),
+          check ((story_id is not null) = (action in ('open', 'progress'))),
+          check ((percent is not null) = (action = 'progress')));
+        create index tap_by_seat on tap (table_id, seat, at, number)
+        """,
+    ),
   ]
 }

@@ -13,6 +13,7 @@ import ./accounts
 import ./database
 import ./galleries
 import ./stories
+import ./taps
 import ./touch_tables
 
 fn add_routes(edit router: http.Router<Text>) {
@@ -23,6 +24,7 @@ fn add_routes(edit router: http.Router<Text>) {
   accounts.add_routes(edit router)
   stories.add_routes(edit router)
   touch_tables.add_routes(edit router)
+  taps.add_routes(edit router)
   router.health("/healthz", () => true)
 }
 

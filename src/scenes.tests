@@ -2,7 +2,7 @@
 import json
 import keys { FakeKeys }
 import server/db { Schema }
-import server/scenarios { TestClient, as_user }
+import server/scenarios { Reply, TestClient, as_user }
 import server/test_db
 import ./database
 import ./main
@@ -41,4 +41,33 @@ pub fn add_table(gallery_id: Int, name: Str) -> TestTable {
   id = admin().post("/galleries/{gallery_id}/tables", body).int_at("id")
   token = admin().post("/tables/{id}/token", "").text_at("token")
   TestTable { id, client: with_token(name, token) }
+}
+
+pub fn add_story(title: Str, length_seconds: Int = 60) -> Int {
+  body = json.object().put("title", title).put("length_seconds", length_seconds).finish()
+  admin().post("/stories", body).int_at("id")
+}
+
+// Tests count seconds from the start of Monday 2027-02-01 in UTC, a month before a scene begins.
+pub fn moment(second: Int) -> Moment { Moment.from_seconds(1_801_440_000 + second) }
+
+data SentTap is json.Json {
+  number: Int,
+  seat: Int,
+  at: Moment,
+  action: Text,
+  story_id: Int? = none,
+  percent: Int? = none,
+}
+
+pub fn touch(number: Int, second: Int, seat: Int = 1) -> Text {
+  json.encode(SentTap { number, seat, at: moment(second), action: "touch" })
+}
+
+pub fn open(number: Int, second: Int, story_id: Int, seat: Int = 1) -> Text {
+  json.encode(SentTap { number, seat, at: moment(second), action: "open", story_id })
+}
+
+pub fn TestTable.upload(self, taps: [Text]) -> Reply {
+  @client.post("/taps", `{"taps":[` + taps.join(",") + "]}")
 }

@@ -1,0 +1,102 @@
+// Tables upload their taps. Only taps are stored, and visits are rebuilt from them for each
+// request, so a tap that arrives late can't leave a stale visit behind.
+import error
+import json { Json }
+import sql { Row }
+import server/db { Tx }
+import server/http
+import server/verbs { Verbs }
+import ./access { Uploader }
+import ./touch_tables
+import ./visits { Action, Percent }
+
+pub fn add_routes(edit router: http.Router<Text>) {
+  router.with(http.Options { max_body: 1 << 20 }, group => group.change("POST /taps", upload))
+}
+
+// A table's clock may be this far ahead of the server's.
+const clock_slack = 1h
+
+type ActionName = open | progress | close | touch
+ActionName is Json
+ActionName is Row
+
+// A tap as it's sent and stored. The table gives each of its taps a different `number`.
+data TapRecord is Json, Row {
+  number: Int,
+  seat: Int,
+  at: Moment,
+  action: ActionName,
+  story_id: Int? = none,
+  percent: Percent? = none,
+}
+
+// Returns none if the record has the wrong fields for its action.
+fn TapRecord.to_action(self) -> Action? {
+  match (@action, @story_id, @percent) {
+    (:open, some(story_id), none) => :open(story_id)
+    (:progress, some(story_id), some(percent)) => :progress(story_id, percent)
+    (:close, none, none) => :close
+    (:touch, none, none) => :touch
+    else => none
+  }
+}
+
+type Batch = List<TapRecord> where it.size <= 2000, "can't have more than 2000 taps"
+
+data Upload is Json { taps: Batch }
+data Receipt is Json { added: Int, repeated: Int }
+data TapOfTable is Row { table_id: Int, tap: TapRecord }
+
+// Saves all of the taps or none. A tap that's sent again is counted once.
+fn upload(uploader: Uploader, edit tx: Tx, sent: Upload) -> Receipt {
+  check_taps(edit tx, uploader, sent.taps)
+
+  // Two uploads that add their rows in the same order can't deadlock.
+  rows = sent.taps
+    .sorted_by(tap => tap.number)
+    .map(tap => TapOfTable { table_id: uploader.table_id, tap })
+  added = tx.insert_all_new_and_count(access.own_taps(uploader), "table_id, number", rows)
+  if added < rows.size { check_repeats(edit tx, uploader, sent.taps) }
+  Receipt { added, repeated: rows.size - added }
+}
+
+fn check_taps(edit tx: Tx, uploader: Uploader, taps: [TapRecord]) {
+  seats = touch_tables.find(edit tx, uploader.table_id).seats
+  named = Set.of(taps.filter_map(tap => tap.story_id)).keys()
+  known = Set.of(tx.all<Int>("select id from {access.stories()} where id = any({named})"))
+  latest = Clock.now() + clock_slack
+
+  for tap in taps {
+    if not (1 <= tap.seat <= seats) {
+      fail error.bad_request("Tap {tap.number} needs a seat from 1 to {seats}.", code: "bad_seat")
+    }
+
+    if tap.to_action() is none {
+      fail error.bad_request(
+        "Tap {tap.number} has the wrong fields for its action.",
+        code: "bad_action",
+      )
+    }
+
+    if tap.story_id is some(id) and not known.has(id) {
+      fail error.bad_request("Tap {tap.number} names an unknown story.", code: "unknown_story")
+    }
+
+    if tap.at > latest {
+      fail error.bad_request("Tap {tap.number} is in the future.", code: "in_the_future")
+    }
+  }
+}
+
+// A table whose counter was reset would lose its new taps if they passed as repeats.
+fn check_repeats(edit tx: Tx, uploader: Uploader, taps: [TapRecord]) {
+  numbers = taps.map(tap => tap.number)
+  saved = Set.of(
+    tx.all<TapRecord>("select * from {access.own_taps(uploader)} where number = any({numbers})")
+  )
+
+  if taps.first_where(tap => not saved.has(tap)) is some(tap) {
+    fail error.conflict("A different tap has the number {tap.number}.", code: "number_reused")
+  }
+}

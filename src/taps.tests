@@ -1,0 +1,95 @@
+import keys
+import tasks
+import server/scenarios
+import server/test_db
+import ./scenes { TestTable, add_gallery, add_story, add_table, admin, open, touch, with_server }
+
+with scenarios
+with Keys, KeyChecks = scenes.test_keys()
+
+fn north() -> TestTable { add_table(add_gallery("Oceans"), "North") }
+fn saved_taps() -> Int { test_db.rows("select number from tap").size }
+
+test "a tap that's sent again is counted once" {
+  with_server(() => {
+    north = north()
+    expect north.upload([touch(1, 0), touch(2, 5), touch(2, 5)]).body == `{"added":2,"repeated":1}`
+    expect north.upload([touch(3, 9), touch(2, 5)]).body == `{"added":1,"repeated":1}`
+    expect north.upload([]).body == `{"added":0,"repeated":0}`
+    expect saved_taps() == 3
+  })
+}
+
+test "a number that's used for a different tap is refused, unless the table differs" {
+  with_server(() => {
+    north = north()
+    _ = north.upload([touch(1, 0)])
+    expect north.upload([touch(2, 5), touch(1, 6)]).text_at("code") == "number_reused"
+    expect north.upload([touch(2, 5), touch(2, 5, seat: 2)]).status() == 409
+    expect saved_taps() == 1
+    expect add_table(1, "South").upload([touch(1, 6)]).int_at("added") == 1
+  })
+}
+
+test "one bad tap refuses its whole upload" {
+  with_server(() => {
+    (north, story) = (north(), add_story("Whales"))
+    for (tap, code) in [
+      (touch(2, 0, seat: 0), "bad_seat"),
+      (touch(2, 0, seat: 5), "bad_seat"),
+      (touch(2, 0).replace("touch", "open"), "bad_action"),
+      (open(2, 0, story).replace("open", "progress"), "bad_action"),
+      (open(2, 0, story).replace("open", "close"), "bad_action"),
+      (open(2, 0, story + 1), "unknown_story"),
+      (touch(2, 365 * 86_400), "in_the_future"),
+    ] {
+      reply = north.upload([touch(1, 0), tap])
+      expect reply.status() == 400 and reply.text_at("code") == code
+    }
+
+    expect saved_taps() == 0
+  })
+}
+
+test "a tap with an odd time is the same when it's sent again" {
+  with_server(() => {
+    north = north()
+    for number, at in ["0000-01-01T00:00:00Z", "1970-01-01T00:00:00.123456789+01:00"] {
+      tap = json.object()
+        .put("number", number)
+        .put("seat", 1)
+        .put("at", at)
+        .put("action", "touch")
+        .finish()
+      expect north.upload([tap]).int_at("added") == 1
+      expect north.upload([tap]).int_at("repeated") == 1
+    }
+  })
+}
+
+test "only a table uploads" {
+  with_server(() => { expect admin().post("/taps", `{"taps":[]}`).status() == 403 })
+}
+
+test "uploads that overlap at the same moment save each tap once" {
+  with_server(() => {
+    north = north()
+    added = tasks.map_index(3, i => {
+      north.upload([touch(i + 1, i + 1), touch(i, i), touch(9, 9)]).int_at("added")
+    })
+
+    expect added.sum() == 5 and saved_taps() == 5
+  })
+}
+
+test "an upload is saved whole or not at all, whatever fails, and is safe to retry" {
+  set_time_limit(120s)
+  with_server(() => {
+    (north, batch) = (north(), [touch(1, 0), touch(2, 5)])
+    first = simulate(() => north.upload(batch))
+    saved = saved_taps()
+    expect saved == 2 or (saved == 0 and first.end is not :status(200))
+    expect scenarios.becomes_true(1m, () => north.upload(batch).end is :status(200))
+    expect saved_taps() == 2
+  })
+}
