@@ -110,3 +110,15 @@ Taps is tables.Shared { name = "tap" }
 pub fn own_taps(uploader: Uploader) -> sql.Writable<Taps, sql.Everyone> {
   Taps.rows().restrict_to("table_id = {uploader.table_id}")
 }
+
+pub type Layouts {}
+Layouts is tables.Shared { name = "layout" }
+
+pub fn layouts(_: Employee) -> sql.Rows<Layouts> { Layouts.rows().read_only() }
+pub fn layouts_to_edit(_: Designer) -> sql.Writable<Layouts, sql.Everyone> { Layouts.rows() }
+
+pub type Tiles {}
+Tiles is tables.Shared { name = "tile" }
+
+pub fn tiles(_: Employee) -> sql.Rows<Tiles> { Tiles.rows().read_only() }
+pub fn tiles_to_edit(_: Designer) -> sql.Writable<Tiles, sql.Everyone> { Tiles.rows() }

@@ -67,5 +67,21 @@ pub Migrations is db.Schema {
         create index tap_by_seat on tap (table_id, seat, at, number)
         """,
     ),
+    db.step(
+      "create_layout",
+      """
+        create table layout (
+          id bigserial primary key,
+          table_id bigint not null references touch_table,
+          starts_at timestamptz not null,
+          unique (table_id, starts_at));
+        create table tile (
+          layout_id bigint not null references layout on delete cascade,
+          position text not null,
+          story_id bigint not null references story,
+          primary key (layout_id, position),
+          unique (layout_id, story_id))
+        """,
+    ),
   ]
 }

@@ -12,6 +12,7 @@ import ./access { Role }
 import ./accounts
 import ./database
 import ./galleries
+import ./layouts
 import ./stories
 import ./taps
 import ./touch_tables
@@ -25,6 +26,7 @@ fn add_routes(edit router: http.Router<Text>) {
   stories.add_routes(edit router)
   touch_tables.add_routes(edit router)
   taps.add_routes(edit router)
+  layouts.add_routes(edit router)
   router.health("/healthz", () => true)
 }
 

@@ -71,3 +71,11 @@ pub fn open(number: Int, second: Int, story_id: Int, seat: Int = 1) -> Text {
 pub fn TestTable.upload(self, taps: [Text]) -> Reply {
   @client.post("/taps", `{"taps":[` + taps.join(",") + "]}")
 }
+
+// Records a layout of (position, story) pairs.
+pub fn TestTable.show(self, second: Int, tiles: [(Str, Int)]) -> Reply {
+  items = tiles.map(
+    ((position, id)) => json.object().put("position", position).put("story_id", id).finish()
+  )
+  admin().put("/tables/{@id}/layouts/{moment(second)}", `{"tiles":[` + items.join(",") + "]}")
+}

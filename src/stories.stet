@@ -20,6 +20,12 @@ pub type LengthSeconds = Int where 1 <= it <= 86_400
 pub data Story is Json, Row { id: Int, title: Text, length_seconds: LengthSeconds }
 data NewStory is Json { title: Name, length_seconds: LengthSeconds }
 
+// Returns those of these stories that exist, by id.
+pub fn find_all(edit tx: Tx, ids: [Int]) -> Map<Int, Story> {
+  found = tx.all<Story>("select * from {access.stories()} where id = any({ids})")
+  Map.of(found, story => (story.id, story))
+}
+
 fn list_stories(_: Employee, paging: Paging) -> Page<Story> {
   db.page<Story>(access.stories(), "id", paging.page())
 }

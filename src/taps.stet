@@ -7,6 +7,7 @@ import server/db { Tx }
 import server/http
 import server/verbs { Verbs }
 import ./access { Uploader }
+import ./stories
 import ./touch_tables
 import ./visits { Action, Percent }
 
@@ -63,8 +64,7 @@ fn upload(uploader: Uploader, edit tx: Tx, sent: Upload) -> Receipt {
 
 fn check_taps(edit tx: Tx, uploader: Uploader, taps: [TapRecord]) {
   seats = touch_tables.find(edit tx, uploader.table_id).seats
-  named = Set.of(taps.filter_map(tap => tap.story_id)).keys()
-  known = Set.of(tx.all<Int>("select id from {access.stories()} where id = any({named})"))
+  known = stories.find_all(edit tx, taps.filter_map(tap => tap.story_id))
   latest = Clock.now() + clock_slack
 
   for tap in taps {
