@@ -27,6 +27,16 @@ fn require_role(by: SignedIn<Text>, role: Role) {
   if by.role != Int(role) and by.role != Int(Role.admin) { fail error.forbidden() }
 }
 
+pub check Curator {}
+
+pub Curator is verbs.Caller<Text> {
+  checks = ["curator"]
+  fn admit(take by: SignedIn<Text>, _given: (), edit _tx: verbs.NoDatabase) -> Curator {
+    require_role(by, :curator)
+    Curator {}
+  }
+}
+
 pub check Designer {}
 
 pub Designer is verbs.Caller<Text> {
@@ -122,3 +132,9 @@ Tiles is tables.Shared { name = "tile" }
 
 pub fn tiles(_: Employee) -> sql.Rows<Tiles> { Tiles.rows().read_only() }
 pub fn tiles_to_edit(_: Designer) -> sql.Writable<Tiles, sql.Everyone> { Tiles.rows() }
+
+pub type Holidays {}
+Holidays is tables.Shared { name = "holiday" }
+
+pub fn holidays(_: Employee) -> sql.Rows<Holidays> { Holidays.rows().read_only() }
+pub fn holidays_to_edit(_: Curator) -> sql.Writable<Holidays, sql.Everyone> { Holidays.rows() }

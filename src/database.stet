@@ -83,5 +83,6 @@ pub Migrations is db.Schema {
           unique (layout_id, story_id))
         """,
     ),
+    db.step("create_holiday", "create table holiday (day date primary key)"),
   ]
 }

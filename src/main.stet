@@ -10,6 +10,7 @@ import server/db { Db }
 import server/http
 import ./access { Role }
 import ./accounts
+import ./calendar
 import ./database
 import ./galleries
 import ./layouts
@@ -27,6 +28,7 @@ fn add_routes(edit router: http.Router<Text>) {
   touch_tables.add_routes(edit router)
   taps.add_routes(edit router)
   layouts.add_routes(edit router)
+  calendar.add_routes(edit router)
   router.health("/healthz", () => true)
 }
 
