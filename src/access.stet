@@ -117,6 +117,8 @@ pub fn touch_tables_to_edit(_: Admin) -> sql.Writable<TouchTables, sql.Everyone>
 pub type Taps {}
 Taps is tables.Shared { name = "tap" }
 
+pub fn taps(_: Employee) -> sql.Rows<Taps> { Taps.rows().read_only() }
+
 pub fn own_taps(uploader: Uploader) -> sql.Writable<Taps, sql.Everyone> {
   Taps.rows().restrict_to("table_id = {uploader.table_id}")
 }

@@ -3,6 +3,7 @@ import error
 import json { Json }
 import sql { Row }
 import tzdata
+import zone { Zone }
 import server/db { Page, Tx }
 import server/http { Created }
 import server/row
@@ -17,10 +18,16 @@ pub fn add_routes(edit router: http.Router<Text>) {
 }
 
 type ZoneName = Text where tzdata.load(it) is not none, "must be a zone such as Europe/London"
-type IdleSeconds = Int where 1 <= it <= 3600
+
+pub const max_idle_seconds = 3600
+pub type IdleSeconds = Int where 1 <= it <= max_idle_seconds
 
 pub data Gallery is Json, Row { id: Int, name: Text, time_zone: Text, idle_seconds: IdleSeconds }
 data NewGallery is Json { name: Name, time_zone: ZoneName, idle_seconds: IdleSeconds = 90 }
+
+pub fn Gallery.zone(self) -> Zone {
+  tzdata.load(@time_zone) else panic("a gallery's zone is checked before it's saved")
+}
 
 // Fails with 404 if there's no such gallery.
 pub fn find(edit tx: Tx, id: Int) -> Gallery {

@@ -13,6 +13,7 @@ import ./accounts
 import ./calendar
 import ./database
 import ./galleries
+import ./history
 import ./layouts
 import ./stories
 import ./taps
@@ -29,6 +30,7 @@ fn add_routes(edit router: http.Router<Text>) {
   taps.add_routes(edit router)
   layouts.add_routes(edit router)
   calendar.add_routes(edit router)
+  history.add_routes(edit router)
   router.health("/healthz", () => true)
 }
 

@@ -68,6 +68,10 @@ pub fn open(number: Int, second: Int, story_id: Int, seat: Int = 1) -> Text {
   json.encode(SentTap { number, seat, at: moment(second), action: "open", story_id })
 }
 
+pub fn progress(number: Int, second: Int, story_id: Int, percent: Int, seat: Int = 1) -> Text {
+  json.encode(SentTap { number, seat, at: moment(second), action: "progress", story_id, percent })
+}
+
 pub fn TestTable.upload(self, taps: [Text]) -> Reply {
   @client.post("/taps", `{"taps":[` + taps.join(",") + "]}")
 }

@@ -6,10 +6,10 @@ import sql { Row }
 import server/db { Tx }
 import server/http
 import server/verbs { Verbs }
-import ./access { Uploader }
+import ./access { Employee, Uploader }
 import ./stories
 import ./touch_tables
-import ./visits { Action, Percent }
+import ./visits { Action, Percent, Seat, Tap }
 
 pub fn add_routes(edit router: http.Router<Text>) {
   router.with(http.Options { max_body: 1 << 20 }, group => group.change("POST /taps", upload))
@@ -99,4 +99,32 @@ fn check_repeats(edit tx: Tx, uploader: Uploader, taps: [TapRecord]) {
   if taps.first_where(tap => not saved.has(tap)) is some(tap) {
     fail error.conflict("A different tap has the number {tap.number}.", code: "number_reused")
   }
+}
+
+// ## Reading taps back
+
+pub const page_size = 2000
+
+// A place in one seat's taps, which are in order of time and then of number. It has the time and
+// the number of the last tap that was read, or at first just the time to start from.
+pub type Cursor { seat: Seat, at: Moment, number: Int? }
+
+pub fn Cursor.new(seat: Seat, from: Moment) -> Cursor { Cursor { seat, at: from, number: none } }
+
+// Returns the next taps that are earlier than `until`, and moves past them.
+pub fn Cursor.next_page(edit self, edit tx: Tx, employee: Employee, until: Moment) -> List<Tap> {
+  var rows = access.taps(employee)
+    .where("table_id = {@seat.table_id} and seat = {@seat.number} and at >= {@at} and at < {until}")
+  if @number is some(number) { rows = rows.where("(at, number) > ({@at}, {number})") }
+
+  records = tx.all<TapRecord>("select * from {rows} order by at, number limit {page_size}")
+  if records.last() is some(latest) {
+    @at = latest.at
+    @number = latest.number
+  }
+
+  records.map(record => {
+    action = record.to_action() else panic("the table's checks give each action its fields")
+    Tap { seat: @seat, at: record.at, action }
+  })
 }

@@ -1,0 +1,100 @@
+// Rebuilds a table's visits from its stored taps, and lists them by day.
+import error
+import json { Json }
+import time { Date }
+import server/db { Tx }
+import server/http
+import server/verbs { Verbs }
+import ./access { Employee }
+import ./calendar { Day }
+import ./galleries { Gallery }
+import ./readings
+import ./taps
+import ./touch_tables { TouchTable }
+import ./visits { Seat, Visit }
+
+pub fn add_routes(edit router: http.Router<Text>) {
+  router.query("GET /tables/:id/visits", list_visits)
+}
+
+// Calls `f` with batches of the table's visits that began from the day `first` to the day `last`,
+// in the gallery's time zone. A batch has one seat's visits in order of time, and isn't empty.
+pub fn each_batch(
+  edit tx: Tx,
+  employee: Employee,
+  gallery: Gallery,
+  touch_table: TouchTable,
+  first: Date,
+  last: Date,
+  f: fn(edit Tx, [Visit]) fails error.Error,
+) {
+  zone = gallery.zone()
+  from = zone.start_of_day(first)
+  until = zone.start_of_day(last.plus_days(1) else panic("a Day has a next day"))
+  idle_gap = Duration.from_seconds(gallery.idle_seconds)
+
+  for number in 1..=touch_table.seats {
+    // The taps just before `from` show whether the first ones after it carry on an earlier visit.
+    var cursor = taps.Cursor.new(Seat { table_id: touch_table.id, number }, from - idle_gap)
+    var pending = List<Visit>(), is_done = false
+    while not is_done {
+      // A visit that began in time is followed to its end, however late that is.
+      horizon = if pending.last() is some(visit) {
+        max(until, visit.ended_at() + follow_ahead)
+      } else {
+        until
+      }
+
+      page = cursor.next_page(edit tx, employee, horizon)
+      visits.add_taps(edit pending, page, idle_gap)
+      is_done = page.is_empty() or pending[pending.size - 1].started_at() >= until
+
+      // The last visit may go on in the next page.
+      var unfinished = pending.split_off(if is_done { pending.size } else { pending.size - 1 })
+      pending.retain(visit => from <= visit.started_at() < until)
+      if not pending.is_empty() { f(edit tx, pending) }
+      pending = unfinished
+    }
+  }
+}
+
+// How far past a visit's latest tap to look for more. No idle gap is longer.
+const follow_ahead = Duration.from_seconds(galleries.max_idle_seconds)
+
+data OnDay is http.Query { day: Day }
+data ReadingView is Json { story_id: Int, seconds: time.Seconds, percent: Int }
+
+data VisitView is Json {
+  seat: Int,
+  started_at: Moment,
+  ended_at: Moment,
+  taps: Int,
+  readings: List<ReadingView>,
+}
+
+data VisitList is Json { visits: List<VisitView> }
+
+fn list_visits(employee: Employee, edit tx: Tx, id: Int, on: OnDay) -> VisitList {
+  touch_table = touch_tables.find(edit tx, id)
+  gallery = galleries.find(edit tx, touch_table.gallery_id)
+
+  var found = List<VisitView>()
+  each_batch(edit tx, employee, gallery, touch_table, on.day, on.day, (_, batch) => {
+    found.append(batch.map(view))
+  })
+
+  found.sort_by(visit => (visit.started_at, visit.seat))
+  VisitList { visits: found }
+}
+
+fn view(visit: Visit) -> VisitView {
+  VisitView {
+    seat: visit.seat().number,
+    started_at: visit.started_at(),
+    ended_at: visit.ended_at(),
+    taps: visit.taps.size,
+    readings: readings.of(visit).map(each => {
+      ReadingView { story_id: each.story_id, seconds: each.to - each.from, percent: each.percent }
+    }),
+  }
+}

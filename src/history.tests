@@ -1,0 +1,81 @@
+import keys
+import server/scenarios { Reply }
+import ./scenes { add_gallery, add_story, add_table, admin, open, progress, touch, with_server }
+
+with scenarios
+with Keys, KeyChecks = scenes.test_keys()
+
+const day = 86_400
+
+fn visits_on(date: Str, table_id: Int = 1) -> Reply {
+  admin().get("/tables/{table_id}/visits?day={date}")
+}
+
+fn tap_counts(date: Str, table_id: Int = 1) -> List<Int> {
+  reply = visits_on(date, table_id)
+  List.filled_by(reply.int_at("visits.size"), i => reply.int_at("visits.{i}.taps"))
+}
+
+test "a visit shows its seat, its times and its readings" {
+  with_server(() => {
+    (north, whales) = (add_table(add_gallery("Oceans"), "North"), add_story("Whales"))
+    _ = north.upload([open(1, 10, whales, seat: 3), progress(2, 40, whales, 80, seat: 3)])
+    expect visits_on("2027-02-01").json_at("visits.0")
+      == `{"seat":3,"started_at":"2027-02-01T00:00:10.000Z","ended_at":"2027-02-01T00:00:40.000Z",`
+        + `"taps":2,"readings":[{"story_id":1,"seconds":30,"percent":80}]}`
+    expect visits_on("2027-02-01", 9).status() == 404
+    expect visits_on("9999-12-31").status() == 400
+  })
+}
+
+test "seats and tables that are tapped in turn have their own visits" {
+  with_server(() => {
+    gallery = add_gallery("Oceans")
+    _ = add_table(gallery, "North").upload([touch(1, 0), touch(2, 1, seat: 4), touch(3, 2)])
+    _ = add_table(gallery, "South").upload([touch(1, 1)])
+    expect tap_counts("2027-02-01") == [2, 1] and tap_counts("2027-02-01", 2) == [1]
+  })
+}
+
+test "a late tap joins two visits, and a shorter idle gap parts them again" {
+  with_server(() => {
+    north = add_table(add_gallery("Oceans"), "North")
+    _ = north.upload([touch(3, 120), touch(1, 0)])
+    expect tap_counts("2027-02-01") == [1, 1]
+    _ = north.upload([touch(2, 50)])
+    expect tap_counts("2027-02-01") == [3]
+    _ = admin().put("/galleries/1", `{"name":"Oceans","time_zone":"UTC","idle_seconds":70}`)
+    expect tap_counts("2027-02-01") == [2, 1]
+  })
+}
+
+test "taps at the same moment are in the order of their numbers" {
+  with_server(() => {
+    (north, whales) = (add_table(add_gallery("Oceans"), "North"), add_story("Whales"))
+    _ = north.upload([progress(2, 0, whales, 100)])
+    _ = north.upload([open(1, 0, whales)])
+    expect visits_on("2027-02-01").int_at("visits.0.readings.0.percent") == 100
+  })
+}
+
+test "a visit belongs whole to the local day on which it began" {
+  with_server(() => {
+    (north, midnight) =
+      (add_table(add_gallery("Oceans", "America/New_York"), "North"), day + 5 * 3600)
+
+    // This one goes on for two hours, and another seat's begins just at midnight.
+    _ = north.upload(List.filled_by(100, i => touch(i, midnight - 1 + i * 80)))
+    _ = north.upload([touch(100, midnight, seat: 2), touch(101, midnight + 99 * 80 + 89)])
+    expect tap_counts("2027-02-01") == [100] and tap_counts("2027-02-02") == [1, 1]
+  })
+}
+
+test "a visit isn't cut where a page of taps ends, even among taps at one moment" {
+  set_time_limit(120s)
+  with_server(() => {
+    north = add_table(add_gallery("Oceans"), "North")
+    _ = north.upload(List.filled_by(taps.page_size - 2, i => touch(i, 0)))
+    _ = north.upload(List.filled_by(5, i => touch(taps.page_size + i, 500)))
+    expect tap_counts("2027-02-01") == [taps.page_size - 2, 5]
+  })
+}
