@@ -1,0 +1,75 @@
+// The arithmetic of attention. Every percentage is rounded down.
+import json { Json }
+import ./visits { Percent }
+
+// Of the visits during which a tile was on display, how many opened it.
+pub data Counts { visits: Size = 0, opened: Size = 0 } where opened <= visits
+
+// Fewer visits or readers than these say more about chance than about a story.
+pub const min_visits = 30
+pub const min_readers = 10
+
+const million = 1_000_000
+
+// A tile's own counts, beside those that other stories got in its position.
+pub data Comparison { own: Counts, others: Counts } where others.visits >= min_visits
+
+// The openings that the tile would have had at the other stories' rate, in millionths.
+pub fn Comparison.expected(self) -> Int {
+  claim result == @own.visits * million * @others.opened / @others.visits
+
+  (@own.visits * million).mul_div(@others.opened, @others.visits, :floor) else never
+}
+
+spec fn did_as_usual(tile: Comparison) -> Bool {
+  tile.own.opened * tile.others.visits == tile.others.opened * tile.own.visits
+}
+
+// A story's openings, as a percentage of what its positions usually get. Less than one expected
+// opening counts as one, so a position that nobody opens doesn't make the result infinite.
+pub fn pull_percent(tiles: [Comparison]) -> Int {
+  claim result >= 0
+
+  // A story gets no credit for a prominent position, and no blame for a poor one.
+  claim if tiles.all(tile => did_as_usual(tile)) and tiles.sum(tile => tile.own.opened) > 0 {
+    result == 100
+  }
+
+  var opened = 0, expected = 0
+  for done, tile in tiles {
+    invariant opened == tiles[..done].sum(each => each.own.opened) and opened >= 0
+    invariant if tiles.all(each => did_as_usual(each)) { expected == opened * million }
+
+    opened += tile.own.opened
+    expected += tile.expected()
+  }
+
+  opened * million * 100 / max(expected, million)
+}
+
+// How well a story keeps those who open it: the mean of the share who finished it, and the share
+// of its length that they stayed for. Flicking to the end earns only half, as does staying put.
+pub fn hold_percent(completion: Percent, stay: Percent) -> Percent { (completion + stay) / 2 }
+
+pub fn attention(pull: Int, hold: Percent) -> Int { pull * hold / 100 }
+
+pub type Verdict =
+  | overlooked
+  | loses_readers
+  | unremarkable
+  | too_few_visits
+  | no_baseline
+  | too_few_readers
+
+pub Verdict is Json
+
+// The verdict on a story that has enough visits and readers.
+pub fn verdict(pull: Int, hold: Percent) -> Verdict {
+  if pull <= 80 and hold >= 60 {
+    :overlooked
+  } else if pull >= 120 and hold <= 40 {
+    :loses_readers
+  } else {
+    :unremarkable
+  }
+}
