@@ -20,6 +20,8 @@ pub type LengthSeconds = Int where 1 <= it <= 86_400
 pub data Story is Json, Row { id: Int, title: Text, length_seconds: LengthSeconds }
 data NewStory is Json { title: Name, length_seconds: LengthSeconds }
 
+pub fn Story.length(self) -> Duration { Duration.from_seconds(@length_seconds) }
+
 // Returns those of these stories that exist, by id.
 pub fn find_all(edit tx: Tx, ids: [Int]) -> Map<Int, Story> {
   found = tx.all<Story>("select * from {access.stories()} where id = any({ids})")
