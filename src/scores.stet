@@ -9,7 +9,7 @@ pub data Counts { visits: Size = 0, opened: Size = 0 } where opened <= visits
 pub const min_visits = 30
 pub const min_readers = 10
 
-const million = 1_000_000
+pub const million = 1_000_000
 
 // A tile's own counts, beside those that other stories got in its position.
 pub data Comparison { own: Counts, others: Counts } where others.visits >= min_visits

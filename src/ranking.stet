@@ -1,0 +1,139 @@
+// Turns a tally into each story's figures and verdict, in order of attention.
+import json { Json }
+import ./calendar { DayKind }
+import ./scores { Comparison, Counts, Verdict }
+import ./stories { Story }
+import ./tally { Readers, Slot, StoryTally, Tally }
+import ./visits { Percent }
+
+pub type Hundredths = Decimal(2)
+
+// `expected_openings` is none if other stories have had too few visits in the position.
+pub data TileFigures is Json {
+  position: Text,
+  day_kind: DayKind,
+  visits: Int,
+  openings: Int,
+  expected_openings: Hundredths?,
+}
+
+pub data ReadingFigures is Json {
+  mean_seconds: Hundredths,
+  mean_progress_percent: Percent,
+  completion_percent: Percent,
+  stay_percent: Percent,
+  hold_percent: Percent,
+}
+
+pub data StoryFigures {
+  rank: Int?,
+  story_id: Int,
+  title: Text,
+  verdict: Verdict,
+  attention: Int?,
+  pull_percent: Int?,
+  visits: Int,
+  openings: Int,
+  reading: ReadingFigures?,
+  tiles: List<TileFigures>,
+}
+
+pub StoryFigures is Json { writes_null = true }
+
+// Lists the stories that were on display during a reported visit. Those that can be judged come
+// first, from the most attention to the least. A tie shares its rank.
+pub fn rank(tally: Tally, stories: Map<Int, Story>) -> List<StoryFigures> {
+  baselines = tally.baselines()
+  var ranked = tally.by_story.map((id, counted) => {
+    figures_of(stories.get(id) else panic("a tile's story exists"), counted, baselines)
+  })
+
+  ranked.retain(story => story.visits > 0)
+  ranked.sort_by(story => (story.attention is none, -(story.attention else 0), story.story_id))
+  for i in 0..ranked.count(story => story.attention is not none) {
+    is_tied = i > 0 and ranked[i].attention == ranked[i - 1].attention
+    ranked[i].rank = if is_tied { ranked[i - 1].rank } else { i + 1 }
+  }
+
+  ranked
+}
+
+fn figures_of(story: Story, counted: StoryTally, baselines: Map<Slot, Counts>) -> StoryFigures {
+  var tiles = List<TileFigures>(), compared = List<Comparison>()
+  for slot, own in counted.slots {
+    if own.reported.visits == 0 { continue }
+    everyone = baselines.get(slot) else panic("each slot has a baseline")
+    comparison = compare(own, everyone)
+    if comparison is some(found) { compared.push(found) }
+    tiles.push(TileFigures {
+      position: slot.position,
+      day_kind: slot.day_kind,
+      visits: own.reported.visits,
+      openings: own.reported.opened,
+      expected_openings: comparison.map(found => hundredths(found.expected(), scores.million)),
+    })
+  }
+
+  tiles.sort_by(tile => (tile.position[..], Int(tile.day_kind)))
+  visits = tiles.sum(tile => tile.visits)
+  has_baseline = compared.sum(tile => tile.own.visits) >= scores.min_visits
+  pull = if has_baseline { some(scores.pull_percent(compared)) } else { none }
+  reading = reading_figures(counted.readers, story.length())
+  (verdict, attention) = judge(visits, counted.readers.count, pull, reading?.hold_percent)
+  StoryFigures {
+    rank: none,
+    story_id: story.id,
+    title: story.title,
+    verdict,
+    attention,
+    pull_percent: pull,
+    visits,
+    openings: counted.readers.count,
+    reading,
+    tiles,
+  }
+}
+
+// A story's own visits are left out of its baseline, or one that never moved would always seem to
+// get just what its position usually does.
+fn compare(own: tally.SlotTally, everyone: Counts) -> Comparison? {
+  others = Counts {
+    visits: everyone.visits - own.baseline.visits,
+    opened: everyone.opened - own.baseline.opened,
+  }
+
+  if others.visits < scores.min_visits { return none }
+  Comparison { own: own.reported, others }
+}
+
+fn reading_figures(readers: Readers, length: Duration) -> ReadingFigures? {
+  if readers.count == 0 { return none }
+  completion = Percent(readers.finished * 100 / readers.count)
+  stay = Percent(readers.stay * 100 / (length * readers.count))
+  ReadingFigures {
+    mean_seconds: hundredths(readers.time.micros(), readers.count * scores.million),
+    mean_progress_percent: Percent(readers.progress / readers.count),
+    completion_percent: completion,
+    stay_percent: stay,
+    hold_percent: scores.hold_percent(completion, stay),
+  }
+}
+
+// Returns the verdict, and the attention if there's enough to go on.
+fn judge(visits: Int, readers: Int, pull: Int?, hold: Percent?) -> (Verdict, Int?) {
+  // A story is never ranked or singled out on a handful of visits or readers.
+  claim if result.1 is not none or result.0 is :overlooked | :loses_readers {
+    visits >= 30 and readers >= 10
+  }
+
+  if visits < scores.min_visits { return (:too_few_visits, none) }
+  pull_percent = pull else return (:no_baseline, none)
+  if readers < scores.min_readers { return (:too_few_readers, none) }
+  hold_percent = hold else panic("a story with readers has a hold")
+  (scores.verdict(pull_percent, hold_percent), scores.attention(pull_percent, hold_percent))
+}
+
+fn hundredths(numerator: Int, denominator: Int) -> Hundredths {
+  Hundredths.from_ratio(numerator, denominator, :half_even)
+    else panic("the denominator is positive")
+}

@@ -1,0 +1,74 @@
+import ./exposures { Exposure, Exposures, Reader }
+
+const known = Map.of([1, 2, 3], id => (id, Story { id, title: "story {id}", length_seconds: 60 }))
+const keen = Reader { time: 60s, percent: 100 }
+const bored = Reader { time: 6s, percent: 10 }
+
+fn Tally.show(
+  edit self,
+  story_id: Int,
+  position: Str,
+  opened: Int,
+  reader: Reader = keen,
+  visits: Int = 100,
+  day_kind: DayKind = :weekday,
+) {
+  for i in 0..visits {
+    exposure = Exposure { position, reader: if i < opened { some(reader) } else { none } }
+    seen = Exposures { by_story: Map.of_pairs([(story_id, exposure)]), off_display: 0 }
+    @add(seen, day_kind, true, known)
+  }
+}
+
+fn verdicts(tally: Tally) -> List<(Int, Int?, Verdict)> {
+  rank(tally, known).map(story => (story.story_id, story.rank, story.verdict))
+}
+
+test "stories that do as their positions usually do are tied, wherever they spent their time" {
+  var tally = Tally {}
+  tally.show(1, "center", 500, visits: 1000)
+  tally.show(1, "corner", 10)
+  tally.show(2, "center", 50)
+  tally.show(2, "corner", 100, visits: 1000)
+  expect rank(tally, known).map(story => (story.rank, story.pull_percent)) == [(1, 100), (1, 100)]
+}
+
+test "an overlooked story that holds readers outranks a popular one that loses them" {
+  var tally = Tally {}
+  tally.show(1, "center", 60, bored)
+  tally.show(2, "center", 20, keen)
+  expect verdicts(tally) == [(2, 1, :overlooked), (1, 2, :loses_readers)]
+  expect json.encode(rank(tally, known)[1])
+    == `{"rank":2,"story_id":1,"title":"story 1","verdict":"loses_readers","attention":15,`
+      + `"pull_percent":300,"visits":100,"openings":60,"reading":{"mean_seconds":6.00,`
+      + `"mean_progress_percent":10,"completion_percent":0,"stay_percent":10,"hold_percent":5},`
+      + `"tiles":[{"position":"center","day_kind":"weekday","visits":100,"openings":60,`
+      + `"expected_openings":20.00}]}`
+}
+
+test "a story isn't compared with itself, or with another kind of day" {
+  var tally = Tally {}
+  tally.show(1, "center", 60)
+  tally.show(2, "center", 60, day_kind: :weekend)
+  expect verdicts(tally) == [(1, none, :no_baseline), (2, none, :no_baseline)]
+}
+
+test "openings where there's no baseline don't add to a story's pull" {
+  var tally = Tally {}
+  tally.show(1, "corner", 10)
+  tally.show(2, "corner", 10)
+  tally.show(1, "center", 90)
+  expect rank(tally, known).map(story => (story.openings, story.pull_percent))
+    == [(100, 100), (10, 100)]
+}
+
+test "a story with too little to go on is listed last, with no rank" {
+  var tally = Tally {}
+  tally.show(1, "center", 20, visits: 29)
+  tally.show(2, "center", 9, visits: 30)
+  tally.show(3, "center", 10, visits: 30)
+  expect verdicts(tally)
+    == [(3, 1, :overlooked), (1, none, :too_few_visits), (2, none, :too_few_readers)]
+}
+
+expect rank(Tally {}, known) == []
