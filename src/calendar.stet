@@ -24,6 +24,10 @@ pub fn kind_of(day: Date, holidays: Set<Date>) -> DayKind {
   if holidays.has(day) { :holiday } else if day.weekday() >= 6 { :weekend } else { :weekday }
 }
 
+pub fn holidays(edit tx: Tx, employee: Employee) -> Set<Date> {
+  Set.of(tx.all<Date>("select day from {access.holidays(employee)}"))
+}
+
 data Holiday is Json, Row { day: Date }
 
 fn list_holidays(employee: Employee, paging: Paging) -> Page<Holiday> {

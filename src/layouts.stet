@@ -9,7 +9,7 @@ import server/row
 import server/verbs { Verbs }
 import ./access { Designer, Employee }
 import ./api { Name, Paging }
-import ./exposures { Tile }
+import ./exposures { Display, Tile }
 import ./stories
 import ./touch_tables
 
@@ -38,6 +38,32 @@ fn list_layouts(employee: Employee, edit tx: Tx, id: Int, paging: Paging) -> Pag
   })
 
   Page { items, next: page.next }
+}
+
+// Returns what the table displayed from `first` to `last`, in order of time. The final display has
+// no `until`, since any change to it came after `last`.
+pub fn displays_between(
+  edit tx: Tx,
+  employee: Employee,
+  table_id: Int,
+  first: Moment,
+  last: Moment,
+) -> List<Display> {
+  rows = access.layouts(employee).where("table_id = {table_id}")
+  found = tx.all<LayoutRow>("""
+    (select id, starts_at from {rows} where starts_at <= {first} order by starts_at desc limit 1)
+    union all
+    (select id, starts_at from {rows} where starts_at > {first} and starts_at <= {last})
+    order by starts_at
+    """)
+
+  var tiles = tiles_by_layout(edit tx, employee, found.map(layout => layout.id))
+  List.filled_by(found.size, i => Display {
+    table_id,
+    from: found[i].starts_at,
+    until: found.get(i + 1)?.starts_at,
+    tiles: tiles.swap_remove(found[i].id) else [],
+  })
 }
 
 // A layout with no tiles has no entry.

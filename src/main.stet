@@ -15,6 +15,7 @@ import ./database
 import ./galleries
 import ./history
 import ./layouts
+import ./report
 import ./stories
 import ./taps
 import ./touch_tables
@@ -31,6 +32,7 @@ fn add_routes(edit router: http.Router<Text>) {
   layouts.add_routes(edit router)
   calendar.add_routes(edit router)
   history.add_routes(edit router)
+  report.add_routes(edit router)
   router.health("/healthz", () => true)
 }
 

@@ -22,6 +22,10 @@ data NewStory is Json { title: Name, length_seconds: LengthSeconds }
 
 pub fn Story.length(self) -> Duration { Duration.from_seconds(@length_seconds) }
 
+pub fn all(edit tx: Tx) -> Map<Int, Story> {
+  Map.of(tx.all<Story>("select * from {access.stories()}"), story => (story.id, story))
+}
+
 // Returns those of these stories that exist, by id.
 pub fn find_all(edit tx: Tx, ids: [Int]) -> Map<Int, Story> {
   found = tx.all<Story>("select * from {access.stories()} where id = any({ids})")

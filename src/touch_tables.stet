@@ -27,6 +27,12 @@ pub fn find(edit tx: Tx, id: Int) -> TouchTable {
   error.found(tx.find<TouchTable>(access.touch_tables(), id))
 }
 
+pub fn in_gallery(edit tx: Tx, gallery_id: Int) -> List<TouchTable> {
+  tx.all<TouchTable>(
+    "select * from {access.touch_tables()} where gallery_id = {gallery_id} order by id"
+  )
+}
+
 fn list_tables(_: Employee, edit tx: Tx, id: Int, paging: Paging) -> Page<TouchTable> {
   gallery = galleries.find(edit tx, id)
   tx.page<TouchTable>(access.touch_tables().where("gallery_id = {gallery.id}"), "id", paging.page())

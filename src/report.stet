@@ -1,0 +1,131 @@
+// A gallery's attention report, for a run of days and optionally one kind of day.
+import error
+import json { Json }
+import time { Date }
+import server/db { Tx }
+import server/http
+import server/verbs { Verbs }
+import ./access { Employee }
+import ./calendar { Day, DayKind }
+import ./exposures { Exposures }
+import ./galleries { Gallery }
+import ./history
+import ./layouts
+import ./ranking { StoryFigures }
+import ./scores { Verdict }
+import ./stories { Story }
+import ./tally { Tally }
+import ./touch_tables
+import ./visits { Visit }
+
+pub fn add_routes(edit router: http.Router<Text>) {
+  // A report reads every tap of its days, which may be millions.
+  router.with(
+    http.Options { time_limit: 5m },
+    group => group.query("GET /galleries/:id/report", show_report),
+  )
+}
+
+const default_days = 30
+
+// A short report looks back this far to learn what positions usually get, since tiles seldom move.
+const baseline_days = 90
+
+data Wanted is http.Query { from: Day? = none, to: Day? = none, day_kind: DayKind? = none }
+data Scope { baseline_from: Date, from: Date, to: Date, day_kind: DayKind? }
+
+data Report {
+  gallery: Text,
+  from: Date,
+  to: Date,
+  day_kind: DayKind?,
+  baseline_from: Date,
+  visits: Int,
+  off_display_openings: Int,
+  overlooked: List<Text>,
+  loses_readers: List<Text>,
+  stories: List<StoryFigures>,
+}
+
+Report is Json { writes_null = true }
+
+fn show_report(employee: Employee, edit tx: Tx, id: Int, wanted: Wanted) -> Report {
+  gallery = galleries.find(edit tx, id)
+  scope = scope_of(wanted, gallery.zone().to_local(Clock.now()).date)
+  known = stories.all(edit tx)
+  counted = count_visits(edit tx, employee, gallery, scope, known)
+  ranked = ranking.rank(counted, known)
+  Report {
+    gallery: gallery.name,
+    from: scope.from,
+    to: scope.to,
+    day_kind: scope.day_kind,
+    baseline_from: scope.baseline_from,
+    visits: counted.visits,
+    off_display_openings: counted.off_display_openings,
+    overlooked: titles(ranked, :overlooked),
+    loses_readers: titles(ranked, :loses_readers),
+    stories: ranked,
+  }
+}
+
+fn scope_of(wanted: Wanted, today: Date) -> Scope {
+  to: Date = wanted.to else today
+  from: Date = wanted.from else first_of_days(default_days, to)
+  if from > to {
+    fail error.bad_request("`from` is after `to`.", code: "bad_dates")
+  }
+
+  Scope {
+    baseline_from: min(from, first_of_days(baseline_days, to)),
+    from,
+    to,
+    day_kind: wanted.day_kind,
+  }
+}
+
+fn first_of_days(count: Int, last: Date) -> Date {
+  last.plus_days(1 - count) else panic("a Day has years before it")
+}
+
+fn count_visits(
+  edit tx: Tx,
+  employee: Employee,
+  gallery: Gallery,
+  scope: Scope,
+  known: Map<Int, Story>,
+) -> Tally {
+  zone = gallery.zone()
+  holidays = calendar.holidays(edit tx, employee)
+  (first, last) = (scope.baseline_from, scope.to)
+
+  var counted = Tally {}
+  for touch_table in touch_tables.in_gallery(edit tx, gallery.id) {
+    history.each_batch(edit tx, employee, gallery, touch_table, first, last, (same, batch) => {
+      each_exposed(edit same, employee, batch, (visit, seen) => {
+        day = zone.to_local(visit.started_at()).date
+        day_kind = calendar.kind_of(day, holidays)
+        if scope.day_kind is none or scope.day_kind == day_kind {
+          counted.add(seen, day_kind, day >= scope.from, known)
+        }
+      })
+    })
+  }
+
+  counted
+}
+
+// Calls `f` with each of one seat's visits, and the stories that were on display during it.
+fn each_exposed(edit tx: Tx, employee: Employee, batch: [Visit], f: fn(Visit, Exposures)) {
+  // Layouts are loaded a week at a time, since a quiet seat's batch can span years, and a table may
+  // shuffle its tiles every few minutes.
+  for week in batch.chunks_by(visit => visit.started_at().round_down(24h * 7)) {
+    (first, last) = (week[0].started_at(), week[week.size - 1].ended_at())
+    displays = layouts.displays_between(edit tx, employee, week[0].seat().table_id, first, last)
+    for visit in week { f(visit, exposures.of(visit, displays)) }
+  }
+}
+
+fn titles(ranked: [StoryFigures], verdict: Verdict) -> List<Text> {
+  ranked.filter(story => story.verdict == verdict).map(story => copy story.title)
+}

@@ -1,0 +1,106 @@
+import keys
+import server/scenarios { Reply }
+import ./scenes {
+  TestTable, add_gallery, add_story, add_table, admin, open, progress, touch, with_server,
+}
+
+with scenarios
+with Keys, KeyChecks = scenes.test_keys()
+
+const day = 86_400
+
+// Uploads 40 visits on a day of February. The first `readers` of them open the story.
+fn TestTable.crowd(
+  self,
+  date: Int,
+  story_id: Int,
+  readers: Int,
+  seconds: Int = 60,
+  percent: Int = 100,
+) {
+  var sent = List<Text>()
+  for i in 0..40 {
+    (number, second) = (date * 1000 + i * 2, (date - 1) * day + i * 600)
+    if i < readers {
+      sent.extend([
+        open(number, second, story_id),
+        progress(number + 1, second + seconds, story_id, percent),
+      ])
+    } else {
+      sent.push(touch(number, second))
+    }
+  }
+
+  expect @upload(sent).status() == 200
+}
+
+// Whales has the center on Monday the 1st, and Kelp from Tuesday the 2nd.
+fn set_up() -> TestTable {
+  north = add_table(add_gallery("Oceans"), "North")
+  (whales, kelp) = (add_story("Whales"), add_story("Kelp"))
+  north.crowd(1, whales, 30, seconds: 6, percent: 10)
+  north.crowd(2, kelp, 10)
+  _ = north.show(0, [("center", whales)])
+  _ = north.show(day, [("center", kelp)])
+  north
+}
+
+fn report(query: Str = "", gallery_id: Int = 1) -> Reply {
+  admin().get("/galleries/{gallery_id}/report?{query}")
+}
+
+test "a report singles out stories, and judges each on the visits that could see it" {
+  with_server(() => {
+    _ = set_up()
+    found = report()
+    expect found.text_at("from") == "2027-01-31" and found.text_at("to") == "2027-03-01"
+    expect found.int_at("visits") == 80 and found.int_at("off_display_openings") == 0
+    expect found.json_at("overlooked") == `["Kelp"]`
+      and found.json_at("loses_readers") == `["Whales"]`
+    expect found.int_at("stories.0.visits") == 40 and found.int_at("stories.0.attention") == 33
+    expect found.int_at("stories.1.visits") == 40 and found.int_at("stories.1.pull_percent") == 300
+    expect report(gallery_id: add_gallery("Space")).json_at("stories") == "[]"
+  })
+}
+
+test "a short report takes its baseline from the last 90 days, and its figures from its own" {
+  with_server(() => {
+    _ = set_up()
+    found = report("from=2027-02-02&to=2027-02-02")
+    expect found.int_at("visits") == 40 and found.int_at("stories.size") == 1
+    expect found.int_at("stories.0.pull_percent") == 33
+    expect report("from=2027-02-02&to=2027-05-01").text_at("stories.0.verdict") == "overlooked"
+    expect report("from=2027-02-02&to=2027-05-02").text_at("stories.0.verdict") == "no_baseline"
+  })
+}
+
+test "a report can be for one kind of day" {
+  with_server(() => {
+    set_up().crowd(6, 2, 15)
+    _ = admin().put("/holidays/2027-02-01", "")
+    for (kind, openings) in [("holiday", 30), ("weekday", 10), ("weekend", 15)] {
+      found = report("day_kind={kind}")
+      expect found.int_at("visits") == 40 and found.int_at("stories.0.openings") == openings
+    }
+  })
+}
+
+test "a corrected layout changes the report, and openings of a missing tile are pointed out" {
+  with_server(() => {
+    _ = set_up().show(day, [])
+    found = report()
+    expect found.int_at("stories.size") == 1 and found.int_at("stories.0.visits") == 40
+    expect found.int_at("visits") == 80 and found.int_at("off_display_openings") == 10
+  })
+}
+
+test "a report needs a gallery, and days in order" {
+  with_server(() => {
+    expect report().status() == 404
+    _ = set_up()
+    expect report("from=2027-02-02&to=2027-02-01").text_at("code") == "bad_dates"
+    expect report("day_kind=rainy").status() == 400
+    expect report("from=1900-01-01&to=9998-12-31").int_at("visits") == 80
+    expect report("to=1900-01-01").int_at("visits") == 0
+  })
+}
