@@ -1,0 +1,82 @@
+#!/usr/bin/env python3
+"""Sends the built program its largest requests, and reports on a busy gallery's season.
+
+Set DAYS for a longer one. Each day has 8,000 taps.
+"""
+import os
+import sys
+import time
+from concurrent.futures import ThreadPoolExecutor
+from datetime import datetime, timedelta, timezone
+
+sys.dont_write_bytecode = True
+from service import add_table, call, running, show
+
+START = datetime(2024, 1, 1, tzinfo=timezone.utc)
+DAYS = int(os.environ.get("DAYS", 45))
+
+
+def visit(number, seat, at, story):
+    """Returns the four taps of a visit that reads a story to its end in 30 seconds."""
+    steps = [
+        {"action": "open", "story_id": story},
+        {"action": "progress", "story_id": story, "percent": 50},
+        {"action": "progress", "story_id": story, "percent": 100},
+        {"action": "close"},
+    ]
+    return [dict(step, number=number * 4 + i, seat=seat, at=(at + timedelta(seconds=10 * i)).isoformat())
+            for i, step in enumerate(steps)]
+
+
+def run_table(table, seats, tiles, days):
+    """The tiles move along by one each day, and each day's 500 visits fill one upload."""
+    table_id, token = table
+    for day in range(days):
+        midnight = START + timedelta(days=day)
+        show(table_id, midnight, {f"{position:0200}": (position + day) % tiles + 1 for position in range(tiles)})
+        taps = [tap for i in range(500)
+                for tap in visit(day * 500 + i, i % seats + 1, midnight + timedelta(seconds=170 * i), i % tiles + 1)]
+        assert call("POST", "/taps", {"taps": taps}, token) == {"added": 2000, "repeated": 0}
+    assert call("POST", "/taps", {"taps": taps}, token) == {"added": 0, "repeated": 2000}
+
+
+def add_gallery(name):
+    return call("POST", "/galleries", {"name": name, "time_zone": "UTC"})["id"]
+
+
+def report(gallery_id):
+    began = time.monotonic()
+    found = call("GET", f"/galleries/{gallery_id}/report?from=2024-01-01")
+    print(f"{found['gallery']}: {found['visits']} visits in {time.monotonic() - began:.1f} s")
+    return found
+
+
+with running():
+    for story in range(100):
+        call("POST", "/stories", {"title": f"{story:0200}", "length_seconds": 30})
+
+    busy = add_gallery("Busy")
+    tables = [add_table(busy, f"table {i}", 6) for i in range(4)]
+    with ThreadPoolExecutor(4) as pool:
+        list(pool.map(lambda table: run_table(table, seats=6, tiles=20, days=DAYS), tables))
+        reports = list(pool.map(report, [busy] * 4))
+    for found in reports:
+        assert found["visits"] == DAYS * 2000 and len(found["stories"]) == 20
+        assert all(story["rank"] == 1 and story["attention"] == 100 for story in found["stories"])
+
+    widest = add_gallery("Most seats and tiles")
+    table = add_table(widest, "table", 64)
+    run_table(table, seats=64, tiles=100, days=10)
+    assert len(report(widest)["stories"]) == 100
+    assert len(call("GET", f"/tables/{table[0]}/visits?day=2024-01-01")["visits"]) == 500
+
+    # A faulty sensor taps every second for more than a day, which is one very long visit.
+    stuck = add_gallery("Stuck sensor")
+    table_id, token = add_table(stuck, "table", 1)
+    show(table_id, START, {"center": 1})
+    for batch in range(50):
+        taps = [dict(number=i, seat=1, at=(START + timedelta(seconds=i)).isoformat(), action="open", story_id=1)
+                for i in range(batch * 2000, batch * 2000 + 2000)]
+        call("POST", "/taps", {"taps": taps}, token)
+    assert report(stuck)["stories"][0]["openings"] == 1
+    assert call("GET", f"/tables/{table_id}/visits?day=2024-01-01")["visits"][0]["taps"] == 100_000
