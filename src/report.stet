@@ -22,7 +22,7 @@ pub fn add_routes(edit router: http.Router<Text>) {
   // A report reads every tap of its days, which may be millions.
   router.with(
     http.Options { time_limit: 5m },
-    group => group.query("GET /galleries/:id/report", show_report),
+    group => group.read("GET /galleries/:id/report", show_report),
   )
 }
 
@@ -49,7 +49,13 @@ data Report {
 
 Report is Json { writes_null = true }
 
-fn show_report(employee: Employee, edit tx: Tx, id: Int, wanted: Wanted) -> Report {
+// Long snapshots get only some of the database's connections, so reports can't hold up uploads.
+fn show_report(employee: Employee, id: Int, wanted: Wanted) -> Report {
+  var no_output = ()
+  db.long_snapshot(edit no_output, (tx, _) => build(edit tx, employee, id, wanted))
+}
+
+fn build(edit tx: Tx, employee: Employee, id: Int, wanted: Wanted) -> Report {
   gallery = galleries.find(edit tx, id)
   scope = scope_of(wanted, gallery.zone().to_local(Clock.now()).date)
   known = stories.all(edit tx)

@@ -1,4 +1,5 @@
 import keys
+import tasks
 import server/scenarios { Reply }
 import ./scenes {
   TestTable, add_gallery, add_story, add_table, admin, open, progress, touch, with_server,
@@ -102,5 +103,20 @@ test "a report needs a gallery, and days in order" {
     expect report("day_kind=rainy").status() == 400
     expect report("from=1900-01-01&to=9998-12-31").int_at("visits") == 80
     expect report("to=1900-01-01").int_at("visits") == 0
+  })
+}
+
+test "a report that's made during an upload has all of its taps or none" {
+  with_server(() => {
+    north = set_up()
+    counts = tasks.map_index(8, i => {
+      if i == 4 {
+        expect north.upload([touch(1, 0, seat: 2), touch(2, 0, seat: 4)]).status() == 200
+      }
+
+      report().int_at("visits")
+    })
+
+    expect counts.all(count => count == 80 or count == 82) and counts[4] == 82
   })
 }
