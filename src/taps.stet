@@ -11,9 +11,7 @@ import ./stories
 import ./touch_tables
 import ./visits { Action, Percent, Seat, Tap }
 
-pub fn add_routes(edit router: http.Router<Text>) {
-  router.with(http.Options { max_body: 1 << 20 }, group => group.change("POST /taps", upload))
-}
+pub fn add_routes(edit router: http.Router<Text>) { router.change("POST /taps", upload) }
 
 // A table's clock may be this far ahead of the server's.
 const clock_slack = 1h

@@ -33,7 +33,7 @@ def run_table(table, seats, tiles, days):
     table_id, token = table
     for day in range(days):
         midnight = START + timedelta(days=day)
-        show(table_id, midnight, {f"{position:0200}": (position + day) % tiles + 1 for position in range(tiles)})
+        show(table_id, midnight, {f"{position:🐋>200}": (position + day) % tiles + 1 for position in range(tiles)})
         taps = [tap for i in range(500)
                 for tap in visit(day * 500 + i, i % seats + 1, midnight + timedelta(seconds=170 * i), i % tiles + 1)]
         assert call("POST", "/taps", {"taps": taps}, token) == {"added": 2000, "repeated": 0}
