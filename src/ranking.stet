@@ -9,13 +9,15 @@ import ./visits { Percent }
 pub type Hundredths = Decimal(2)
 
 // `expected_openings` is none if other stories have had too few visits in the position.
-pub data TileFigures is Json {
+pub data TileFigures {
   position: Text,
   day_kind: DayKind,
   visits: Int,
   openings: Int,
   expected_openings: Hundredths?,
 }
+
+pub TileFigures is Json { writes_null = true }
 
 pub data ReadingFigures is Json {
   mean_seconds: Hundredths,

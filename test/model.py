@@ -143,9 +143,8 @@ def story_figures(story, own, baseline):
         if usual is not None:
             compared += opened
             expected += usual
-        tiles.append(dict(position=position, day_kind=KINDS[kind], visits=len(opened), openings=sum(opened)))
-        if usual is not None:
-            tiles[-1]["expected_openings"] = float(round(usual, 2))
+        tiles.append(dict(position=position, day_kind=KINDS[kind], visits=len(opened), openings=sum(opened),
+                          expected_openings=None if usual is None else float(round(usual, 2))))
 
     readers = [row for row in own if row["opened"]]
     reading = reading_figures(readers, LENGTHS[story])
