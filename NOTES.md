@@ -21,3 +21,22 @@ The spec leaves these open. Each has the answer that the service uses until the 
 4. A story is judged only on visits during which its tile was on display.
 5. A story gets no credit for a prominent position, and no blame for a poor one.
 6. A table can add only its own taps, and can read nothing.
+
+## Other rules
+- An upload is saved whole or not at all. A refusal names the tap: one with an unknown seat or story,
+  the wrong fields for its action, or a time more than an hour ahead of the server's.
+- A tap whose number its table has used for a different tap gets 409, so a table mustn't reset its counter.
+- Taps at the same moment are taken in the order of their numbers.
+- Progress in a story that the visit didn't open, such as one left open by the last visitor, isn't a reading.
+- A visit that opens a story several times is one reader, with the total time and the furthest point.
+- A tile that moves during a visit counts once: where it was first opened, or else where it first was.
+- A reading that began while its tile was on display isn't cut short when the tile goes.
+- A layout has each position and each story at most once. One with no tiles is a blank screen.
+- Positions are compared by their exact names, so tables with different screens need different names.
+- When a pull is worked out, less than one expected opening counts as one.
+- A holiday applies to every gallery, and counts as a holiday even at a weekend.
+- Changing a layout, a holiday, a story's length or a gallery's settings changes reports on past days too.
+- A visit that's still going on is reported as far as it has been uploaded.
+- A table's gallery and seats are fixed, so one that moves is registered anew. Taps are never deleted.
+- Names of galleries and accounts, titles of stories, and names of a gallery's tables are unique (409).
+- A day has to be in the years 1900 to 9998.
