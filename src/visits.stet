@@ -15,10 +15,19 @@ pub type Visit { pub readonly taps: List<Tap> }
   claim every i in 0..@taps.size, j in i..@taps.size { @taps[i].at <= @taps[j].at }
 
 pub fn Visit.seat(self) -> Seat { @taps[0].seat }
-pub fn Visit.started_at(self) -> Moment { @taps[0].at }
+
+pub fn Visit.started_at(self) -> Moment {
+  claim @taps.any(tap => tap.at == result) and @taps.all(tap => tap.at >= result)
+
+  @taps[0].at
+}
 
 // A visit ends at its last tap, and not when the idle gap has passed.
-pub fn Visit.ended_at(self) -> Moment { @taps[@taps.size - 1].at }
+pub fn Visit.ended_at(self) -> Moment {
+  claim @taps.any(tap => tap.at == result) and @taps.all(tap => tap.at <= result)
+
+  @taps[@taps.size - 1].at
+}
 
 spec fn follows(before: Tap, after: Tap, idle_gap: Duration) -> Bool {
   before.seat == after.seat and before.at <= after.at and after.at - before.at < idle_gap
