@@ -85,6 +85,16 @@ fn Display.is_shown_between(self, table_id: Int, first: Moment, last: Moment) ->
 }
 
 fn tiles_seen(visit: Visit, displays: [Display]) -> Map<Int, Exposure> {
+  claim every story_id, exposure in result {
+    was_on_display(visit, displays, story_id, exposure.position)
+  }
+
+  claim every display in displays {
+    if could_see(visit, display) {
+      every tile in display.tiles { result.has(tile.story_id) }
+    }
+  }
+
   var seen = Map<Int, Exposure>()
   for display in displays {
     if not display.is_shown_between(visit.seat().table_id, visit.started_at(), visit.ended_at()) {
