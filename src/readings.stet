@@ -24,20 +24,8 @@ pub fn of(visit: Visit) -> List<Reading> {
 
   var readings = List<Reading>(), is_reading = false
   for done, tap in visit.taps {
-    invariant if is_reading { readings.size > 0 }
-    invariant readings.size == visit.taps[..done].count(each => each.action is :open(_))
-    invariant every reading in readings {
-      any each in visit.taps {
-        each.action == :open(reading.story_id) and each.at == reading.from
-      }
-    }
-
     invariant every reading in readings {
       done > 0 and visit.started_at() <= reading.from <= reading.to <= visit.taps[done - 1].at
-    }
-
-    invariant every i in 0..readings.size, j in i + 1..readings.size {
-      readings[i].to <= readings[j].from
     }
 
     invariant if readings.last() is some(latest) {

@@ -36,8 +36,7 @@ pub fn pull_percent(tiles: [Comparison]) -> Int {
   }
 
   var opened = 0, expected = 0
-  for done, tile in tiles {
-    invariant opened == tiles[..done].sum(each => each.own.opened) and opened >= 0
+  for tile in tiles {
     invariant if tiles.all(each => did_as_usual(each)) { expected == opened * million }
 
     opened += tile.own.opened

@@ -58,12 +58,7 @@ pub fn add_taps(edit visits: List<Visit>, taps: [Tap], idle_gap: Duration) {
   claim all_taps(visits) == all_taps(old visits) + taps
   claim if is_split_at_gaps(old visits, idle_gap) { is_split_at_gaps(visits, idle_gap) }
 
-  for done, tap in taps {
-    invariant all_taps(visits) == all_taps(old visits) + taps[..done]
-    invariant if is_split_at_gaps(old visits, idle_gap) { is_split_at_gaps(visits, idle_gap) }
-
-    add_tap(edit visits, tap, idle_gap)
-  }
+  for tap in taps { add_tap(edit visits, tap, idle_gap) }
 }
 
 fn add_tap(edit visits: List<Visit>, tap: Tap, idle_gap: Duration) {
