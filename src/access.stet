@@ -6,6 +6,7 @@ import json { Json }
 import keys
 import sql { Row }
 import server/auth
+import server/db { Tx }
 import server/http { SignedIn, Staff }
 import server/tables
 import server/verbs
@@ -119,7 +120,15 @@ Taps is tables.Shared { name = "tap" }
 
 pub fn taps(_: Employee) -> sql.Rows<Taps> { Taps.rows().read_only() }
 
-pub fn own_taps(uploader: Uploader) -> sql.Writable<Taps, sql.Everyone> {
+pub fn own_taps(uploader: Uploader) -> sql.Rows<Taps> { writable_taps(uploader).read_only() }
+
+// Adds the taps whose numbers are new, and returns how many those were.
+pub fn add_own_taps<R: Row>(edit tx: Tx, uploader: Uploader, taps: [R]) -> Int {
+  tx.insert_all_new_and_count(writable_taps(uploader), "table_id, number", taps)
+}
+
+// This stays private, so that no handler can change or delete a tap.
+fn writable_taps(uploader: Uploader) -> sql.Writable<Taps, sql.Everyone> {
   Taps.rows().restrict_to("table_id = {uploader.table_id}")
 }
 

@@ -1,5 +1,6 @@
 // The tables. Every statement in the program is checked against them.
 import server/db
+import server/db_rules
 
 pub type Migrations {}
 
@@ -84,5 +85,9 @@ pub Migrations is db.Schema {
         """,
     ),
     db.step("create_holiday", "create table holiday (day date primary key)"),
+
+    // Visits are rebuilt from taps, so one that changed or went would change past reports.
+    db_rules.on_update("tap_never_changes", "tap", "false").ignorable(),
+    db_rules.on_delete("tap_is_never_deleted", "tap", "false").ignorable(),
   ]
 }

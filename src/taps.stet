@@ -49,13 +49,28 @@ data TapOfTable is Row { table_id: Int, tap: TapRecord }
 
 // Saves all of the taps or none. A tap that's sent again is counted once.
 fn upload(uploader: Uploader, edit tx: Tx, sent: Upload) -> Receipt {
+  // Visits are rebuilt seat by seat, so a tap in a seat that its table lacks would be in none.
+  claim before access.add_own_taps<TapOfTable>(_, _, saved) {
+    any touch_tables.find(_, id) returned found {
+      id == uploader.table_id
+        and every row in saved { row.table_id == id and 1 <= row.tap.seat <= found.seats }
+    }
+  }
+
+  // No tap is dropped or altered on its way to the database.
+  claim before access.add_own_taps<TapOfTable>(_, _, saved) {
+    is_permutation(saved.map(row => row.tap), sent.taps)
+  }
+
+  claim if succeeds { access.add_own_taps<TapOfTable> returned _ }
+
   check_taps(edit tx, uploader, sent.taps)
 
   // Two uploads that add their rows in the same order can't deadlock.
   rows = sent.taps
     .sorted_by(tap => tap.number)
     .map(tap => TapOfTable { table_id: uploader.table_id, tap })
-  added = tx.insert_all_new_and_count(access.own_taps(uploader), "table_id, number", rows)
+  added = access.add_own_taps(edit tx, uploader, rows)
   if added < rows.size { check_repeats(edit tx, uploader, sent.taps) }
   Receipt { added, repeated: rows.size - added }
 }

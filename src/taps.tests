@@ -1,5 +1,6 @@
 import keys
 import tasks
+import server/db
 import server/scenarios
 import server/test_db
 import ./scenes { TestTable, add_gallery, add_story, add_table, admin, open, touch, with_server }
@@ -91,5 +92,25 @@ test "an upload is saved whole or not at all, whatever fails, and is safe to ret
     expect saved == 2 or (saved == 0 and first.end is not :status(200))
     expect scenarios.becomes_true(1m, () => north.upload(batch).end is :status(200))
     expect saved_taps() == 2
+  })
+}
+
+test "the database itself refuses to change or delete a tap" {
+  with_server(() => {
+    _ = north().upload([touch(1, 0)])
+    with db.Pool = db.new_pool(), db.Db = test_db.of_scene() {
+      db.transaction(tx => tx.execute("update touch_table set name = 'Renamed'"))
+      expect db.transaction(tx => tx.execute("update tap set seat = 2")) fails error.Error {
+        status: 500,
+        ..,
+      }
+
+      expect db.transaction(tx => tx.execute("delete from tap")) fails error.Error {
+        status: 500,
+        ..,
+      }
+    }
+
+    expect test_db.rows("select seat from tap") == [["1"]]
   })
 }
