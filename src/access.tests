@@ -1,42 +1,61 @@
-import server/scenarios { anonymous }
-import ./scenes { add_gallery, add_person, add_table, with_server }
+import server/scenarios { anonymous, served_routes }
+import server/two_worlds
+import ./scenes { add_gallery, add_person, add_table, touch, with_server }
 
 with scenarios
 with Keys, KeyChecks = scenes.test_keys()
 
 const everyone: [Str] = ["curator", "designer", "admin"]
 
-// Every route, and who may call it. No row has the id 9, so no request changes anything.
+// Every route that takes a token, and who may call it.
 const routes: [(Str, Str, [Str])] = [
   ("GET", "/accounts", ["admin"]),
   ("POST", "/accounts", ["admin"]),
-  ("POST", "/accounts/9/token", ["admin"]),
-  ("DELETE", "/accounts/9", ["admin"]),
+  ("POST", "/accounts/:id/token", ["admin"]),
+  ("DELETE", "/accounts/:id", ["admin"]),
   ("GET", "/galleries", everyone),
   ("POST", "/galleries", ["admin"]),
-  ("PUT", "/galleries/9", ["admin"]),
-  ("GET", "/galleries/1/tables", everyone),
-  ("POST", "/galleries/9/tables", ["admin"]),
-  ("POST", "/tables/9/token", ["admin"]),
+  ("PUT", "/galleries/:id", ["admin"]),
+  ("GET", "/galleries/:id/tables", everyone),
+  ("POST", "/galleries/:id/tables", ["admin"]),
+  ("POST", "/tables/:id/token", ["admin"]),
   ("GET", "/stories", everyone),
   ("POST", "/stories", ["designer", "admin"]),
-  ("PUT", "/stories/9", ["designer", "admin"]),
-  ("GET", "/tables/1/layouts", everyone),
-  ("PUT", "/tables/9/layouts/2027-02-01T00:00:00Z", ["designer", "admin"]),
-  ("DELETE", "/tables/9/layouts/2027-02-01T00:00:00Z", ["designer", "admin"]),
+  ("PUT", "/stories/:id", ["designer", "admin"]),
+  ("GET", "/tables/:id/layouts", everyone),
+  ("PUT", "/tables/:id/layouts/:starts_at", ["designer", "admin"]),
+  ("DELETE", "/tables/:id/layouts/:starts_at", ["designer", "admin"]),
   ("GET", "/holidays", everyone),
-  ("PUT", "/holidays/no-day", ["curator", "admin"]),
-  ("DELETE", "/holidays/2027-02-01", ["curator", "admin"]),
+  ("PUT", "/holidays/:day", ["curator", "admin"]),
+  ("DELETE", "/holidays/:day", ["curator", "admin"]),
   ("POST", "/taps", ["table"]),
-  ("GET", "/tables/1/visits?day=2027-02-01", everyone),
-  ("GET", "/galleries/1/report", everyone),
+  ("GET", "/tables/:id/visits", everyone),
+  ("GET", "/galleries/:id/report", everyone),
 ]
+
+// A read names the gallery or the table that exists. A write names the id 9, which no row has.
+fn path_for(method: Str, pattern: Str) -> Text {
+  pattern
+    .replace(":id", if method == "GET" { "1" } else { "9" })
+    .replace(":starts_at", "2027-02-01T00:00:00Z")
+    .replace(":day", "2027-02-01")
+    .replace("/visits", "/visits?day=2027-02-01")
+}
+
+test "the list of routes has every one that the server serves" {
+  with_server(() => {
+    listed = routes.map(((method, pattern, _)) => "{method} {pattern}") + ["GET /healthz"]
+    expect served_routes().map(((method, pattern)) => "{method} {pattern}").sorted()
+      == listed.sorted()
+  })
+}
 
 test "each route lets in just the callers that it's for" {
   with_server(() => {
     var callers = everyone.map(role => (role, add_person(role, role)))
     callers.push(("table", add_table(add_gallery("Oceans"), "North").client))
-    for (method, path, allowed) in routes {
+    for (method, pattern, allowed) in routes {
+      path = path_for(method, pattern)
       expect anonymous().call(method, path, "").status() == 401
       for (role, client) in callers {
         status = client.call(method, path, "").status()
@@ -46,11 +65,43 @@ test "each route lets in just the callers that it's for" {
   })
 }
 
+// This doesn't go by the list above, so a wrong line there can't let a table in.
+test "a table is refused by every route but the upload" {
+  with_server(() => {
+    north = add_table(add_gallery("Oceans"), "North")
+    answered = served_routes().filter(((method, pattern)) => {
+      north.client.call(method, path_for(method, pattern), "").status() != 403
+    })
+
+    expect answered.map(((method, pattern)) => "{method} {pattern}")
+      == ["POST /taps", "GET /healthz"]
+  })
+}
+
+test "a table can't tell what another has uploaded, even by using the same numbers" {
+  set_time_limit(120s)
+  two_worlds.run(with_server, worlds => {
+    gallery = add_gallery("Oceans")
+    (north, south) = (add_table(gallery, "North"), add_table(gallery, "South"))
+    _ = worlds.secretly(owner: north.client, outsiders: [south.client], () => north.upload([
+      touch(1, 0),
+      touch(2, 5),
+      touch(3, 9),
+    ]))
+
+    // North's own repeat shows that the worlds differ.
+    _ = north.upload([touch(1, 0)])
+    _ = south.upload([touch(1, 0), touch(2, 6), touch(2, 6)])
+    _ = south.upload([touch(3, 8), touch(3, 9)])
+    _ = south.upload([touch(3, 9), touch(3, 8)])
+  })
+}
+
 test "a table's taps are saved as its own, and it can't name another" {
   with_server(() => {
     gallery = add_gallery("Oceans")
     (north, south) = (add_table(gallery, "North"), add_table(gallery, "South"))
-    tap = scenes.touch(1, 0)
+    tap = touch(1, 0)
     expect south.upload([tap.replace(`"seat"`, `"table_id":1,"seat"`)]).status() == 400
     expect south.upload([tap]).status() == 200
     for (id, count) in [(north.id, 0), (south.id, 1)] {

@@ -21,6 +21,8 @@ import ./taps
 import ./touch_tables
 
 fn add_routes(edit router: http.Router<Text>) {
+  router.require_sign_in()
+
   // Names and taps' numbers are unique, so a write that's sent twice can't add anything twice.
   router.ignore_idempotency_keys()
 
