@@ -44,6 +44,77 @@ pub spec fn was_on_display(
   }
 }
 
+// Each display is over before the next begins.
+pub spec fn is_in_order(displays: [Display]) -> Bool {
+  every i in 0..displays.size, j in i + 1..displays.size {
+    displays[i].until is some(until) and until <= displays[j].from
+  }
+}
+
+spec fn was_shown_at(display: Display, visit: Visit, at: Moment) -> Bool {
+  display.table_id == visit.taps[0].seat.table_id
+    and display.from <= at
+    and if display.until is some(until) { at < until }
+}
+
+// The story's tile was in this position at the moment when it was opened.
+spec fn was_opened_in(visit: Visit, displays: [Display], reading: Reading, position: Str) -> Bool {
+  any display in displays {
+    was_shown_at(display, visit, reading.from) and any tile in display.tiles {
+      tile.story_id == reading.story_id and tile.position == position
+    }
+  }
+}
+
+// The story's tile was on display at the moment when it was opened.
+spec fn counts(visit: Visit, displays: [Display], reading: Reading) -> Bool {
+  any display in displays {
+    was_shown_at(display, visit, reading.from)
+      and any tile in display.tiles { tile.story_id == reading.story_id }
+  }
+}
+
+spec fn readings_that_count(
+  visit: Visit,
+  displays: [Display],
+  all: [Reading],
+  story_id: Int,
+) -> [Reading] {
+  all.filter(reading => reading.story_id == story_id and counts(visit, displays, reading))
+}
+
+// There's a reader if there's a reading, and they have the total time and the furthest point.
+spec fn sums_up(reader: Reader?, own: [Reading]) -> Bool {
+  found = reader else return own.is_empty()
+  found.time.micros() == readings.total_micros(own)
+    and (every reading in own { reading.percent <= found.percent })
+    and any reading in own { reading.percent == found.percent }
+}
+
+// The story had this position in the first display that had it during the visit.
+spec fn was_first_in(visit: Visit, displays: [Display], story_id: Int, position: Str) -> Bool {
+  displays.first_where(
+    display => could_see(visit, display) and display.tiles.any(tile => tile.story_id == story_id)
+  ) is some(first)
+    and any tile in first.tiles { tile.story_id == story_id and tile.position == position }
+}
+
+spec fn describes(
+  exposure: Exposure,
+  visit: Visit,
+  displays: [Display],
+  all: [Reading],
+  story_id: Int,
+) -> Bool {
+  own = readings_that_count(visit, displays, all, story_id)
+  sums_up(exposure.reader, own)
+    and if own.first() is some(first) {
+      was_opened_in(visit, displays, first, exposure.position)
+    } else {
+      was_first_in(visit, displays, story_id, exposure.position)
+    }
+}
+
 // `displays` are in order of time.
 pub fn of(visit: Visit, displays: [Display]) -> Exposures {
   // A story is judged only on visits during which its tile was on display, and on all of those.
@@ -57,8 +128,24 @@ pub fn of(visit: Visit, displays: [Display]) -> Exposures {
     }
   }
 
+  // A story's reader is made of just those readings that began while its tile was on display.
+  claim if is_in_order(displays) {
+    every story_id, exposure in result.by_story {
+      describes(exposure, visit, displays, readings.of(visit), story_id)
+    }
+  }
+
+  // Every other opening is pointed out.
+  claim if is_in_order(displays) {
+    result.off_display == readings.of(visit).count(reading => not counts(visit, displays, reading))
+  }
+
+  // The stories together are never credited with more time than the visit took.
+  claim credited_micros(result.by_story) <= visit.ended_at().micros() - visit.started_at().micros()
+
+  all = readings.of(visit)
   var by_story = tiles_seen(visit, displays), off_display = 0
-  for reading in readings.of(visit) {
+  for done, reading in all {
     invariant every story_id, exposure in by_story {
       was_on_display(visit, displays, story_id, exposure.position)
     }
@@ -69,15 +156,61 @@ pub fn of(visit: Visit, displays: [Display]) -> Exposures {
       }
     }
 
+    invariant if is_in_order(displays) {
+      every story_id, exposure in by_story {
+        describes(exposure, visit, displays, all[..done], story_id)
+      }
+    }
+
+    invariant if is_in_order(displays) {
+      off_display == all[..done].count(each => not counts(visit, displays, each))
+    }
+
+    invariant credited_micros(by_story) <= readings.total_micros(all[..done])
+    invariant every _, exposure in by_story {
+      0 <= micros_of(exposure) <= readings.total_micros(all[..done])
+    }
+
+    prove readings.total_micros(all[..done + 1]) <= readings.total_micros(all)
+    proof one_more_reading(visit, displays, all, done)
     if opened_tile(visit, displays, reading) is some(tile) {
       edit exposure = by_story.get(tile.story_id) else panic("an opened tile was seen")
+      spec earlier = readings_that_count(visit, displays, all[..done], tile.story_id)
+      prove readings.total_micros(earlier + [reading])
+        == readings.total_micros(earlier) + reading.to.micros() - reading.from.micros()
+      spec before = micros_of(exposure)
       exposure.add(reading, tile.position)
+      prove micros_of(exposure) == before + reading.to.micros() - reading.from.micros()
+      prove if is_in_order(displays) { sums_up(exposure.reader, earlier + [reading]) }
+      prove if is_in_order(displays) {
+        describes(exposure, visit, displays, all[..done + 1], tile.story_id)
+      }
     } else {
       off_display += 1
     }
   }
 
   Exposures { by_story, off_display }
+}
+
+proof fn one_more_reading(visit: Visit, displays: [Display], all: [Reading], done: Int) {
+  require 0 <= done < all.size
+  claim every id: Int {
+    readings_that_count(visit, displays, all[..done + 1], id)
+      == if id == all[done].story_id and counts(visit, displays, all[done]) {
+        readings_that_count(visit, displays, all[..done], id) + [all[done]]
+      } else {
+        readings_that_count(visit, displays, all[..done], id)
+      }
+  }
+}
+
+spec fn micros_of(exposure: Exposure) -> Int {
+  if exposure.reader is some(reader) { reader.time.micros() } else { 0 }
+}
+
+spec fn credited_micros(by_story: Map<Int, Exposure>) -> Int {
+  by_story.values().sum(exposure => micros_of(exposure))
 }
 
 fn Display.is_shown_between(self, table_id: Int, first: Moment, last: Moment) -> Bool {
@@ -95,6 +228,10 @@ fn tiles_seen(visit: Visit, displays: [Display]) -> Map<Int, Exposure> {
     }
   }
 
+  claim every story_id, exposure in result {
+    exposure.reader is none and was_first_in(visit, displays, story_id, exposure.position)
+  }
+
   var seen = Map<Int, Exposure>()
   for display in displays {
     if not display.is_shown_between(visit.seat().table_id, visit.started_at(), visit.ended_at()) {
@@ -110,6 +247,12 @@ fn tiles_seen(visit: Visit, displays: [Display]) -> Map<Int, Exposure> {
 }
 
 fn opened_tile(visit: Visit, displays: [Display], reading: Reading) -> read Tile? {
+  claim if result is some(tile) {
+    tile.story_id == reading.story_id and was_opened_in(visit, displays, reading, tile.position)
+  }
+
+  claim if is_in_order(displays) { (result is not none) == counts(visit, displays, reading) }
+
   display = try displays.first_where(
     each => each.is_shown_between(visit.seat().table_id, reading.from, reading.from)
   )
