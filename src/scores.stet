@@ -21,23 +21,48 @@ pub fn Comparison.expected(self) -> Int {
   (@own.visits * million).mul_div(@others.opened, @others.visits, :floor) else never
 }
 
-spec fn did_as_usual(tile: Comparison) -> Bool {
-  tile.own.opened * tile.others.visits == tile.others.opened * tile.own.visits
+// This is positive if the tile was opened at a higher rate than the others, and negative if lower.
+spec fn lead(tile: Comparison) -> Int {
+  tile.own.opened * tile.others.visits - tile.others.opened * tile.own.visits
+}
+
+spec fn did_as_usual(tile: Comparison) -> Bool { lead(tile) == 0 }
+
+pub spec fn expected_millionths(visits: Int, others_opened: Int, others_visits: Int) -> Int {
+  if others_visits > 0 { visits * 1_000_000 * others_opened / others_visits } else { 0 }
+}
+
+pub spec fn pull_of(opened: Int, expected_millionths: Int) -> Int {
+  100 * opened * 1_000_000 / max(expected_millionths, 1_000_000)
 }
 
 // A story's openings, as a percentage of what its positions usually get. Less than one expected
 // opening counts as one, so a position that nobody opens doesn't make the result infinite.
 pub fn pull_percent(tiles: [Comparison]) -> Int {
   claim result >= 0
+  claim result == pull_of(
+    tiles.sum(tile => tile.own.opened),
+    tiles.sum(tile => expected_millionths(tile.own.visits, tile.others.opened, tile.others.visits)),
+  )
 
   // A story gets no credit for a prominent position, and no blame for a poor one.
   claim if tiles.all(tile => did_as_usual(tile)) and tiles.sum(tile => tile.own.opened) > 0 {
     result == 100
   }
 
+  // However few openings it had, it isn't marked down if it did at least as well as the others.
+  claim if tiles.all(tile => lead(tile) >= 0) and tiles.sum(tile => tile.own.opened) > 0 {
+    result >= 100
+  }
+
+  // However many it had, it isn't marked up if it did no better than them.
+  claim if tiles.all(tile => lead(tile) <= 0) { result <= 100 }
+
   var opened = 0, expected = 0
   for tile in tiles {
     invariant if tiles.all(each => did_as_usual(each)) { expected == opened * million }
+    invariant if tiles.all(each => lead(each) >= 0) { expected <= opened * million }
+    invariant if tiles.all(each => lead(each) <= 0) { expected >= opened * million }
 
     opened += tile.own.opened
     expected += tile.expected()
