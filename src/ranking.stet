@@ -3,7 +3,7 @@ import json { Json }
 import ./calendar { DayKind }
 import ./scores { Comparison, Counts, Verdict }
 import ./stories { Story }
-import ./tally { Readers, Slot, StoryTally, Tally }
+import ./tally { Readers, Slot, SlotTally, StoryTally, Tally, in_slot, total_in }
 import ./visits { Percent }
 
 pub type Hundredths = Decimal(2)
@@ -45,19 +45,88 @@ pub StoryFigures is Json { writes_null = true }
 // Lists the stories that were on display during a reported visit. Those that can be judged come
 // first, from the most attention to the least. A tie shares its rank.
 pub fn rank(tally: Tally, stories: Map<Int, Story>) -> List<StoryFigures> {
+  claim is_ranked(result)
+
   baselines = tally.baselines()
   var ranked = tally.by_story.map((id, counted) => {
     figures_of(stories.get(id) else panic("a tile's story exists"), counted, baselines)
   })
 
   ranked.retain(story => story.visits > 0)
+  put_in_order(edit ranked)
+  ranked
+}
+
+// More attention comes first, then the stories that have none. Ties go by the stories' ids.
+spec fn may_precede(a: StoryFigures, b: StoryFigures) -> Bool {
+  if a.attention == b.attention { return a.story_id <= b.story_id }
+  beats(a, b)
+}
+
+spec fn beats(a: StoryFigures, b: StoryFigures) -> Bool {
+  a.attention is some(ours) and if b.attention is some(theirs) { ours > theirs }
+}
+
+// A story's rank is one more than the number that beat it. One with no attention has no rank.
+spec fn is_ranked(stories: [StoryFigures]) -> Bool {
+  (every i in 0..stories.size, j in i + 1..stories.size { may_precede(stories[i], stories[j]) })
+    and every story in stories {
+      if story.attention is none {
+        story.rank is none
+      } else {
+        story.rank is some(rank) and rank == 1 + stories.count(other => beats(other, story))
+      }
+    }
+}
+
+spec fn unranked(story: StoryFigures) -> StoryFigures { StoryFigures { ..story, rank: none } }
+
+fn put_in_order(edit ranked: List<StoryFigures>) {
+  proved require every story in ranked { story.rank is none }
+  claim is_ranked(ranked)
+  claim is_permutation(ranked.map(story => unranked(story)), old ranked)
+
   ranked.sort_by(story => (story.attention is none, -(story.attention else 0), story.story_id))
+  spec sorted = ranked
+  prove every i in 0..sorted.size, j in i + 1..sorted.size { may_precede(sorted[i], sorted[j]) }
+  proof judged_come_first(sorted)
   for i in 0..ranked.count(story => story.attention is not none) {
+    invariant ranked.size == sorted.size
+    invariant every k in 0..ranked.size { unranked(ranked[k]) == sorted[k] }
+    invariant every k in i..ranked.size { ranked[k].rank is none }
+    invariant every k in 0..i {
+      ranked[k].rank is some(rank) and rank == 1 + sorted.count(other => beats(other, sorted[k]))
+    }
+
     is_tied = i > 0 and ranked[i].attention == ranked[i - 1].attention
+    prove if is_tied {
+      sorted.count(other => beats(other, sorted[i]))
+        == sorted.count(other => beats(other, sorted[i - 1]))
+    }
+
+    prove if not is_tied { sorted.count(other => beats(other, sorted[i])) == i } by {
+      prove every k in 0..sorted.size { beats(sorted[k], sorted[i]) == (k < i) }
+      prove sorted[..i].count(other => beats(other, sorted[i])) == i
+      prove sorted[i..].count(other => beats(other, sorted[i])) == 0
+    }
+
     ranked[i].rank = if is_tied { ranked[i - 1].rank } else { i + 1 }
   }
 
-  ranked
+  prove ranked.map(story => unranked(story)) == sorted
+  prove every k in 0..ranked.size {
+    ranked.count(other => beats(other, ranked[k])) == sorted.count(other => beats(other, sorted[k]))
+  }
+}
+
+proof fn judged_come_first(stories: [StoryFigures]) {
+  require every i in 0..stories.size, j in i + 1..stories.size {
+    may_precede(stories[i], stories[j])
+  }
+
+  claim every i in 0..stories.size {
+    (stories[i].attention is not none) == (i < stories.count(story => story.attention is not none))
+  }
 }
 
 fn figures_of(story: Story, counted: StoryTally, baselines: Map<Slot, Counts>) -> StoryFigures {
@@ -98,7 +167,7 @@ fn figures_of(story: Story, counted: StoryTally, baselines: Map<Slot, Counts>) -
 
 // A story's own visits are left out of its baseline, or one that never moved would always seem to
 // get just what its position usually does.
-fn compare(own: tally.SlotTally, everyone: Counts) -> Comparison? {
+fn compare(own: SlotTally, everyone: Counts) -> Comparison? {
   others = Counts {
     visits: everyone.visits - own.baseline.visits,
     opened: everyone.opened - own.baseline.opened,
