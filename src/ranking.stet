@@ -3,7 +3,7 @@ import json { Json }
 import ./calendar { DayKind }
 import ./scores { Comparison, Counts, Verdict }
 import ./stories { Story }
-import ./tally { Readers, Slot, SlotTally, StoryTally, Tally, in_slot, total_in }
+import ./tally { Readers, Slot, SlotTally, StoryTally, Tally, are_baselines, in_slot, total_in }
 import ./visits { Percent }
 
 pub type Hundredths = Decimal(2)
@@ -46,15 +46,56 @@ pub StoryFigures is Json { writes_null = true }
 // first, from the most attention to the least. A tie shares its rank.
 pub fn rank(tally: Tally, stories: Map<Int, Story>) -> List<StoryFigures> {
   claim is_ranked(result)
+  claim every story in result {
+    is_measured(story, tally) and is_judged(story) and story.visits > 0
+  }
+
+  // No story that was on display is left out, and none is listed twice.
+  claim if every id, story in stories { story.id == id } {
+    is_permutation(result.map(story => story.story_id), displayed_ids(tally))
+  }
 
   baselines = tally.baselines()
-  var ranked = tally.by_story.map((id, counted) => {
-    figures_of(stories.get(id) else panic("a tile's story exists"), counted, baselines)
+  var ranked = tally.by_story.map((id, _) => {
+    figures_of(stories.get(id) else panic("a tile's story exists"), tally, baselines)
   })
 
+  spec all = ranked
+  spec entries = tally.by_story.entry_list()
   ranked.retain(story => story.visits > 0)
+  prove if every id, story in stories { story.id == id } {
+    ranked.map(story => story.story_id) == displayed_ids(tally)
+  } by {
+    prove all.size == entries.size
+    prove every i in 0..all.size {
+      all[i].story_id == entries[i].key and all[i].visits == reported_visits(entries[i].value)
+    }
+
+    same_ids(all, entries)
+  }
+
+  spec listed = ranked
   put_in_order(edit ranked)
+  prove ranked.map(story => story.story_id)
+    == ranked.map(story => unranked(story)).map(story => story.story_id)
+  prove is_permutation(ranked.map(story => story.story_id), listed.map(story => story.story_id))
   ranked
+}
+
+spec fn displayed_ids(tally: Tally) -> [Int] {
+  tally.by_story.entry_list().filter(each => reported_visits(each.value) > 0).map(each => each.key)
+}
+
+proof fn same_ids(all: [StoryFigures], entries: [MapEntry<Int, StoryTally>]) {
+  require all.size == entries.size
+  require every i in 0..all.size {
+    all[i].story_id == entries[i].key and all[i].visits == reported_visits(entries[i].value)
+  }
+
+  claim all.filter(story => story.visits > 0).map(story => story.story_id)
+    == entries.filter(each => reported_visits(each.value) > 0).map(each => each.key)
+
+  if all.size > 0 { same_ids(all[..all.size - 1], entries[..all.size - 1]) }
 }
 
 // More attention comes first, then the stories that have none. Ties go by the stories' ids.
@@ -129,9 +170,112 @@ proof fn judged_come_first(stories: [StoryFigures]) {
   }
 }
 
-fn figures_of(story: Story, counted: StoryTally, baselines: Map<Slot, Counts>) -> StoryFigures {
+// What every story but this one got in a slot, over the baseline's days.
+spec fn others_visits(tally: Tally, id: Int, slot: Slot) -> Int {
+  tally.by_story.entry_list()
+    .sum(each => if each.key == id { 0 } else { in_slot(each.value, slot).baseline.visits })
+}
+
+spec fn others_opened(tally: Tally, id: Int, slot: Slot) -> Int {
+  tally.by_story.entry_list()
+    .sum(each => if each.key == id { 0 } else { in_slot(each.value, slot).baseline.opened })
+}
+
+spec fn reported_visits(counted: StoryTally) -> Int {
+  counted.slots.entry_list().sum(slot => slot.value.reported.visits)
+}
+
+// A story is compared only with other stories, in the slots where they had 30 visits.
+spec fn is_pull(pull: Int?, tally: Tally, id: Int, counted: StoryTally) -> Bool {
+  slots = counted.slots.entry_list().filter(slot => others_visits(tally, id, slot.key) >= 30)
+  if slots.sum(slot => slot.value.reported.visits) < 30 { return pull is none }
+  expected = slots.sum(
+    slot => scores.expected_millionths(
+      slot.value.reported.visits,
+      others_opened(tally, id, slot.key),
+      others_visits(tally, id, slot.key),
+    )
+  )
+  pull is some(found)
+    and found == scores.pull_of(slots.sum(slot => slot.value.reported.opened), expected)
+}
+
+spec fn is_measured(story: StoryFigures, tally: Tally) -> Bool {
+  tally.by_story.get(story.story_id) is some(counted)
+    and story.visits == reported_visits(counted)
+    and story.openings == counted.readers.count
+    and is_pull(story.pull_percent, tally, story.story_id, counted)
+}
+
+// The verdict and the attention follow from the story's other figures, as README.md says.
+spec fn is_judged(story: StoryFigures) -> Bool {
+  if story.visits < 30 {
+    return story.verdict is :too_few_visits and story.attention is none
+  }
+
+  pull = story.pull_percent else return story.verdict is :no_baseline and story.attention is none
+  if story.openings < 10 {
+    return story.verdict is :too_few_readers and story.attention is none
+  }
+
+  reading = story.reading else return false
+  hold = (reading.completion_percent + reading.stay_percent) / 2
+  reading.hold_percent == hold
+    and story.attention is some(attention)
+    and attention == pull * hold / 100
+    and match story.verdict {
+      :overlooked => pull <= 80 and hold >= 60
+      :loses_readers => pull >= 120 and hold <= 40
+      :unremarkable => (pull > 80 or hold < 60) and (pull < 120 or hold > 40)
+      else => false
+    }
+}
+
+proof fn others_are_the_rest(tally: Tally, id: Int, slot: Slot, baselines: Map<Slot, Counts>) {
+  require are_baselines(baselines, tally)
+  claim if tally.by_story.get(id) is some(counted) {
+    (everyone, own) = (total_in(baselines, slot), in_slot(counted, slot).baseline)
+    others_visits(tally, id, slot) == everyone.visits - own.visits
+      and others_opened(tally, id, slot) == everyone.opened - own.opened
+  }
+}
+
+fn figures_of(story: Story, tally: Tally, baselines: Map<Slot, Counts>) -> StoryFigures {
+  proved require are_baselines(baselines, tally)
+  claim result.story_id == story.id and result.rank is none
+  claim is_measured(result, tally)
+  claim is_judged(result)
+
+  counted = tally.by_story.get(story.id) else panic("the story was counted")
   var tiles = List<TileFigures>(), compared = List<Comparison>()
+  spec var done = 0
+  spec all = counted.slots.entry_list()
   for slot, own in counted.slots {
+    invariant 0 <= done <= all.size and _rest.entry_list() == all[done..]
+    invariant tiles.sum(tile => tile.visits) == all[..done].sum(each => each.value.reported.visits)
+    invariant compared.sum(tile => tile.own.visits)
+      == all[..done]
+        .filter(each => others_visits(tally, story.id, each.key) >= 30)
+        .sum(each => each.value.reported.visits)
+    invariant compared.sum(tile => tile.own.opened)
+      == all[..done]
+        .filter(each => others_visits(tally, story.id, each.key) >= 30)
+        .sum(each => each.value.reported.opened)
+    invariant compared.sum(
+      tile => scores.expected_millionths(tile.own.visits, tile.others.opened, tile.others.visits)
+    )
+      == all[..done]
+        .filter(each => others_visits(tally, story.id, each.key) >= 30)
+        .sum(
+          each => scores.expected_millionths(
+            each.value.reported.visits,
+            others_opened(tally, story.id, each.key),
+            others_visits(tally, story.id, each.key),
+          )
+        )
+
+    spec done += 1
+    proof others_are_the_rest(tally, story.id, slot, baselines)
     if own.reported.visits == 0 { continue }
     everyone = baselines.get(slot) else panic("each slot has a baseline")
     comparison = compare(own, everyone)

@@ -155,13 +155,17 @@ fn Readers.add(edit self, reader: Reader, length: Duration) {
   @stay += min(reader.time, length)
 }
 
+pub spec fn are_baselines(totals: Map<Slot, Counts>, tally: Tally) -> Bool {
+  every slot: Slot {
+    (total, all) = (total_in(totals, slot), tally.by_story.values())
+    total.visits == all.sum(story => in_slot(story, slot).baseline.visits)
+      and total.opened == all.sum(story => in_slot(story, slot).baseline.opened)
+  }
+}
+
 // What all of the stories together got in each position.
 pub fn Tally.baselines(self) -> Map<Slot, Counts> {
-  claim every slot: Slot {
-    total = total_in(result, slot)
-    total.visits == @by_story.values().sum(story => in_slot(story, slot).baseline.visits)
-      and total.opened == @by_story.values().sum(story => in_slot(story, slot).baseline.opened)
-  }
+  claim are_baselines(result, self)
 
   var totals = Map<Slot, Counts>()
   for _, story in @by_story { add_baselines(edit totals, story) }
