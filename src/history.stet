@@ -9,6 +9,7 @@ import ./access { Employee }
 import ./calendar { Day }
 import ./galleries { Gallery }
 import ./readings
+import ./scans { Scan }
 import ./taps
 import ./touch_tables { TouchTable }
 import ./visits { Seat, Visit }
@@ -34,32 +35,14 @@ pub fn each_batch(
   idle_gap = Duration.from_seconds(gallery.idle_seconds)
 
   for number in 1..=touch_table.seats {
-    // The taps just before `from` show whether the first ones after it carry on an earlier visit.
-    var cursor = taps.Cursor.new(Seat { table_id: touch_table.id, number }, from - idle_gap)
-    var pending = List<Visit>(), is_done = false
-    while not is_done {
-      // A visit that began in time is followed to its end, however late that is.
-      horizon = if pending.last() is some(visit) {
-        max(until, visit.ended_at() + follow_ahead)
-      } else {
-        until
-      }
-
-      page = cursor.next_page(edit tx, employee, horizon)
-      visits.add_taps(edit pending, page, idle_gap)
-      is_done = page.is_empty() or pending[pending.size - 1].started_at() >= until
-
-      // The last visit may go on in the next page.
-      var unfinished = pending.split_off(if is_done { pending.size } else { pending.size - 1 })
-      pending.retain(visit => from <= visit.started_at() < until)
-      if not pending.is_empty() { f(edit tx, pending) }
-      pending = unfinished
+    var scan = Scan.new(from, until, idle_gap)
+    var cursor = taps.Cursor.new(Seat { table_id: touch_table.id, number }, scan.start())
+    while not scan.is_done {
+      batch = scan.add_page(cursor.next_page(edit tx, employee, scan.horizon()))
+      if not batch.is_empty() { f(edit tx, batch) }
     }
   }
 }
-
-// How far past a visit's latest tap to look for more. No idle gap is longer.
-const follow_ahead = Duration.from_seconds(galleries.max_idle_seconds)
 
 data OnDay is http.Query { day: Day }
 data ReadingView is Json { story_id: Int, seconds: time.Seconds, percent: Int }

@@ -29,7 +29,7 @@ pub fn Visit.ended_at(self) -> Moment {
   @taps[@taps.size - 1].at
 }
 
-spec fn follows(before: Tap, after: Tap, idle_gap: Duration) -> Bool {
+pub spec fn follows(before: Tap, after: Tap, idle_gap: Duration) -> Bool {
   before.seat == after.seat and before.at <= after.at and after.at - before.at < idle_gap
 }
 
@@ -47,6 +47,22 @@ pub spec fn is_split_at_gaps(visits: [Visit], idle_gap: Duration) -> Bool {
 
 pub spec fn all_taps(visits: [Visit]) -> [Tap] { visits.flat_map(visit => visit.taps) }
 
+pub spec fn taps_of_each(visits: [Visit]) -> [[Tap]] { visits.map(visit => visit.taps[..]) }
+
+// The taps of each visit, once these taps have been added to `earlier`.
+pub spec fn split(earlier: [[Tap]], taps: [Tap], idle_gap: Duration) -> [[Tap]] {
+  tap = taps.last() else return earlier
+  with_tap(split(earlier, taps[..taps.size - 1], idle_gap), tap, idle_gap)
+}
+
+pub spec fn with_tap(runs: [[Tap]], tap: Tap, idle_gap: Duration) -> [[Tap]] {
+  if runs.last() is some(run) and run.last() is some(latest) and follows(latest, tap, idle_gap) {
+    runs[..runs.size - 1] + [run + [tap]]
+  } else {
+    runs + [[tap]]
+  }
+}
+
 fn Visit.goes_on_with(self, tap: Tap, idle_gap: Duration) -> Bool {
   tap.seat == @seat() and @ended_at() <= tap.at and tap.at - @ended_at() < idle_gap
 }
@@ -57,6 +73,7 @@ pub fn add_taps(edit visits: List<Visit>, taps: [Tap], idle_gap: Duration) {
   // Every tap belongs to exactly one visit.
   claim all_taps(visits) == all_taps(old visits) + taps
   claim if is_split_at_gaps(old visits, idle_gap) { is_split_at_gaps(visits, idle_gap) }
+  claim taps_of_each(visits) == split(taps_of_each(old visits), taps, idle_gap)
 
   for tap in taps { add_tap(edit visits, tap, idle_gap) }
 }
@@ -64,6 +81,7 @@ pub fn add_taps(edit visits: List<Visit>, taps: [Tap], idle_gap: Duration) {
 fn add_tap(edit visits: List<Visit>, tap: Tap, idle_gap: Duration) {
   claim all_taps(visits) == all_taps(old visits) + [tap]
   claim if is_split_at_gaps(old visits, idle_gap) { is_split_at_gaps(visits, idle_gap) }
+  claim taps_of_each(visits) == with_tap(taps_of_each(old visits), tap, idle_gap)
 
   if visits.last() is some(latest) and latest.goes_on_with(tap, idle_gap) {
     visits[visits.size - 1].taps.push(tap)
