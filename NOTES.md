@@ -39,4 +39,5 @@ The spec leaves these open. Each has the answer that the service uses until the 
 - A visit that's still going on is reported as far as it has been uploaded.
 - A table's gallery and seats are fixed, so one that moves is registered anew. Taps are never deleted.
 - Names of galleries and accounts, titles of stories, and names of a gallery's tables are unique (409).
+- If a gallery's clocks go back over midnight, the new day begins at the first of its two midnights.
 - A day has to be in the years 1900 to 9998.

@@ -2,6 +2,7 @@
 import json { Json }
 import sql { Row }
 import time { Date }
+import zone { Zone }
 import server/db { Page, Tx }
 import server/http
 import server/verbs { Verbs }
@@ -16,6 +17,13 @@ pub fn add_routes(edit router: http.Router<Text>) {
 
 // Postgres has no year 0, and a report looks at the days on each side of its own.
 pub type Day = Date where 1900 <= it.year <= 9998, "must be in the years 1900 to 9998"
+
+// A day lasts from its first midnight to the next day's, even if the clocks then go back over that.
+pub fn day_of(at: Moment, zone: Zone) -> Date {
+  date = zone.to_local(at).date
+  next = date.plus_days(1) else panic("a Day has a next day")
+  if at < zone.start_of_day(next) { date } else { next }
+}
 
 pub type DayKind = weekday | weekend | holiday
 pub DayKind is Json

@@ -57,7 +57,7 @@ fn show_report(employee: Employee, id: Int, wanted: Wanted) -> Report {
 
 fn build(edit tx: Tx, employee: Employee, id: Int, wanted: Wanted) -> Report {
   gallery = galleries.find(edit tx, id)
-  scope = scope_of(wanted, gallery.zone().to_local(Clock.now()).date)
+  scope = scope_of(wanted, calendar.day_of(Clock.now(), gallery.zone()))
   known = stories.all(edit tx)
   counted = count_visits(edit tx, employee, gallery, scope, known)
   ranked = ranking.rank(counted, known)
@@ -109,7 +109,7 @@ fn count_visits(
   for touch_table in touch_tables.in_gallery(edit tx, gallery.id) {
     history.each_batch(edit tx, employee, gallery, touch_table, first, last, (same, batch) => {
       each_exposed(edit same, employee, batch, (visit, seen) => {
-        day = zone.to_local(visit.started_at()).date
+        day = calendar.day_of(visit.started_at(), zone)
         day_kind = calendar.kind_of(day, holidays)
         if scope.day_kind is none or scope.day_kind == day_kind {
           counted.add(seen, day_kind, day >= scope.from, known)

@@ -120,3 +120,17 @@ test "a report that's made during an upload has all of its taps or none" {
     expect counts.all(count => count == 80 or count == 82) and counts[4] == 82
   })
 }
+
+test "a visit is in one day's report, even if the clocks went back over midnight" {
+  with_server(() => {
+    // At 00:01 on 7 November 2010, the clocks there went back to 23:01. This is the second 23:30.
+    north = add_table(add_gallery("Oceans", "America/St_Johns"), "North")
+    expect north.upload([`{"number":1,"seat":1,"at":"2010-11-07T03:00:00Z","action":"touch"}`])
+        .status()
+      == 200
+    for (date, count) in [("2010-11-06", 0), ("2010-11-07", 1)] {
+      expect admin().get("/tables/1/visits?day={date}").int_at("visits.size") == count
+      expect report("from={date}&to={date}").int_at("visits") == count
+    }
+  })
+}
