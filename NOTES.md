@@ -33,7 +33,8 @@ The spec leaves these open. Each has the answer that the service uses until the 
 - A reading that began while its tile was on display isn't cut short when the tile goes.
 - A layout has each position and each story at most once. One with no tiles is a blank screen.
 - Positions are compared by their exact names, so tables with different screens need different names.
-- When a pull is worked out, less than one expected opening counts as one.
+- A tile's expected openings are rounded down to a millionth. When a pull is worked out, less than one
+  expected opening counts as one.
 - A holiday applies to every gallery, and counts as a holiday even at a weekend.
 - Changing a layout, a holiday, a story's length or a gallery's settings changes reports on past days too.
 - A visit that's still going on is reported as far as it has been uploaded.

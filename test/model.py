@@ -1,13 +1,17 @@
 #!/usr/bin/env python3
 """Compares the built program's visits and reports with a slow, plain model of README.md's rules.
 
-The taps are random and untidy: they cross midnights, a clock change and changes of layout, and
-several clients upload them at once, out of order and more than once.
+The taps are random and untidy: they cross midnights, clock changes and changes of layout, and
+several clients upload them at once, out of order and more than once. Times are in microseconds.
+
+Set SEEDS to try others, as in SEEDS="7 8 9".
 """
+import os
 import random
 import sys
 from collections import Counter, defaultdict
 from concurrent.futures import ThreadPoolExecutor
+from dataclasses import dataclass
 from datetime import date, datetime, timedelta, timezone
 from fractions import Fraction
 from math import floor
@@ -15,38 +19,89 @@ from math import floor
 sys.dont_write_bytecode = True
 from service import add_table, call, running, show
 
-START = datetime(2025, 3, 27, tzinfo=timezone.utc)
-CLOCKS_CHANGE = 3 * 86400 + 3600  # Paris went from UTC+1 to UTC+2.
-SECONDS = 6 * 86400
-IDLE = 60
-HOLIDAY = date(2025, 3, 28)
+SEEDS = os.environ.get("SEEDS", "1 2 3").split()
+SECOND = 1_000_000
+HOUR = 3600 * SECOND
+DAY = 24 * HOUR
+EPOCH = datetime(1970, 1, 1, tzinfo=timezone.utc)
+HOLIDAYS = [date(2025, 3, 28), date(2010, 11, 7), date(2010, 9, 6), date(2018, 11, 2)]
 LENGTHS = {1: 10, 2: 30, 3: 60, 4: 120, 5: 20, 6: 45}
 APPEAL = [8, 1, 8, 3, 2, 0.05]
 KINDS = ["weekday", "weekend", "holiday"]
 
 
-def moment(second):
-    return START + timedelta(seconds=second)
+def micros(text):
+    return (datetime.fromisoformat(text.replace("Z", "+00:00")) - EPOCH) // timedelta(microseconds=1)
 
 
-def day_of(visit):
-    second = visit[0]["second"]
-    return (moment(second) + timedelta(hours=2 if second >= CLOCKS_CHANGE else 1)).date()
+def moment(at):
+    return EPOCH + timedelta(microseconds=at)
+
+
+@dataclass
+class Gallery:
+    zone: str
+    clocks_change: str
+    hours_ahead: tuple  # of UTC, before and after the change
+    start: str
+    days: int
+    idle_seconds: int
+    pauses: list  # between taps, besides those at the edge of the idle gap
+    seats: list  # of each table
+    has_bursts: bool = False
+
+    def day_of(self, at):
+        def date_at(at):
+            return (moment(at) + timedelta(hours=self.hours_ahead[at >= change])).date()
+
+        # A day that has begun goes on, even if the clocks go back over midnight.
+        change = micros(self.clocks_change)
+        return max(date_at(at), date_at(min(at, change - 1)))
+
+
+GALLERIES = [
+    # A busy week, with enough visits for every verdict.
+    Gallery("Europe/Paris", "2025-03-30T01:00Z", (1, 2), "2025-03-27T00:00Z", 6, 60,
+            [n * SECOND for n in (0, 1, 5, 10, 20, 30, 40, 900)], [2, 1]),
+    # The longest idle gap, over more days than a baseline has. The clocks go back over midnight.
+    Gallery("America/St_Johns", "2010-11-07T02:31Z", (-2.5, -3.5), "2010-07-20T00:00Z", 120, 3600,
+            [0, 1, 7_654_321, HOUR // 3, HOUR // 2, 9 * HOUR], [3, 1]),
+    # The shortest, with several pages of taps around each midnight. The clocks skip one of those.
+    Gallery("America/Sao_Paulo", "2018-11-04T03:00Z", (-3, -2), "2018-11-02T12:00Z", 3, 1,
+            [0, 0, 1, 999, 333_333, HOUR // 2], [2], has_bursts=True),
+]
 
 
 def kind_of(day):
-    return "holiday" if day == HOLIDAY else "weekend" if day.weekday() >= 5 else "weekday"
+    return "holiday" if day in HOLIDAYS else "weekend" if day.weekday() >= 5 else "weekday"
 
 
-def random_taps(rng, seats):
+def random_times(rng, gallery, seat):
+    """Returns one seat's times, in order. Some are at the very edges of a day."""
+    start, idle = micros(gallery.start), gallery.idle_seconds * SECOND
+    end = start + gallery.days * DAY
+    times = [start]
+    while times[-1] < end:
+        times.append(times[-1] + rng.choice(gallery.pauses + [idle - 1, idle - 1, idle]))
+    for midnight in range(start, end, HOUR // 2):
+        if gallery.day_of(midnight - 1) == gallery.day_of(midnight):
+            continue
+        times += [midnight + offset for offset in rng.sample([-idle, 1 - idle, -1, 0, 1], 2)]
+        if gallery.has_bursts and seat == 1:
+            # Many share a moment, so a page of 2,000 ends among those.
+            times += [midnight + rng.randrange(-30, 30) * idle // 2 for _ in range(4500)]
+    return sorted(times)
+
+
+def random_taps(rng, gallery, seats):
     taps = []
     for seat in range(1, seats + 1):
-        second, story = 0, 1
-        while second < SECONDS:
+        story = 1
+        for at in random_times(rng, gallery, seat):
             action = rng.choice(["open", "open", "progress", "progress", "progress", "touch", "close"])
             if taps and taps[-1]["action"] == "open" and story == 5:
                 action = "progress"  # This story is seldom opened, but its readers finish it.
-            tap = {"number": len(taps), "seat": seat, "second": second, "action": action}
+            tap = {"seat": seat, "at": at, "action": action}
             if action == "open" or rng.random() < 0.05:
                 story = rng.choices(list(LENGTHS), APPEAL)[0]
             if action in ("open", "progress"):
@@ -54,23 +109,28 @@ def random_taps(rng, seats):
             if action == "progress":
                 tap["percent"] = rng.choice([100] if story in (2, 5) else [0, 30, 99, 100])
             taps.append(tap)
-            second += rng.choice([0, 1, 5, 10, 20, 30, 40, IDLE - 1, IDLE - 1, IDLE, 900])
-    return taps
+
+    # Numbers only have to differ, so they don't follow the times.
+    return [dict(tap, number=number) for tap, number in zip(taps, rng.sample(range(-99, len(taps)), len(taps)))]
 
 
-def random_layouts(rng):
+def random_layouts(rng, gallery, taps):
+    """Half of them start within a microsecond of a tap."""
+    start = micros(gallery.start)
+    starts = rng.sample(range(start + HOUR, start + gallery.days * DAY), 75)
+    starts += [tap["at"] + rng.choice([-1, 0, 1]) for tap in rng.sample(taps, 75)]
     layouts = {}
-    for second in rng.sample(range(3600, SECONDS), 150):
+    for at in starts:
         positions = rng.sample(["center", "left", "right", "corner"], rng.choice([0, 3, 4, 4, 4]))
-        layouts[second] = dict(zip(positions, rng.sample(list(LENGTHS), len(positions))))
+        layouts[at] = dict(zip(positions, rng.sample(list(LENGTHS), len(positions))))
     return layouts
 
 
-def visits_of(taps):
+def visits_of(taps, idle):
     visits = []
-    for tap in sorted(taps, key=lambda tap: (tap["seat"], tap["second"], tap["number"])):
+    for tap in sorted(taps, key=lambda tap: (tap["seat"], tap["at"], tap["number"])):
         before = visits[-1][-1] if visits else None
-        if before and before["seat"] == tap["seat"] and tap["second"] - before["second"] < IDLE:
+        if before and before["seat"] == tap["seat"] and tap["at"] - before["at"] < idle:
             visits[-1].append(tap)
         else:
             visits.append([tap])
@@ -82,37 +142,37 @@ def readings_of(visit):
     for i, opening in enumerate(visit):
         if opening["action"] != "open":
             continue
-        story, end, percent = opening["story_id"], opening["second"], 0
+        story, end, percent = opening["story_id"], opening["at"], 0
         for tap in visit[i + 1:]:
-            end = tap["second"]
+            end = tap["at"]
             if tap["action"] in ("open", "close") or tap.get("story_id", story) != story:
                 break
             percent = max(percent, tap.get("percent", 0))
-        yield story, opening["second"], end - opening["second"], percent
+        yield story, opening["at"], end - opening["at"], percent
 
 
-def positions_at(layouts, second):
-    begun = [start for start in layouts if start <= second]
+def positions_at(layouts, at):
+    begun = [start for start in layouts if start <= at]
     return {story: position for position, story in layouts[max(begun)].items()} if begun else {}
 
 
-def facts_of(visit, layouts):
+def facts_of(gallery, visit, layouts):
     """Returns the visit's day, its openings off display, and a row for each story on display."""
-    first, last = visit[0]["second"], visit[-1]["second"]
+    first, last = visit[0]["at"], visit[-1]["at"]
     rows, off_display = {}, 0
-    for second in [first] + sorted(start for start in layouts if first < start <= last):
-        for story, position in positions_at(layouts, second).items():
-            rows.setdefault(story, dict(story=story, position=position, opened=False, seconds=0, percent=0))
-    for story, second, seconds, percent in readings_of(visit):
-        position = positions_at(layouts, second).get(story)
+    for at in [first] + sorted(start for start in layouts if first < start <= last):
+        for story, position in positions_at(layouts, at).items():
+            rows.setdefault(story, dict(story=story, position=position, opened=False, time=0, percent=0))
+    for story, at, time, percent in readings_of(visit):
+        position = positions_at(layouts, at).get(story)
         if position is None:
             off_display += 1
             continue
         row = rows[story]
         if not row["opened"]:
             row.update(opened=True, position=position)
-        row.update(seconds=row["seconds"] + seconds, percent=max(row["percent"], percent))
-    day = day_of(visit)
+        row.update(time=row["time"] + time, percent=max(row["percent"], percent))
+    day = gallery.day_of(first)
     return day, off_display, [dict(row, day=day, kind=kind_of(day)) for row in rows.values()]
 
 
@@ -121,9 +181,9 @@ def reading_figures(readers, length):
         return None
     count = len(readers)
     completion = 100 * sum(row["percent"] == 100 for row in readers) // count
-    stay = 100 * sum(min(row["seconds"], length) for row in readers) // (length * count)
+    stay = 100 * sum(min(row["time"], length * SECOND) for row in readers) // (length * SECOND * count)
     return dict(
-        mean_seconds=float(round(Fraction(sum(row["seconds"] for row in readers), count), 2)),
+        mean_seconds=float(round(Fraction(sum(row["time"] for row in readers), count * SECOND), 2)),
         mean_progress_percent=sum(row["percent"] for row in readers) // count,
         completion_percent=completion,
         stay_percent=stay,
@@ -139,7 +199,7 @@ def story_figures(story, own, baseline):
     for (position, kind), opened in sorted(by_slot.items()):
         others = [row["opened"] for row in baseline
                   if row["story"] != story and (row["position"], row["kind"]) == (position, KINDS[kind])]
-        usual = Fraction(len(opened) * sum(others), len(others)) if len(others) >= 30 else None
+        usual = Fraction(10**6 * len(opened) * sum(others) // len(others), 10**6) if len(others) >= 30 else None
         if usual is not None:
             compared += opened
             expected += usual
@@ -165,9 +225,10 @@ def story_figures(story, own, baseline):
                 pull_percent=pull, visits=len(own), openings=len(readers), reading=reading, tiles=tiles)
 
 
-def check_report(facts, first, last, kind):
-    """Returns the verdicts. Every tap is within the baseline's 90 days."""
-    facts = [fact for fact in facts if fact[0] <= last and kind in ("", kind_of(fact[0]))]
+def check_report(gallery_id, facts, first, last, kind):
+    """Returns the verdicts."""
+    baseline_from = min(first, last - timedelta(days=89))
+    facts = [fact for fact in facts if baseline_from <= fact[0] <= last and kind in ("", kind_of(fact[0]))]
     baseline = [row for _, _, rows in facts for row in rows]
     stories = [story_figures(story, own, baseline) for story in LENGTHS
                if (own := [row for row in baseline if row["story"] == story and row["day"] >= first])]
@@ -177,8 +238,9 @@ def check_report(facts, first, last, kind):
         story["rank"] = None if score is None else 1 + sum(other > score for other in scores)
     stories.sort(key=lambda story: (story["rank"] or 999, story["story_id"]))
 
-    report = call("GET", f"/galleries/1/report?from={first}&to={last}&day_kind={kind}")
+    report = call("GET", f"/galleries/{gallery_id}/report?from={first}&to={last}&day_kind={kind}")
     assert report["stories"] == stories, (first, last, kind, report["stories"], stories)
+    assert report["baseline_from"] == str(baseline_from)
     assert report["visits"] == sum(day >= first for day, _, _ in facts)
     assert report["off_display_openings"] == sum(count for day, count, _ in facts if day >= first)
     for verdict in ("overlooked", "loses_readers"):
@@ -187,25 +249,21 @@ def check_report(facts, first, last, kind):
 
 
 def check_visits(table_id, visits, day):
+    """Returns how many taps the day's visits have."""
     expected = [
-        (visit[0]["second"], visit[0]["seat"], visit[-1]["second"], len(visit),
-         [dict(story_id=story, seconds=seconds, percent=percent)
-          for story, _, seconds, percent in readings_of(visit)])
-        for visit in visits if day_of(visit) == day
+        (visit[0]["at"], visit[0]["seat"], visit[-1]["at"], len(visit),
+         [dict(story_id=story, seconds=time / SECOND, percent=percent)
+          for story, _, time, percent in readings_of(visit)])
+        for visit in visits
     ]
-
-    def second(text):
-        return (datetime.fromisoformat(text.replace("Z", "+00:00")) - START).total_seconds()
-
-    found = [(second(visit["started_at"]), visit["seat"], second(visit["ended_at"]), visit["taps"], visit["readings"])
+    found = [(micros(visit["started_at"]), visit["seat"], micros(visit["ended_at"]), visit["taps"], visit["readings"])
              for visit in call("GET", f"/tables/{table_id}/visits?day={day}")["visits"]]
-    assert found == sorted(expected), (table_id, day)
+    assert found == sorted(expected), (table_id, day, [pair for pair in zip(found, sorted(expected)) if pair[0] != pair[1]][:1])
     return sum(visit[3] for visit in found)
 
 
 def upload(rng, token, taps):
-    sent = [{key: value for key, value in dict(tap, at=moment(tap["second"]).isoformat()).items() if key != "second"}
-            for tap in taps + rng.sample(taps, 500)]
+    sent = [dict(tap, at=moment(tap["at"]).isoformat()) for tap in taps + rng.sample(taps, 500)]
     rng.shuffle(sent)
     batches = [sent[i:i + 700] for i in range(0, len(sent), 700)]
     with ThreadPoolExecutor(3) as pool:
@@ -213,28 +271,42 @@ def upload(rng, token, taps):
     assert sum(receipt["added"] for receipt in receipts) == len(taps)
 
 
+def check_gallery(seed, gallery):
+    """Fills a new gallery, beside those that are there already. Returns the verdicts in its reports."""
+    name = f"{gallery.zone} with seed {seed}"
+    print(name)
+    rng = random.Random(name)
+    settings = {"name": name, "time_zone": gallery.zone, "idle_seconds": gallery.idle_seconds}
+    gallery_id = call("POST", "/galleries", settings)["id"]
+    days = [moment(micros(gallery.start)).date() + timedelta(days=n) for n in range(-1, gallery.days + 2)]
+
+    facts = []
+    for number, seats in enumerate(gallery.seats):
+        table_id, token = add_table(gallery_id, f"table {number}", seats)
+        taps = random_taps(rng, gallery, seats)
+        layouts = random_layouts(rng, gallery, taps)
+        upload(rng, token, taps)
+        for at, tiles in layouts.items():
+            show(table_id, moment(at), tiles)
+        by_day = defaultdict(list)
+        for visit in visits_of(taps, gallery.idle_seconds * SECOND):
+            by_day[gallery.day_of(visit[0]["at"])].append(visit)
+            facts.append(facts_of(gallery, visit, layouts))
+        assert sum(check_visits(table_id, by_day[day], day) for day in days) == len(taps)
+
+    # The last days include the clock change. In a long gallery, their baselines leave out the first.
+    runs = [(days[0], days[-1])] + [sorted(rng.sample(days, 2)) for _ in range(3)]
+    runs += [(day, day) for day in days[-13:]]
+    return [verdict for first, last in runs for kind in [""] + KINDS
+            for verdict in check_report(gallery_id, facts, first, last, kind)]
+
+
 with running():
-    rng = random.Random(1)
-    days = [START.date() + timedelta(days=n) for n in range(7)]
-    call("POST", "/galleries", {"name": "Oceans", "time_zone": "Europe/Paris", "idle_seconds": IDLE})
-    call("PUT", f"/holidays/{HOLIDAY}")
+    for holiday in HOLIDAYS:
+        call("PUT", f"/holidays/{holiday}")
     for story, length in LENGTHS.items():
         call("POST", "/stories", {"title": f"story {story}", "length_seconds": length})
 
-    facts = []
-    for name, seats in [("North", 2), ("South", 1)]:
-        table_id, token = add_table(1, name, seats)
-        taps, layouts = random_taps(rng, seats), random_layouts(rng)
-        upload(rng, token, taps)
-        for second, tiles in layouts.items():
-            show(table_id, moment(second), tiles)
-        visits = visits_of(taps)
-        assert sum(check_visits(table_id, visits, day) for day in days) == len(taps)
-        facts += [facts_of(visit, layouts) for visit in visits]
-
-    verdicts = Counter()
-    for first, last in [(days[0], days[-1]), (days[2], days[4])] + [(day, day) for day in days]:
-        for kind in [""] + KINDS:
-            verdicts.update(check_report(facts, first, last, kind))
+    verdicts = Counter(verdict for seed in SEEDS for gallery in GALLERIES for verdict in check_gallery(seed, gallery))
     print(dict(verdicts))
-    assert {"overlooked", "loses_readers", "unremarkable", "too_few_readers"} <= set(verdicts)
+    assert len(verdicts) == 6, "some verdict was never given"
