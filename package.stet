@@ -9,8 +9,5 @@ limits src/main.stet
   only src/access may use server/tables
   nobody may use db.unchecked
 
-  // Every tap is saved by the one handler that checks it.
-  only src/taps may use src/access.add_own_taps
-
   // A route that took one of these callers would let a touch table in.
   nobody may use http.SignedIn.admit, http.MaybeStaff.admit

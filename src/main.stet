@@ -20,6 +20,9 @@ import ./stories
 import ./taps
 import ./touch_tables
 
+// Every tap is saved by the one handler that checks it.
+claim never uses access.add_own_taps except [taps.upload]
+
 fn add_routes(edit router: http.Router<Text>) {
   router.require_sign_in()
 
