@@ -232,7 +232,7 @@ spec fn is_judged(story: StoryFigures) -> Bool {
 }
 
 proof fn others_are_the_rest(tally: Tally, id: Int, slot: Slot, baselines: Map<Slot, Counts>) {
-  require are_baselines(baselines, tally)
+  require are_baselines(baselines, tally.by_story.entry_list())
   claim if tally.by_story.get(id) is some(counted) {
     (everyone, own) = (total_in(baselines, slot), in_slot(counted, slot).baseline)
     others_visits(tally, id, slot) == everyone.visits - own.visits
@@ -241,7 +241,7 @@ proof fn others_are_the_rest(tally: Tally, id: Int, slot: Slot, baselines: Map<S
 }
 
 fn figures_of(story: Story, tally: Tally, baselines: Map<Slot, Counts>) -> StoryFigures {
-  proved require are_baselines(baselines, tally)
+  proved require are_baselines(baselines, tally.by_story.entry_list())
   claim result.story_id == story.id and result.rank is none
   claim is_measured(result, tally)
   claim is_judged(result)

@@ -155,20 +155,29 @@ fn Readers.add(edit self, reader: Reader, length: Duration) {
   @stay += min(reader.time, length)
 }
 
-pub spec fn are_baselines(totals: Map<Slot, Counts>, tally: Tally) -> Bool {
+pub spec fn are_baselines(totals: Map<Slot, Counts>, stories: [MapEntry<Int, StoryTally>]) -> Bool {
   every slot: Slot {
-    (total, all) = (total_in(totals, slot), tally.by_story.values())
-    total.visits == all.sum(story => in_slot(story, slot).baseline.visits)
-      and total.opened == all.sum(story => in_slot(story, slot).baseline.opened)
+    total = total_in(totals, slot)
+    total.visits == stories.sum(story => in_slot(story.value, slot).baseline.visits)
+      and total.opened == stories.sum(story => in_slot(story.value, slot).baseline.opened)
   }
 }
 
 // What all of the stories together got in each position.
 pub fn Tally.baselines(self) -> Map<Slot, Counts> {
-  claim are_baselines(result, self)
+  claim are_baselines(result, @by_story.entry_list())
 
   var totals = Map<Slot, Counts>()
-  for _, story in @by_story { add_baselines(edit totals, story) }
+  spec all = @by_story.entry_list()
+  spec var done = 0
+  for _, story in @by_story {
+    // Without these, the proof needs a long search.
+    invariant 0 <= done <= all.size and _rest.entry_list() == all[done..]
+    invariant are_baselines(totals, all[..done])
+
+    add_baselines(edit totals, story)
+    spec done += 1
+  }
 
   totals
 }
