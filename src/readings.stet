@@ -70,7 +70,6 @@ pub fn of(visit: Visit) -> List<Reading> {
   for done, tap in visit.taps {
     invariant firsts.size == readings.size and lasts.size == readings.size
     invariant readings.size == openings_in(visit.taps[..done])
-    invariant if is_reading { readings.size > 0 }
     invariant every k in 0..readings.size { spans(readings[k], visit.taps, firsts[k], lasts[k]) }
     invariant every k in 0..readings.size {
       was_ended(readings[k], visit.taps, firsts[k], lasts[k])

@@ -77,7 +77,6 @@ pub fn Scan.add_page(edit self, page: [Tap]) -> List<Visit> {
   visits.add_taps(edit found, page, span.idle_gap)
   proof split_in_two([], @taps, page, span.idle_gap)
   proof finished_runs_stay(@finished, taps_of_each(was), page, span.idle_gap)
-  proof ends_with_last_tap(@taps + page, span.idle_gap)
   prove @finished + taps_of_each(found) == split([], @taps + page, span.idle_gap)
   spec all = found
 

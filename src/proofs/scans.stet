@@ -51,7 +51,6 @@ proof fn later_taps_add_nothing(span: Span, taps: [Tap], later: [Tap]) {
   if later.size > 0 {
     rest = later[..later.size - 1]
     later_taps_add_nothing(span, taps, rest)
-    prove (taps + later)[..taps.size + later.size - 1] == taps + rest
     one_more_tap(span, split([], taps + rest, span.idle_gap), later[later.size - 1])
   }
 }
@@ -103,8 +102,5 @@ proof fn none_began_in(span: Span, taps: [Tap]) {
   require are_before(taps, span.from)
   claim visits_in(span, taps) == []
 
-  if taps.size > 0 {
-    none_began_in(span, taps[..taps.size - 1])
-    one_more_tap(span, split([], taps[..taps.size - 1], span.idle_gap), taps[taps.size - 1])
-  }
+  if taps.size > 0 { none_began_in(span, taps[..taps.size - 1]) }
 }
