@@ -1,4 +1,6 @@
 // Works out which stories a visit could have opened, and what it did with each of them.
+part proofs/exposures
+
 import json { Json }
 import sql { Row }
 import ./readings { Reading }
@@ -67,7 +69,7 @@ spec fn was_opened_in(visit: Visit, displays: [Display], reading: Reading, posit
 }
 
 // The story's tile was on display at the moment when it was opened.
-spec fn counts(visit: Visit, displays: [Display], reading: Reading) -> Bool {
+spec fn began_on_display(visit: Visit, displays: [Display], reading: Reading) -> Bool {
   any display in displays {
     was_shown_at(display, visit, reading.from)
       and any tile in display.tiles { tile.story_id == reading.story_id }
@@ -80,7 +82,7 @@ spec fn readings_that_count(
   all: [Reading],
   story_id: Int,
 ) -> [Reading] {
-  all.filter(reading => reading.story_id == story_id and counts(visit, displays, reading))
+  all.filter(reading => reading.story_id == story_id and began_on_display(visit, displays, reading))
 }
 
 // There's a reader if there's a reading, and they have the total time and the furthest point.
@@ -137,7 +139,8 @@ pub fn of(visit: Visit, displays: [Display]) -> Exposures {
 
   // Every other opening is pointed out.
   claim if is_in_order(displays) {
-    result.off_display == readings.of(visit).count(reading => not counts(visit, displays, reading))
+    result.off_display
+      == readings.of(visit).count(reading => not began_on_display(visit, displays, reading))
   }
 
   // The stories together are never credited with more time than the visit took.
@@ -163,7 +166,7 @@ pub fn of(visit: Visit, displays: [Display]) -> Exposures {
     }
 
     invariant if is_in_order(displays) {
-      off_display == all[..done].count(each => not counts(visit, displays, each))
+      off_display == all[..done].count(each => not began_on_display(visit, displays, each))
     }
 
     invariant credited_micros(by_story) <= readings.total_micros(all[..done])
@@ -191,18 +194,6 @@ pub fn of(visit: Visit, displays: [Display]) -> Exposures {
   }
 
   Exposures { by_story, off_display }
-}
-
-proof fn one_more_reading(visit: Visit, displays: [Display], all: [Reading], done: Int) {
-  require 0 <= done < all.size
-  claim every id: Int {
-    readings_that_count(visit, displays, all[..done + 1], id)
-      == if id == all[done].story_id and counts(visit, displays, all[done]) {
-        readings_that_count(visit, displays, all[..done], id) + [all[done]]
-      } else {
-        readings_that_count(visit, displays, all[..done], id)
-      }
-  }
 }
 
 spec fn micros_of(exposure: Exposure) -> Int {
@@ -251,7 +242,9 @@ fn opened_tile(visit: Visit, displays: [Display], reading: Reading) -> read Tile
     tile.story_id == reading.story_id and was_opened_in(visit, displays, reading, tile.position)
   }
 
-  claim if is_in_order(displays) { (result is not none) == counts(visit, displays, reading) }
+  claim if is_in_order(displays) {
+    (result is not none) == began_on_display(visit, displays, reading)
+  }
 
   display = try displays.first_where(
     each => each.is_shown_between(visit.seat().table_id, reading.from, reading.from)

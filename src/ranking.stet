@@ -1,4 +1,6 @@
 // Turns a tally into each story's figures and verdict, in order of attention.
+part proofs/ranking
+
 import json { Json }
 import ./calendar { DayKind }
 import ./scores { Comparison, Counts, Verdict }
@@ -86,18 +88,6 @@ spec fn displayed_ids(tally: Tally) -> [Int] {
   tally.by_story.entry_list().filter(each => reported_visits(each.value) > 0).map(each => each.key)
 }
 
-proof fn same_ids(all: [StoryFigures], entries: [MapEntry<Int, StoryTally>]) {
-  require all.size == entries.size
-  require every i in 0..all.size {
-    all[i].story_id == entries[i].key and all[i].visits == reported_visits(entries[i].value)
-  }
-
-  claim all.filter(story => story.visits > 0).map(story => story.story_id)
-    == entries.filter(each => reported_visits(each.value) > 0).map(each => each.key)
-
-  if all.size > 0 { same_ids(all[..all.size - 1], entries[..all.size - 1]) }
-}
-
 // More attention comes first, then the stories that have none. Ties go by the stories' ids.
 spec fn may_precede(a: StoryFigures, b: StoryFigures) -> Bool {
   if a.attention == b.attention { return a.story_id <= b.story_id }
@@ -160,16 +150,6 @@ fn put_in_order(edit ranked: List<StoryFigures>) {
   }
 }
 
-proof fn judged_come_first(stories: [StoryFigures]) {
-  require every i in 0..stories.size, j in i + 1..stories.size {
-    may_precede(stories[i], stories[j])
-  }
-
-  claim every i in 0..stories.size {
-    (stories[i].attention is not none) == (i < stories.count(story => story.attention is not none))
-  }
-}
-
 // What every story but this one got in a slot, over the baseline's days.
 spec fn others_visits(tally: Tally, id: Int, slot: Slot) -> Int {
   tally.by_story.entry_list()
@@ -185,19 +165,25 @@ spec fn reported_visits(counted: StoryTally) -> Int {
   counted.slots.entry_list().sum(slot => slot.value.reported.visits)
 }
 
+type SlotEntry = MapEntry<Slot, SlotTally>
+
 // A story is compared only with other stories, in the slots where they had 30 visits.
+spec fn comparable(tally: Tally, id: Int, slots: [SlotEntry]) -> [SlotEntry] {
+  slots.filter(slot => others_visits(tally, id, slot.key) >= 30)
+}
+
+spec fn expected_in(tally: Tally, id: Int, slots: [SlotEntry]) -> Int {
+  slots.sum(slot => {
+    (opened, visits) = (others_opened(tally, id, slot.key), others_visits(tally, id, slot.key))
+    scores.expected_millionths(slot.value.reported.visits, opened, visits)
+  })
+}
+
 spec fn is_pull(pull: Int?, tally: Tally, id: Int, counted: StoryTally) -> Bool {
-  slots = counted.slots.entry_list().filter(slot => others_visits(tally, id, slot.key) >= 30)
+  slots = comparable(tally, id, counted.slots.entry_list())
   if slots.sum(slot => slot.value.reported.visits) < 30 { return pull is none }
-  expected = slots.sum(
-    slot => scores.expected_millionths(
-      slot.value.reported.visits,
-      others_opened(tally, id, slot.key),
-      others_visits(tally, id, slot.key),
-    )
-  )
-  pull is some(found)
-    and found == scores.pull_of(slots.sum(slot => slot.value.reported.opened), expected)
+  opened = slots.sum(slot => slot.value.reported.opened)
+  pull is some(found) and found == scores.pull_of(opened, expected_in(tally, id, slots))
 }
 
 spec fn is_measured(story: StoryFigures, tally: Tally) -> Bool {
@@ -231,15 +217,6 @@ spec fn is_judged(story: StoryFigures) -> Bool {
     }
 }
 
-proof fn others_are_the_rest(tally: Tally, id: Int, slot: Slot, baselines: Map<Slot, Counts>) {
-  require are_baselines(baselines, tally.by_story.entry_list())
-  claim if tally.by_story.get(id) is some(counted) {
-    (everyone, own) = (total_in(baselines, slot), in_slot(counted, slot).baseline)
-    others_visits(tally, id, slot) == everyone.visits - own.visits
-      and others_opened(tally, id, slot) == everyone.opened - own.opened
-  }
-}
-
 fn figures_of(story: Story, tally: Tally, baselines: Map<Slot, Counts>) -> StoryFigures {
   proved require are_baselines(baselines, tally.by_story.entry_list())
   claim result.story_id == story.id and result.rank is none
@@ -253,27 +230,10 @@ fn figures_of(story: Story, tally: Tally, baselines: Map<Slot, Counts>) -> Story
   for slot, own in counted.slots {
     invariant 0 <= done <= all.size and _rest.entry_list() == all[done..]
     invariant tiles.sum(tile => tile.visits) == all[..done].sum(each => each.value.reported.visits)
-    invariant compared.sum(tile => tile.own.visits)
-      == all[..done]
-        .filter(each => others_visits(tally, story.id, each.key) >= 30)
-        .sum(each => each.value.reported.visits)
-    invariant compared.sum(tile => tile.own.opened)
-      == all[..done]
-        .filter(each => others_visits(tally, story.id, each.key) >= 30)
-        .sum(each => each.value.reported.opened)
-    invariant compared.sum(
-      tile => scores.expected_millionths(tile.own.visits, tile.others.opened, tile.others.visits)
-    )
-      == all[..done]
-        .filter(each => others_visits(tally, story.id, each.key) >= 30)
-        .sum(
-          each => scores.expected_millionths(
-            each.value.reported.visits,
-            others_opened(tally, story.id, each.key),
-            others_visits(tally, story.id, each.key),
-          )
-        )
+    invariant agree(compared, tally, story.id, comparable(tally, story.id, all[..done]))
 
+    proof one_more_slot(compared, tally, story.id, all[..done], all[done])
+    prove all[..done + 1] == all[..done] + [all[done]]
     spec done += 1
     proof others_are_the_rest(tally, story.id, slot, baselines)
     if own.reported.visits == 0 { continue }

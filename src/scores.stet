@@ -32,6 +32,10 @@ pub spec fn expected_millionths(visits: Int, others_opened: Int, others_visits: 
   if others_visits > 0 { visits * 1_000_000 * others_opened / others_visits } else { 0 }
 }
 
+pub spec fn total_expected(tiles: [Comparison]) -> Int {
+  tiles.sum(tile => expected_millionths(tile.own.visits, tile.others.opened, tile.others.visits))
+}
+
 pub spec fn pull_of(opened: Int, expected_millionths: Int) -> Int {
   100 * opened * 1_000_000 / max(expected_millionths, 1_000_000)
 }
@@ -40,10 +44,7 @@ pub spec fn pull_of(opened: Int, expected_millionths: Int) -> Int {
 // opening counts as one, so a position that nobody opens doesn't make the result infinite.
 pub fn pull_percent(tiles: [Comparison]) -> Int {
   claim result >= 0
-  claim result == pull_of(
-    tiles.sum(tile => tile.own.opened),
-    tiles.sum(tile => expected_millionths(tile.own.visits, tile.others.opened, tile.others.visits)),
-  )
+  claim result == pull_of(tiles.sum(tile => tile.own.opened), total_expected(tiles))
 
   // A story gets no credit for a prominent position, and no blame for a poor one.
   claim if tiles.all(tile => did_as_usual(tile)) and tiles.sum(tile => tile.own.opened) > 0 {
@@ -59,7 +60,9 @@ pub fn pull_percent(tiles: [Comparison]) -> Int {
   claim if tiles.all(tile => lead(tile) <= 0) { result <= 100 }
 
   var opened = 0, expected = 0
-  for tile in tiles {
+  for done, tile in tiles {
+    // Without this one, the proof needs a long search.
+    invariant expected == total_expected(tiles[..done])
     invariant if tiles.all(each => did_as_usual(each)) { expected == opened * million }
     invariant if tiles.all(each => lead(each) >= 0) { expected <= opened * million }
     invariant if tiles.all(each => lead(each) <= 0) { expected >= opened * million }
