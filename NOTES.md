@@ -13,6 +13,8 @@ The spec leaves these open. Each has the answer that the service uses until the 
 - **Which kinds of day are there?** Weekday, weekend and holiday. Curators list the holidays.
 - **When is a story overlooked or popular, and when does it hold or lose readers?** The thresholds in
   README.md are the programmer's choice, and haven't been tried on a real museum's taps.
+- **May a faulty table's taps be removed?** No, by rule 7. A sensor that's stuck for weeks makes one
+  visit too large to report on, and removing it would take a migration that drops the database's rule.
 
 ## Rules that must always hold
 1. Every visitor tap belongs to exactly one visit, however late, often or out of order it's uploaded.
@@ -21,6 +23,7 @@ The spec leaves these open. Each has the answer that the service uses until the 
 4. A story is judged only on visits during which its tile was on display.
 5. A story gets no credit for a prominent position, and no blame for a poor one.
 6. A table can add only its own taps, and can read nothing.
+7. A saved tap is never changed or deleted.
 
 ## Other rules
 - An upload is saved whole or not at all. A refusal names the tap: one with an unknown seat or story,
@@ -38,7 +41,7 @@ The spec leaves these open. Each has the answer that the service uses until the 
 - A holiday applies to every gallery, and counts as a holiday even at a weekend.
 - Changing a layout, a holiday, a story's length or a gallery's settings changes reports on past days too.
 - A visit that's still going on is reported as far as it has been uploaded.
-- A table's gallery and seats are fixed, so one that moves is registered anew. Taps are never deleted.
+- A table's gallery and seats are fixed, so one that moves is registered anew.
 - Names of galleries and accounts, titles of stories, and names of a gallery's tables are unique (409).
 - If a gallery's clocks go back over midnight, the new day begins at the first of its two midnights.
-- A day has to be in the years 1900 to 9998.
+- A day has to be in the years 1900 to 9998. A tap from before then is saved, but no day lists its visit.

@@ -73,19 +73,30 @@ or else until the visit's last tap. Percentages are rounded down, and a figure t
 story, and usually mean that a layout is missing or wrong.
 
 ## What's proved, and what's tested
-Proved:
-- Splitting puts each tap that it's given in exactly one visit, and splits only at an idle gap, a change
-  of seat or a tap that's out of order. No visit has two seats or two tables in it, or an idle gap.
-- Each reading lies between its visit's first and last taps, and no two readings of a visit overlap.
-- Of the layouts that it's given, a visit is matched with just the tiles that its table displayed during
-  it, and adding that visit to a report changes no other story's counts.
-- Given the counts, a story that was opened, and at just the others' rate in each position, has a pull of 100.
-- The function that gives verdicts ranks or singles out nothing with under 30 visits or 10 readers.
+Each step from taps to ranks is proved by itself, for whatever it's given. No proof sees what a SQL
+statement does, or how the routes pass one step's answer to the next.
 
-Only tested: saving taps and finding the right taps and layouts in the database, days and time zones,
-the report's totals, baselines and order, and who may call what. test/model.py compares the built program
-with a plain model on random taps. Uploads are also tested under races, crashes and lost replies.
-Arithmetic overflow is checked at run time.
+| Step | What's proved | Where the proof stops |
+|-|-|-|
+| Uploading | Only one handler saves taps. It hands the database just the taps that were sent, as its caller's own, and in seats that the table has | Storing them, spotting repeats, and the other refusals |
+| Splitting | Each tap goes in exactly one visit, and visits are split only at an idle gap, a change of seat or a tap that's out of order. No visit has two seats or two tables in it, or an idle gap | |
+| Paging | Reading a seat's taps in pages of any size gives just the visits that began in the span of time asked for, each whole and once, as if all of its taps had been split together | That the database is asked for the right pages and returns them in order, and where a local day begins |
+| Readings | Each opening has one reading. It ends at the first close, opening or progress in another story, or else at the visit's last tap, and has the furthest progress made in it. No two overlap | |
+| Displays | A visit is matched with just the tiles that its table displayed during it. It's a story's reader just if it opened the story while that was on display, with the total time and furthest point of those readings. Every other opening counts as off display. A tile that moved counts where it was first opened, or else where it first was. The stories together never get more time than the visit took | Finding the layouts. The parts about readers, openings and tiles that moved take them to be in order, with no overlap |
+| Counting | Adding a visit counts it once for each of those stories, in that position and kind of day, and changes no other story. Only a reported visit adds a reader | Which visits are added and which are reported, and their kinds of day |
+| Pull | It's a story's openings over those expected at the other stories' rates, leaving out its own visits. A story that was opened gets 100 if it matched their rate in each position, and at least 100 if it never fell short. One that never beat their rate gets at most 100 | The figures shown in `tiles` |
+| Ranking | Each story with a reported visit is listed once. Its hold, attention and verdict follow from its other figures as the tables above say, and so do the order and the ranks | Completion, stay and the means, the lists of titles, and the JSON |
+
+All that's in the last column is only tested. So is who may call what: each route that the server has
+is tried with each kind of caller, and a test checks that an upload's reply doesn't depend on another
+table's taps. A route that's open to anyone doesn't build, apart from a health check.
+
+test/model.py compares the built program with a plain model on random taps, to the microsecond. It has
+several galleries, idle gaps and clock changes, and more days than a baseline. Uploads are also tested
+under races, crashes and lost replies.
+
+Checked at run time: the database refuses an `update` or a `delete` of a tap, whoever sends it, though
+not a `truncate`. Arithmetic that overflows fails its request, and the proofs are about calls that return.
 
 Reports are worked out from the taps each time, at about a million taps a second in a trial with nine
 million. One that takes over five minutes fails, as does one that meets a single unbroken visit of a
