@@ -102,7 +102,6 @@ pub fn Scan.add_page(edit self, page: [Tap]) -> List<Visit> {
   } by {
     later_taps_add_nothing(span, @taps, later)
     earlier_taps_add_nothing(span, earlier, @taps + later)
-    prove earlier + @taps + later == earlier + (@taps + later)
   }
 
   found

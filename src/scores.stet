@@ -63,7 +63,6 @@ pub fn pull_percent(tiles: [Comparison]) -> Int {
   for done, tile in tiles {
     // Without this one, the proof needs a long search.
     invariant expected == total_expected(tiles[..done])
-    invariant if tiles.all(each => did_as_usual(each)) { expected == opened * million }
     invariant if tiles.all(each => lead(each) >= 0) { expected <= opened * million }
     invariant if tiles.all(each => lead(each) <= 0) { expected >= opened * million }
 
