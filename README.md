@@ -78,7 +78,7 @@ statement does, or how the routes pass one step's answer to the next.
 
 | Step | What's proved | Where the proof stops |
 |-|-|-|
-| Uploading | Only one handler saves taps. It hands the database just the taps that were sent, as its caller's own, and in seats that the table has | Storing them, spotting repeats, and the other refusals |
+| Uploading | Only one handler calls the function that saves taps. It passes just the taps that were sent, as its caller's own, and in seats that the table has | Storing them, spotting repeats, and the other refusals |
 | Splitting | Each tap goes in exactly one visit, and visits are split only at an idle gap, a change of seat or a tap that's out of order. No visit has two seats or two tables in it, or an idle gap | |
 | Paging | Reading a seat's taps in pages of any size gives just the visits that began in the span of time asked for, each whole and once, as if all of its taps had been split together | That the database is asked for the right pages and returns them in order, and where a local day begins |
 | Readings | Each opening has one reading. It ends at the first close, opening or progress in another story, or else at the visit's last tap, and has the furthest progress made in it. No two overlap | |

@@ -39,6 +39,8 @@ spec fn visits_in(span: Span, taps: [Tap]) -> [[Tap]] {
 
 pub fn Scan.new(from: Moment, until: Moment, idle_gap: Duration) -> Scan {
   require 0s < idle_gap <= follow_ahead
+  claim result.span == Span { from, until, idle_gap }
+  claim result.taps.size == 0 and result.returned.size == 0 and not result.is_done
 
   Scan { span: Span { from, until, idle_gap } }
 }
