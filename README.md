@@ -92,8 +92,8 @@ is tried with each kind of caller, and a test checks that an upload's reply does
 table's taps. A route that's open to anyone doesn't build, apart from a health check.
 
 test/model.py compares the built program with a plain model on random taps, to the microsecond. It has
-several galleries, idle gaps and clock changes, and more days than a baseline. Uploads are also tested
-under races, crashes and lost replies.
+several galleries, idle gaps and clock changes, and more days than a baseline. slow/model_seeds.sh runs it
+on more seeds. Uploads are also tested under races, crashes and lost replies.
 
 Checked at run time: the database refuses an `update` or a `delete` of a tap, whoever sends it, though
 not a `truncate`. Arithmetic that overflows fails its request, and the proofs are about calls that return.

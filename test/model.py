@@ -19,7 +19,7 @@ from math import floor
 sys.dont_write_bytecode = True
 from service import add_table, call, running, show
 
-SEEDS = os.environ.get("SEEDS", "1 2 3").split()
+SEEDS = os.environ.get("SEEDS", "1 2").split()
 SECOND = 1_000_000
 HOUR = 3600 * SECOND
 DAY = 24 * HOUR
