@@ -25,6 +25,17 @@ test "a deleted account's token stops working" {
   })
 }
 
+test "a stolen token can't renew itself by a request that began before it was replaced" {
+  with_server(() => {
+    thief = add_person("ann", "admin")
+    renewal = scenes.call_slowly(thief, "POST", "/accounts/1/token", `{ }`, () => {
+      expect admin().post("/accounts/1/token", "").status() == 201
+    })
+
+    expect renewal.status() == 401
+  })
+}
+
 test "a person can't be given a table's role" {
   with_server(() => {
     expect admin().post("/accounts", `{"name":"ann","role":"touch_table"}`).status() == 400

@@ -1,6 +1,7 @@
 // Steps for the tests that run the real server beside an empty database.
 import json
 import keys { FakeKeys }
+import tasks
 import server/db { Schema }
 import server/scenarios { Reply, TestClient, as_user }
 import server/test_db
@@ -31,6 +32,25 @@ pub fn add_person(name: Str, role: Str) -> TestClient {
   body = json.object().put("name", name).put("role", role).finish()
   id = admin().post("/accounts", body).int_at("id")
   with_token(name, admin().post("/accounts/{id}/token", "").text_at("token"))
+}
+
+// Sends a request's headers, and runs `meanwhile` before the last of its body arrives.
+pub fn call_slowly(
+  client: TestClient,
+  method: Str,
+  path: Str,
+  body: Str,
+  meanwhile: concurrent fn(),
+) -> Reply {
+  (reply, _) = tasks.all(
+    () => client.with_slow_body(1s).call(method, path, body),
+    () => {
+      scenarios.wait(200ms)
+      meanwhile()
+    },
+  )
+
+  reply
 }
 
 pub data TestTable { id: Int, client: TestClient }
