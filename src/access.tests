@@ -65,6 +65,39 @@ test "each route lets in just the callers that it's for" {
   })
 }
 
+// Returns a client with a token of its own, and the path that replaces that token.
+fn new_caller(name: Str, role: Str) -> (scenarios.TestClient, Text) {
+  if role == "table" {
+    added = add_table(1, name)
+    return (added.client, "/tables/{added.id}/token")
+  }
+
+  body = json.object().put("name", name).put("role", role).finish()
+  path = "/accounts/{scenes.admin().post("/accounts", body).int_at("id")}/token"
+  (scenes.with_token(name, scenes.admin().post(path, "").text_at("token")), path)
+}
+
+test "every write refuses a token that ended while its request was arriving" {
+  set_time_limit(120s)
+  with_server(() => {
+    _ = add_gallery("Oceans")
+    var let_in = List<Text>()
+    for number, (method, pattern, allowed) in routes {
+      if method == "GET" { continue }
+      for role in allowed {
+        (client, token_path) = new_caller("{role}{number}", role)
+        reply = scenes.call_slowly(client, method, path_for(method, pattern), `{ }`, () => {
+          expect scenes.admin().post(token_path, "").status() == 201
+        })
+
+        if reply.status() != 401 { let_in.push("{role}: {method} {pattern}") }
+      }
+    }
+
+    expect let_in == []
+  })
+}
+
 // This doesn't go by the list above, so a wrong line there can't let a table in.
 test "a table is refused by every route but the upload" {
   with_server(() => {
