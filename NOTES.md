@@ -24,8 +24,10 @@ The spec leaves these open. Each has the answer that the service uses until the 
 5. A story gets no credit for a prominent position, and no blame for a poor one.
 6. A table can add only its own taps, and can read nothing.
 7. A saved tap is never changed or deleted.
+8. Once a token has been replaced or its account deleted, nothing more is saved on its authority.
 
 ## Other rules
+- A read that began before its token ended may still be answered.
 - An upload is saved whole or not at all. A refusal names the tap: one with an unknown seat or story,
   the wrong fields for its action, or a time more than an hour ahead of the server's.
 - A tap whose number its table has used for a different tap gets 409, so a table mustn't reset its counter.

@@ -18,32 +18,70 @@ pub type Role = touch_table | curator | designer | admin
 pub Role is Json
 pub Role is Row
 
-pub type Admin = Staff<Text>
+// Whose token a request came with.
+pub type Bearer =
+  | first_admin
+  | account(id: Int, token_hash: [u8; 32])
+  | touch_table(id: Int, token_hash: [u8; 32])
 
-// Any of the museum's people, which is every caller but a table.
-pub type Employee = verbs.HasRole<Text, 1>
+fn Bearer.unique_name(self) -> Text {
+  match self {
+    :first_admin => "admin"
+    :account(id, _) => "account:{id}"
+    :touch_table(id, _) => "table:{id}"
+  }
+}
+
+// Fails with 401 if the token has ended since `sign_in` found it. Otherwise it can't be ended until
+// this transaction is over.
+fn Bearer.hold_token(self, edit tx: Tx) {
+  holder = match self {
+    :first_admin => return
+    :account(_, hash) =>
+      tx.one<Int>("select id from {Accounts.rows()} where token_hash = {hash} for share")
+    :touch_table(_, hash) =>
+      tx.one<Int>("select id from {TouchTables.rows()} where token_hash = {hash} for share")
+  }
+
+  if holder is none { fail error.new(401, code: "token_ended") }
+}
+
+// Any of the museum's people, which is every caller but a table. It's only for reading.
+pub type Employee = verbs.HasRole<Bearer, 1>
 
 // Fails with 403 unless the caller has this role or is an admin.
-fn require_role(by: SignedIn<Text>, role: Role) {
+fn require_role(by: SignedIn<Bearer>, role: Role) {
   if by.role != Int(role) and by.role != Int(Role.admin) { fail error.forbidden() }
+}
+
+pub check Admin {}
+
+pub Admin is verbs.Caller<Bearer> {
+  checks = ["admin"]
+  fn admit(take by: Staff<Bearer>, _given: (), edit tx: Tx) -> Admin {
+    by.id.hold_token(edit tx)
+    Admin {}
+  }
 }
 
 pub check Curator {}
 
-pub Curator is verbs.Caller<Text> {
+pub Curator is verbs.Caller<Bearer> {
   checks = ["curator"]
-  fn admit(take by: SignedIn<Text>, _given: (), edit _tx: verbs.NoDatabase) -> Curator {
+  fn admit(take by: SignedIn<Bearer>, _given: (), edit tx: Tx) -> Curator {
     require_role(by, :curator)
+    by.id.hold_token(edit tx)
     Curator {}
   }
 }
 
 pub check Designer {}
 
-pub Designer is verbs.Caller<Text> {
+pub Designer is verbs.Caller<Bearer> {
   checks = ["designer"]
-  fn admit(take by: SignedIn<Text>, _given: (), edit _tx: verbs.NoDatabase) -> Designer {
+  fn admit(take by: SignedIn<Bearer>, _given: (), edit tx: Tx) -> Designer {
     require_role(by, :designer)
+    by.id.hold_token(edit tx)
     Designer {}
   }
 }
@@ -51,11 +89,12 @@ pub Designer is verbs.Caller<Text> {
 // A touch table, which is known by its token and can't name another.
 pub check Uploader { pub readonly table_id: Int }
 
-pub Uploader is verbs.Caller<Text> {
+pub Uploader is verbs.Caller<Bearer> {
   checks = ["touch_table"]
-  fn admit(take by: SignedIn<Text>, _given: (), edit _tx: verbs.NoDatabase) -> Uploader {
-    id = by.id.strip_prefix("table:") else fail error.forbidden()
-    Uploader { table_id: id.to_int() else panic("sign_in writes a table's id as a number") }
+  fn admit(take by: SignedIn<Bearer>, _given: (), edit tx: Tx) -> Uploader {
+    :touch_table(table_id, _) = by.id else fail error.forbidden()
+    by.id.hold_token(edit tx)
+    Uploader { table_id }
   }
 }
 
@@ -63,23 +102,29 @@ data Account is Row { id: Int, role: Role }
 data TableId is Row { id: Int }
 
 // The first admin's token is a setting. Every other is stored, as its hash.
-pub fn sign_in(request: http.SignInRequest, admin_token: keys.Key) -> auth.SignIn<Text> {
+pub fn sign_in(request: http.SignInRequest, admin_token: keys.Key) -> auth.SignIn<Bearer> {
   proof = auth.verify_key("ADMIN_TOKEN", request.bearer(), admin_token) catch e {
     return auth.key_unavailable(e)
   }
 
   if proof is not none {
-    return auth.by_proof_lookup(proof, _ => :found("admin", Int(Role.admin)))
+    return auth.by_proof_lookup_with_id(
+      proof,
+      _ => :found(Bearer.first_admin, Int(Role.admin)),
+      bearer => bearer.unique_name(),
+    )
   }
 
-  auth.by_hash(request.bearer(), hash => {
-    if TouchTables.whole().find_by_token<TableId>("token_hash", hash) is some(found) {
-      return :found("table:{found.id}", Int(Role.touch_table))
-    }
+  auth.by_hash_with_id(request.bearer(), find_bearer, bearer => bearer.unique_name())
+}
 
-    account = Accounts.whole().find_by_token<Account>("token_hash", hash) else return :unknown
-    :found("account:{account.id}", Int(account.role))
-  })
+fn find_bearer(hash: [u8; 32]) -> auth.LookupResult<Bearer> {
+  if TouchTables.whole().find_by_token<TableId>("token_hash", hash) is some(found) {
+    return :found(:touch_table(found.id, hash), Int(Role.touch_table))
+  }
+
+  account = Accounts.whole().find_by_token<Account>("token_hash", hash) else return :unknown
+  :found(:account(account.id, hash), Int(account.role))
 }
 
 // ## Tables
@@ -88,7 +133,8 @@ pub fn sign_in(request: http.SignInRequest, admin_token: keys.Key) -> auth.SignI
 pub type Accounts {}
 Accounts is tables.Shared { name = "account" }
 
-pub fn accounts(_: Admin) -> sql.Writable<Accounts, sql.Everyone> { Accounts.rows() }
+pub fn accounts(_: Staff<Bearer>) -> sql.Rows<Accounts> { Accounts.rows().read_only() }
+pub fn accounts_to_edit(_: Admin) -> sql.Writable<Accounts, sql.Everyone> { Accounts.rows() }
 
 pub type Galleries {}
 Galleries is tables.Shared { name = "gallery" }

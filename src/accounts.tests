@@ -1,4 +1,5 @@
 import keys
+import tasks
 import server/scenarios
 import ./scenes { add_person, admin, with_server, with_token }
 
@@ -33,6 +34,26 @@ test "a stolen token can't renew itself by a request that began before it was re
     })
 
     expect renewal.status() == 401
+  })
+}
+
+test "an admin who is deleted can't take another's account by a request that had begun" {
+  with_server(() => {
+    (ann, bob) = (add_person("ann", "admin"), add_person("bob", "admin"))
+    theft = scenes.call_slowly(ann, "POST", "/accounts/2/token", `{ }`, () => {
+      expect bob.delete("/accounts/1").status() == 204
+    })
+
+    expect theft.status() == 401 and bob.get("/accounts").status() == 200
+  })
+}
+
+test "of two admins who delete each other at once, one is left" {
+  with_server(() => {
+    (ann, bob) = (add_person("ann", "admin"), add_person("bob", "admin"))
+    (a, b) = tasks.all(() => ann.delete("/accounts/2"), () => bob.delete("/accounts/1"))
+    expect [a.status(), b.status()].sorted() == [204, 401]
+    expect admin().get("/accounts").int_at("items.size") == 1
   })
 }
 

@@ -6,10 +6,10 @@ import zone { Zone }
 import server/db { Page, Tx }
 import server/http
 import server/verbs { Verbs }
-import ./access { Curator, Employee }
+import ./access { Bearer, Curator, Employee }
 import ./api { Paging }
 
-pub fn add_routes(edit router: http.Router<Text>) {
+pub fn add_routes(edit router: http.Router<Bearer>) {
   router.read("GET /holidays", list_holidays)
   router.change("PUT /holidays/:day", put_holiday)
   router.change("DELETE /holidays/:day", delete_holiday)

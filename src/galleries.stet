@@ -8,10 +8,10 @@ import server/db { Page, Tx }
 import server/http { Created }
 import server/row
 import server/verbs { Verbs }
-import ./access { Admin, Employee }
+import ./access { Admin, Bearer, Employee }
 import ./api { Name, Paging }
 
-pub fn add_routes(edit router: http.Router<Text>) {
+pub fn add_routes(edit router: http.Router<Bearer>) {
   router.read("GET /galleries", list_galleries)
   router.change("POST /galleries", create_gallery)
   router.change("PUT /galleries/:id", replace_gallery)

@@ -5,7 +5,7 @@ import time { Date }
 import server/db { Tx }
 import server/http
 import server/verbs { Verbs }
-import ./access { Employee }
+import ./access { Bearer, Employee }
 import ./calendar { Day }
 import ./galleries { Gallery }
 import ./readings
@@ -14,7 +14,7 @@ import ./taps
 import ./touch_tables { TouchTable }
 import ./visits { Seat, Visit }
 
-pub fn add_routes(edit router: http.Router<Text>) {
+pub fn add_routes(edit router: http.Router<Bearer>) {
   router.query("GET /tables/:id/visits", list_visits)
 }
 

@@ -7,13 +7,13 @@ import server/db { Page, Tx }
 import server/http
 import server/row
 import server/verbs { Verbs }
-import ./access { Designer, Employee }
+import ./access { Bearer, Designer, Employee }
 import ./api { Name, Paging }
 import ./exposures { Display, Tile }
 import ./stories
 import ./touch_tables
 
-pub fn add_routes(edit router: http.Router<Text>) {
+pub fn add_routes(edit router: http.Router<Bearer>) {
   router.query("GET /tables/:id/layouts", list_layouts)
   router.change("PUT /tables/:id/layouts/:starts_at", put_layout)
   router.change("DELETE /tables/:id/layouts/:starts_at", delete_layout)

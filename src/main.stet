@@ -8,7 +8,7 @@ import system
 import server/config
 import server/db { Db }
 import server/http
-import ./access { Role }
+import ./access { Bearer, Role }
 import ./accounts
 import ./calendar
 import ./database
@@ -23,7 +23,7 @@ import ./touch_tables
 // Every tap is saved by the one handler that checks it.
 claim never uses access.add_own_taps except [taps.upload]
 
-fn add_routes(edit router: http.Router<Text>) {
+fn add_routes(edit router: http.Router<Bearer>) {
   router.require_sign_in()
 
   // Names and taps' numbers are unique, so a write that's sent twice can't add anything twice.

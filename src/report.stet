@@ -5,7 +5,7 @@ import time { Date }
 import server/db { Tx }
 import server/http
 import server/verbs { Verbs }
-import ./access { Employee }
+import ./access { Bearer, Employee }
 import ./calendar { Day, DayKind }
 import ./exposures { Exposures }
 import ./galleries { Gallery }
@@ -18,7 +18,7 @@ import ./tally { Tally }
 import ./touch_tables
 import ./visits { Visit }
 
-pub fn add_routes(edit router: http.Router<Text>) {
+pub fn add_routes(edit router: http.Router<Bearer>) {
   // A report reads every tap of its days, which may be millions.
   router.with(
     http.Options { time_limit: 5m },

@@ -6,10 +6,10 @@ import server/db { Page, Tx }
 import server/http { Created }
 import server/row
 import server/verbs { Verbs }
-import ./access { Designer, Employee }
+import ./access { Bearer, Designer, Employee }
 import ./api { Name, Paging }
 
-pub fn add_routes(edit router: http.Router<Text>) {
+pub fn add_routes(edit router: http.Router<Bearer>) {
   router.read("GET /stories", list_stories)
   router.change("POST /stories", create_story)
   router.change("PUT /stories/:id", replace_story)

@@ -6,12 +6,12 @@ import sql { Row }
 import server/db { Tx }
 import server/http
 import server/verbs { Verbs }
-import ./access { Employee, Uploader }
+import ./access { Bearer, Employee, Uploader }
 import ./stories
 import ./touch_tables
 import ./visits { Action, Percent, Seat, Tap }
 
-pub fn add_routes(edit router: http.Router<Text>) { router.change("POST /taps", upload) }
+pub fn add_routes(edit router: http.Router<Bearer>) { router.change("POST /taps", upload) }
 
 // A table's clock may be this far ahead of the server's.
 const clock_slack = 1h

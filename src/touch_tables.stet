@@ -7,11 +7,11 @@ import server/db { Page, Tx }
 import server/http { Created }
 import server/row
 import server/verbs { Verbs }
-import ./access { Admin, Employee }
+import ./access { Admin, Bearer, Employee }
 import ./api { Name, Paging }
 import ./galleries
 
-pub fn add_routes(edit router: http.Router<Text>) {
+pub fn add_routes(edit router: http.Router<Bearer>) {
   router.query("GET /galleries/:id/tables", list_tables)
   router.change("POST /galleries/:id/tables", create_table)
   router.change("POST /tables/:id/token", replace_token)
