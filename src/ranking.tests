@@ -62,6 +62,15 @@ test "openings where there's no baseline don't add to a story's pull" {
     == [(100, 100), (10, 100)]
 }
 
+test "a story isn't called overlooked for going unopened in a corner where nothing is opened" {
+  var tally = Tally {}
+  tally.show(1, "center", 90)
+  tally.show(1, "corner", 0, visits: 30)
+  tally.show(2, "corner", each(0, 1))
+  story = rank(tally, known)[0]
+  expect (story.verdict, story.pull_percent, story.attention) == (:unremarkable, 100, 100)
+}
+
 test "a story with too little to go on is listed last, with no rank" {
   var tally = Tally {}
   tally.show(1, "center", 20, visits: 29)
