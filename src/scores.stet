@@ -47,14 +47,13 @@ pub fn pull_percent(tiles: [Comparison]) -> Int {
   claim result == pull_of(tiles.sum(tile => tile.own.opened), total_expected(tiles))
 
   // A story gets no credit for a prominent position, and no blame for a poor one.
-  claim if tiles.all(tile => did_as_usual(tile)) and tiles.sum(tile => tile.own.opened) > 0 {
-    result == 100
-  }
+  claim if tiles.all(tile => did_as_usual(tile)) { result == 100 }
 
   // However few openings it had, it isn't marked down if it did at least as well as the others.
-  claim if tiles.all(tile => lead(tile) >= 0) and tiles.sum(tile => tile.own.opened) > 0 {
-    result >= 100
-  }
+  claim if tiles.all(tile => lead(tile) >= 0) { result >= 100 }
+
+  // Nor is it marked down if its positions wouldn't usually have got it even one opening.
+  claim if total_expected(tiles) < 1_000_000 { result >= 100 }
 
   // However many it had, it isn't marked up if it did no better than them.
   claim if tiles.all(tile => lead(tile) <= 0) { result <= 100 }
