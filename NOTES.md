@@ -39,7 +39,7 @@ The spec leaves these open. Each has the answer that the service uses until the 
 - A layout has each position and each story at most once. One with no tiles is a blank screen.
 - Positions are compared by their exact names, so tables with different screens need different names.
 - A tile's expected openings are rounded down to a millionth. When a pull is worked out, less than one
-  expected opening counts as one.
+  expected opening counts as one, and a story that then had no openings gets 100.
 - A holiday applies to every gallery, and counts as a holiday even at a weekend.
 - Changing a layout, a holiday, a story's length or a gallery's settings changes reports on past days too.
 - A visit that's still going on is reported as far as it has been uploaded.

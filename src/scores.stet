@@ -37,11 +37,13 @@ pub spec fn total_expected(tiles: [Comparison]) -> Int {
 }
 
 pub spec fn pull_of(opened: Int, expected_millionths: Int) -> Int {
+  if opened == 0 and expected_millionths < 1_000_000 { return 100 }
   100 * opened * 1_000_000 / max(expected_millionths, 1_000_000)
 }
 
-// A story's openings, as a percentage of what its positions usually get. Less than one expected
-// opening counts as one, so a position that nobody opens doesn't make the result infinite.
+// A story's openings, as a percentage of what its positions usually get. If that's less than one
+// opening, each counts as at least one, so a position that nobody opens gives neither 0 nor
+// infinity.
 pub fn pull_percent(tiles: [Comparison]) -> Int {
   claim result >= 0
   claim result == pull_of(tiles.sum(tile => tile.own.opened), total_expected(tiles))
@@ -69,7 +71,7 @@ pub fn pull_percent(tiles: [Comparison]) -> Int {
     expected += tile.expected()
   }
 
-  opened * million * 100 / max(expected, million)
+  if expected < million { 100 * max(opened, 1) } else { opened * million * 100 / expected }
 }
 
 // How well a story keeps those who open it: the mean of the share who finished it, and the share

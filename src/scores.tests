@@ -15,9 +15,11 @@ test "each position counts by the visits that it had" {
   expect pull_percent([tile(10, 10, 50, 100), tile(45, 900, 5, 100)]) == 110
 }
 
-test "a position that nobody else is opened in is expected to get one opening" {
+test "a position that nobody else is opened in is expected to get one opening, or none" {
   expect pull_percent([tile(3, 100, 0, 100)]) == 300
-  expect pull_percent([tile(0, 100, 0, 100)]) == 0
+  expect pull_percent([tile(0, 100, 0, 100)]) == 100
+  expect pull_percent([tile(0, 99, 1, 100)]) == 100
+  expect pull_percent([tile(0, 100, 1, 100)]) == 0
 }
 
 expect pull_percent([tile(1_000_000_000, 3_000_000_000, 1_000_000_000, 6_000_000_000)]) == 200

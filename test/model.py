@@ -209,6 +209,8 @@ def story_figures(story, own, baseline):
     readers = [row for row in own if row["opened"]]
     reading = reading_figures(readers, LENGTHS[story])
     pull = floor(Fraction(100 * sum(compared)) / max(expected, 1)) if len(compared) >= 30 else None
+    if pull == 0 and expected < 1:
+        pull = 100
     attention = None
     if len(own) < 30:
         verdict = "too_few_visits"
