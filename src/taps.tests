@@ -43,6 +43,7 @@ test "one bad tap refuses its whole upload" {
       (open(2, 0, story).replace("open", "close"), "bad_action"),
       (open(2, 0, story + 1), "unknown_story"),
       (touch(2, 365 * 86_400), "in_the_future"),
+      (touch(2, 0).replace("2027-02-01", "0001-01-01"), "too_early"),
     ] {
       reply = north.upload([touch(1, 0), tap])
       expect reply.status() == 400 and reply.text_at("code") == code
