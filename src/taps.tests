@@ -1,5 +1,6 @@
 import keys
 import tasks
+import time
 import server/db
 import server/scenarios
 import server/test_db
@@ -66,6 +67,35 @@ test "a tap with an odd time is the same when it's sent again" {
       expect north.upload([tap]).int_at("added") == 1
       expect north.upload([tap]).int_at("repeated") == 1
     }
+  })
+}
+
+type HoursFromEdge = Int where -30 <= it <= 30
+
+test "a tap is in a reported visit just if it was accepted, whatever its time and zone" (
+  drawn: [HoursFromEdge; 3],
+) {
+  set_time_limit(120s)
+  with_server(() => {
+    north = north()
+    var accepted = 0
+    for year in ["0001", "1899", "1900", "1970", "2027", "9999"] {
+      edge = time.parse("{year}-01-01T00:00:00Z") else panic("it's a time")
+      for i, hours in drawn {
+        second = (edge + 1h * hours - scenes.moment(0)).seconds()
+        if north.upload([touch(accepted, second, seat: i + 1)]).status() == 200 { accepted += 1 }
+      }
+    }
+
+    for zone in ["Etc/GMT+12", "UTC", "Etc/GMT-14"] {
+      body = json.object().put("name", "Oceans").put("time_zone", zone).finish()
+      expect admin().put("/galleries/1", body).status() == 200
+      report = admin().get("/galleries/1/report?from=1900-01-01&to=9998-12-31")
+      expect report.int_at("visits") == accepted
+    }
+
+    // Those around 1970 and 2027 are all accepted, as are any from 2 January 1900.
+    expect accepted == 2 * drawn.size + drawn.count(hours => hours >= 24)
   })
 }
 
