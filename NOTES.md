@@ -29,7 +29,7 @@ The spec leaves these open. Each has the answer that the service uses until the 
 ## Other rules
 - A read that began before its token ended may still be answered.
 - An upload is saved whole or not at all. A refusal names the tap: one with an unknown seat or story,
-  the wrong fields for its action, or a time more than an hour ahead of the server's.
+  the wrong fields for its action, or a time before 2 January 1900 or over an hour ahead of the server's.
 - A tap whose number its table has used for a different tap gets 409, so a table mustn't reset its counter.
 - Taps at the same moment are taken in the order of their numbers.
 - Progress in a story that the visit didn't open, such as one left open by the last visitor, isn't a reading.
@@ -46,4 +46,4 @@ The spec leaves these open. Each has the answer that the service uses until the 
 - A table's gallery and seats are fixed, so one that moves is registered anew.
 - Names of galleries and accounts, titles of stories, and names of a gallery's tables are unique (409).
 - If a gallery's clocks go back over midnight, the new day begins at the first of its two midnights.
-- A day has to be in the years 1900 to 9998. A tap from before then is saved, but no day lists its visit.
+- A day has to be in the years 1900 to 9998.

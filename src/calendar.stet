@@ -18,6 +18,9 @@ pub fn add_routes(edit router: http.Router<Bearer>) {
 // Postgres has no year 0, and a report looks at the days on each side of its own.
 pub type Day = Date where 1900 <= it.year <= 9998, "must be in the years 1900 to 9998"
 
+// From this moment on, it's a Day in every time zone.
+pub const earliest = time.parse("1900-01-02T00:00:00Z") else panic("it's a time")
+
 // A day lasts from its first midnight to the next day's, even if the clocks then go back over that.
 pub fn day_of(at: Moment, zone: Zone) -> Date {
   date = zone.to_local(at).date

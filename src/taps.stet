@@ -7,6 +7,7 @@ import server/db { Tx }
 import server/http
 import server/verbs { Verbs }
 import ./access { Bearer, Employee, Uploader }
+import ./calendar
 import ./stories
 import ./touch_tables
 import ./visits { Action, Percent, Seat, Tap }
@@ -94,6 +95,10 @@ fn check_taps(edit tx: Tx, uploader: Uploader, taps: [TapRecord]) {
 
     if tap.story_id is some(id) and not known.has(id) {
       fail error.bad_request("Tap {tap.number} names an unknown story.", code: "unknown_story")
+    }
+
+    if tap.at < calendar.earliest {
+      fail error.bad_request("Tap {tap.number} is too early to report on.", code: "too_early")
     }
 
     if tap.at > latest {

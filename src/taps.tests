@@ -57,7 +57,7 @@ test "one bad tap refuses its whole upload" {
 test "a tap with an odd time is the same when it's sent again" {
   with_server(() => {
     north = north()
-    for number, at in ["0000-01-01T00:00:00Z", "1970-01-01T00:00:00.123456789+01:00"] {
+    for number, at in ["1900-01-02T00:00:00Z", "1970-01-01T00:00:00.123456789+01:00"] {
       tap = json.object()
         .put("number", number)
         .put("seat", 1)
