@@ -80,3 +80,13 @@ with running():
         call("POST", "/taps", {"taps": taps}, token)
     assert report(stuck)["stories"][0]["openings"] == 1
     assert call("GET", f"/tables/{table_id}/visits?day=2024-01-01")["visits"][0]["taps"] == 100_000
+
+    # Its tiles were shuffled thousands of times during that visit.
+    def shuffle(turn):
+        show(table_id, START + timedelta(seconds=turn * 2), {"center": turn % 2 + 1, "corner": 2 - turn % 2})
+
+    with ThreadPoolExecutor(4) as pool:
+        list(pool.map(shuffle, range(5000)))
+    found = report(stuck)
+    assert [(story["visits"], story["openings"]) for story in found["stories"]] == [(1, 1), (1, 0)]
+    assert found["off_display_openings"] == 0
