@@ -1,0 +1,63 @@
+"""Reports on tables with every mix of how often they're tapped and how often their tiles move.
+
+slow/shapes.sh runs it. The rows go in by psql, since there are millions.
+"""
+import itertools
+import os
+import subprocess
+import time
+
+from service import add_table, call, running
+
+DAYS = 14
+SECONDS = DAYS * 86_400
+START = "timestamptz '2025-01-02T00:00Z'"
+
+# With taps under 90 seconds apart, all of the days are one visit.
+SECONDS_BETWEEN_TAPS = [1, 80, 90, 3600]
+SECONDS_BETWEEN_LAYOUTS = [60, 3600, SECONDS]
+TILES = [2, 100]
+
+
+def fill(table_id, tap_step, layout_step, tiles):
+    """Each tap opens story 1, and each layout moves the stories along by one."""
+    subprocess.run(["psql", os.environ["DATABASE_URL"], "-qc", f"""
+        insert into tap (table_id, number, seat, at, action, story_id)
+          select {table_id}, s, 1, {START} + s * interval '1s', 'open', 1
+          from generate_series(0, {SECONDS - 1}, {tap_step}) s;
+        insert into layout (table_id, starts_at)
+          select {table_id}, {START} + s * interval '1s' from generate_series(0, {SECONDS - 1}, {layout_step}) s;
+        insert into tile (layout_id, position, story_id)
+          select id, 'position ' || p, (id + p) % {tiles} + 1
+          from layout, generate_series(1, {tiles}) p where table_id = {table_id} order by id;
+        analyze tap, layout, tile
+        """], check=True)
+
+
+def check(name, tap_step, layout_step, tiles):
+    gallery_id = call("POST", "/galleries", {"name": name, "time_zone": "UTC"})["id"]
+    fill(add_table(gallery_id, "table", 1)[0], tap_step, layout_step, tiles)
+
+    began = time.monotonic()
+    report = call("GET", f"/galleries/{gallery_id}/report?from=2025-01-01")
+    print(f"{name}: {time.monotonic() - began:.1f} s")
+
+    visits = 1 if tap_step < 90 else SECONDS // tap_step
+    assert (report["visits"], report["off_display_openings"]) == (visits, 0)
+    found = {story["story_id"]: (story["visits"], story["openings"]) for story in report["stories"]}
+    assert found == {story: (visits, visits if story == 1 else 0) for story in range(1, tiles + 1)}
+
+
+with running():
+    for story in range(max(TILES)):
+        call("POST", "/stories", {"title": f"story {story}", "length_seconds": 30})
+
+    failures = 0
+    for shape in itertools.product(SECONDS_BETWEEN_TAPS, SECONDS_BETWEEN_LAYOUTS, TILES):
+        name = "a tap every {} s, and a layout every {} s with {} tiles".format(*shape)
+        try:
+            check(name, *shape)
+        except AssertionError as error:
+            print(f"{name}: FAILED {error}")
+            failures += 1
+    assert failures == 0
