@@ -40,6 +40,17 @@ fn list_layouts(employee: Employee, edit tx: Tx, id: Int, paging: Paging) -> Pag
   Page { items, next: page.next }
 }
 
+pub const page_size = 100
+
+// Returns when the page of layouts that's on display from `first` ends, or none if it's the last.
+pub fn page_end(edit tx: Tx, employee: Employee, table_id: Int, first: Moment) -> Moment? {
+  tx.one<Moment>("""
+    select starts_at from {access.layouts(employee)}
+    where table_id = {table_id} and starts_at > {first}
+    order by starts_at offset {page_size - 1} limit 1
+    """)
+}
+
 // Returns what the table displayed from `first` to `last`, in order of time. The final display has
 // no `until`, since any change to it came after `last`.
 pub fn displays_between(
@@ -69,10 +80,12 @@ pub fn displays_between(
 // A layout with no tiles has no entry.
 fn tiles_by_layout(edit tx: Tx, employee: Employee, layout_ids: [Int]) -> Map<Int, List<Tile>> {
   var tiles = Map<Int, List<Tile>>()
-  for found in take tx.all<TileRow>(
-    "select * from {access.tiles(employee)} where layout_id = any({layout_ids}) order by position"
-  ) {
-    tiles.get_or_insert(found.layout_id, []).push(found.tile)
+  for page in layout_ids.chunks(page_size) {
+    for found in take tx.all<TileRow>(
+      "select * from {access.tiles(employee)} where layout_id = any({page}) order by position"
+    ) {
+      tiles.get_or_insert(found.layout_id, []).push(found.tile)
+    }
   }
 
   tiles

@@ -1,13 +1,15 @@
 // A gallery's attention report, for a run of days and optionally one kind of day.
+import cores
 import error
 import json { Json }
+import tasks
 import time { Date }
 import server/db { Tx }
 import server/http
 import server/verbs { Verbs }
 import ./access { Bearer, Employee }
 import ./calendar { Day, DayKind }
-import ./exposures { Exposures }
+import ./exposures { Display, Exposures }
 import ./galleries { Gallery }
 import ./history
 import ./layouts
@@ -15,6 +17,7 @@ import ./ranking { StoryFigures }
 import ./scores { Verdict }
 import ./stories { Story }
 import ./tally { Tally }
+import ./taps
 import ./touch_tables
 import ./visits { Visit }
 
@@ -123,13 +126,33 @@ fn count_visits(
 
 // Calls `f` with each of one seat's visits, and the stories that were on display during it.
 fn each_exposed(edit tx: Tx, employee: Employee, batch: [Visit], f: fn(Visit, Exposures)) {
-  // Layouts are loaded a week at a time, since a quiet seat's batch can span years, and a table may
-  // shuffle its tiles every few minutes.
-  for week in batch.chunks_by(visit => visit.started_at().round_down(24h * 7)) {
-    (first, last) = (week[0].started_at(), week[week.size - 1].ended_at())
-    displays = layouts.displays_between(edit tx, employee, week[0].seat().table_id, first, last)
-    for visit in week { f(visit, exposures.of(visit, displays)) }
+  // Layouts are loaded a page at a time, since a quiet seat's batch can span years, and a table may
+  // shuffle its tiles every minute. A visit that outlasts a page gets all of its own at once.
+  var rest = batch
+  while rest.first() is some(first) {
+    (table_id, from) = (first.seat().table_id, first.started_at())
+    page_end = layouts.page_end(edit tx, employee, table_id, from)
+    count = if page_end is some(end) {
+      max(1, rest.partition_point(visit => visit.ended_at() < end))
+    } else {
+      rest.size
+    }
+
+    displays =
+      layouts.displays_between(edit tx, employee, table_id, from, rest[count - 1].ended_at())
+    for visit in rest[..count] { f(visit, exposures_of(visit, displays)) }
+    rest = rest[count..]
   }
+}
+
+// A request is stopped if it holds its core for long, so a very long visit goes to a helper thread.
+fn exposures_of(visit: Visit, displays: [Display]) -> Exposures {
+  if visit.taps.size > taps.page_size or displays.size > layouts.page_size {
+    return cores.compute(() => exposures.of(visit, displays)) else fail error.unavailable()
+  }
+
+  if not tasks.yield_now() { fail error.unavailable() }
+  exposures.of(visit, displays)
 }
 
 fn titles(ranked: [StoryFigures], verdict: Verdict) -> List<Text> {
