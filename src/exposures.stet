@@ -46,10 +46,10 @@ pub spec fn was_on_display(
   }
 }
 
-// Each display is over before the next begins.
+// Each display has begun and ended before the next begins.
 pub spec fn is_in_order(displays: [Display]) -> Bool {
   every i in 0..displays.size, j in i + 1..displays.size {
-    displays[i].until is some(until) and until <= displays[j].from
+    displays[i].until is some(until) and displays[i].from <= until <= displays[j].from
   }
 }
 
@@ -246,9 +246,9 @@ fn opened_tile(visit: Visit, displays: [Display], reading: Reading) -> read Tile
     (result is not none) == began_on_display(visit, displays, reading)
   }
 
-  display = try displays.first_where(
-    each => each.is_shown_between(visit.seat().table_id, reading.from, reading.from)
-  )
+  begun = displays.partition_point(each => each.from <= reading.from)
+  display = try displays.get(begun - 1)
+  if not display.is_shown_between(visit.seat().table_id, reading.from, reading.from) { return none }
   display.tiles.first_where(tile => tile.story_id == reading.story_id)
 }
 
