@@ -95,8 +95,8 @@ test/model.py compares the built program with a plain model on random taps, to t
 several galleries, idle gaps and clock changes, and more days than a baseline. slow/model_seeds.sh runs it
 on more seeds. Uploads are also tested under races, crashes and lost replies.
 
-Checked at run time: the database refuses an `update` or a `delete` of a tap, whoever sends it, though
-not a `truncate`. Arithmetic that overflows fails its request, and the proofs are about calls that return.
+Checked at run time: the database refuses an `update`, a `delete` or a `truncate` of taps, whoever
+sends it. Arithmetic that overflows fails its request, and the proofs are about calls that return.
 
 Reports are worked out from the taps each time, at about a million taps a second in a trial with nine
 million. One that takes over five minutes fails, as does one that meets a single unbroken visit of a

@@ -140,6 +140,8 @@ test "the database itself refuses to change or delete a tap" {
         status: 500,
         ..,
       }
+
+      expect db.transaction(tx => tx.execute("truncate tap")) fails error.Error { status: 500, .. }
     }
 
     expect test_db.rows("select seat from tap") == [["1"]]
