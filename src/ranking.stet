@@ -52,6 +52,13 @@ pub fn rank(tally: Tally, stories: Map<Int, Story>) -> List<StoryFigures> {
     is_measured(story, tally) and is_judged(story) and story.visits > 0
   }
 
+  // A story's completion and stay come from its own readers and its own length.
+  claim if every id, story in stories { story.id == id } {
+    every story in result {
+      stories.get(story.story_id) is some(known) and is_read(story.reading, known, tally)
+    }
+  }
+
   // No story that was on display is left out, and none is listed twice.
   claim if every id, story in stories { story.id == id } {
     is_permutation(result.map(story => story.story_id), displayed_ids(tally))
@@ -193,6 +200,16 @@ spec fn is_measured(story: StoryFigures, tally: Tally) -> Bool {
     and is_pull(story.pull_percent, tally, story.story_id, counted)
 }
 
+spec fn is_read(reading: ReadingFigures?, story: Story, tally: Tally) -> Bool {
+  counted = tally.by_story.get(story.id) else return false
+  readers = counted.readers
+  found = reading else return readers.count == 0
+  readers.count > 0
+    and found.completion_percent == 100 * readers.finished / readers.count
+    and found.mean_progress_percent == readers.progress / readers.count
+    and found.stay_percent == readers.stay * 100 / (story.length_seconds * 1s * readers.count)
+}
+
 // The verdict and the attention follow from the story's other figures, as README.md says.
 spec fn is_judged(story: StoryFigures) -> Bool {
   if story.visits < 30 {
@@ -221,6 +238,7 @@ fn figures_of(story: Story, tally: Tally, baselines: Map<Slot, Counts>) -> Story
   proved require are_baselines(baselines, tally.by_story.entry_list())
   claim result.story_id == story.id and result.rank is none
   claim is_measured(result, tally)
+  claim is_read(result.reading, story, tally)
   claim is_judged(result)
 
   counted = tally.by_story.get(story.id) else panic("the story was counted")
