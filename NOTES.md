@@ -4,17 +4,26 @@
 The spec leaves these open. Each has the answer that the service uses until the owner gives another.
 
 - **How long is an idle gap?** 90 seconds or more, unless the gallery sets its own. Someone who reads
-  for that long without a touch is taken to have left.
+  for that long without a touch is taken to have left, so a long story that needs no touches seems to
+  lose its readers. A gallery that has one needs a longer gap.
 - **Are some taps not a visitor's?** Every uploaded tap is taken as a visitor's, so a table has to
   leave out those of staff and of its own demonstrations.
 - **What does a position "usually" get?** What other stories got in the position of that name, on the
   gallery's tables and the same kind of day. A story isn't compared with itself, so tiles have to move
   before stories can be ranked.
+- **Where does a tile count if it moves during a visit?** Where it was first opened, or else where it
+  first was. That flatters a story that often moves to a better position in mid-visit, against rule 5,
+  since only those who open it count there. The alternative is to share a visit among positions by time.
+- **How much of a story's display does its pull need?** 30 visits in tiles that have an expectation,
+  however many it had elsewhere. So a verdict can rest on two openings in a corner, and ignore a hundred
+  in a position that no other story has had. Asking for more would leave more stories unranked.
 - **Which kinds of day are there?** Weekday, weekend and holiday. Curators list the holidays.
 - **When is a story overlooked or popular, and when does it hold or lose readers?** The thresholds in
   README.md are the programmer's choice, and haven't been tried on a real museum's taps.
 - **May a faulty table's taps be removed?** No, by rule 7. A sensor that's stuck for weeks makes one
-  visit too large to report on, and removing it would take a migration that drops the database's rule.
+  visit too large to report on, which fails each of its gallery's reports whose days or baseline reach it.
+  Removing it would take a migration that drops the database's rule. The alternatives are to let an
+  admin mark a seat's taps as not a visitor's, or to set a longest visit.
 
 ## Rules that must always hold
 1. Every visitor tap belongs to exactly one visit, however late, often or out of order it's uploaded.
@@ -34,7 +43,6 @@ The spec leaves these open. Each has the answer that the service uses until the 
 - Taps at the same moment are taken in the order of their numbers.
 - Progress in a story that the visit didn't open, such as one left open by the last visitor, isn't a reading.
 - A visit that opens a story several times is one reader, with the total time and the furthest point.
-- A tile that moves during a visit counts once: where it was first opened, or else where it first was.
 - A reading that began while its tile was on display isn't cut short when the tile goes.
 - A layout has each position and each story at most once. One with no tiles is a blank screen.
 - Positions are compared by their exact names, so tables with different screens need different names.

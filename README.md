@@ -89,7 +89,8 @@ statement does, or how the routes pass one step's answer to the next.
 
 All that's in the last column is only tested. So is who may call what: each route that the server has
 is tried with each kind of caller, and a test checks that an upload's reply doesn't depend on another
-table's taps. A route that's open to anyone doesn't build, apart from a health check.
+table's taps. A route that's open to anyone doesn't build, apart from a health check. Each route
+that writes is also tested with a token that ends while its request is arriving.
 
 test/model.py compares the built program with a plain model on random taps, to the microsecond. It has
 several galleries, idle gaps and clock changes, and more days than a baseline. slow/model_seeds.sh runs it
@@ -99,5 +100,6 @@ Checked at run time: the database refuses an `update`, a `delete` or a `truncate
 sends it. Arithmetic that overflows fails its request, and the proofs are about calls that return.
 
 Reports are worked out from the taps each time, at about a million taps a second in a trial with nine
-million. One that takes over five minutes fails, as does one that meets a single unbroken visit of a
-few million taps.
+million. One that takes over five minutes fails. So does one that meets a single unbroken visit whose
+taps and layouts don't fit in 256 MiB: one of 2 million openings fits, and one of 2.6 million doesn't.
+slow/shapes.sh tries reports on long visits and on tiles that often move.
