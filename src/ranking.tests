@@ -80,4 +80,54 @@ test "a story with too little to go on is listed last, with no rank" {
     == [(3, 1, :overlooked), (1, none, :too_few_visits), (2, none, :too_few_readers)]
 }
 
+// Every visit opens story 1 in the center, where no other has been. It and story 2 also have 30
+// visits each in the corner, with these openings. Returns their figures.
+fn in_the_corner(first_opened: Int, second_opened: Int) -> (StoryFigures, StoryFigures) {
+  one_tap = Reader { time: 0s, percent: 0 }
+  var tally = Tally {}
+  tally.show(1, "center", 100, one_tap)
+  tally.show(1, "corner", first_opened, one_tap, visits: 30)
+  tally.show(2, "corner", second_opened, one_tap, visits: 30)
+  by_id = rank(tally, known).sorted_by(story => story.story_id)
+  (by_id[0], by_id[1])
+}
+
+fn StoryFigures.standing(self) -> (Verdict, Int?, Int?) { (@verdict, @pull_percent, @rank) }
+
+test "a story isn't singled out on two openings, however many it had with no baseline" {
+  (whales, squid) = in_the_corner(2, 1)
+  expect whales.standing() == (:no_baseline, none, none) and whales.attention is none
+  expect whales.visits == 130 and whales.openings == 102 and whales.reading?.hold_percent == 0
+  expect whales.tiles.map(tile => tile.expected_openings) == [none, hundredths(1, 1)]
+  expect squid.standing() == (:too_few_readers, 50, none)
+}
+
+test "a rank needs ten openings behind its pull, or else ten expected" {
+  expect in_the_corner(9, 1).0.standing() == (:no_baseline, none, none)
+  expect in_the_corner(10, 1).0.standing() == (:loses_readers, 1000, 1)
+  expect in_the_corner(2, 9).0.standing() == (:no_baseline, none, none)
+  expect in_the_corner(2, 10).0.standing() == (:unremarkable, 20, 1)
+  expect in_the_corner(9, 9).0.standing() == (:no_baseline, none, none)
+}
+
+test "a story isn't ranked on a corner where nothing is opened" {
+  (whales, squid) = in_the_corner(0, 0)
+  expect whales.standing() == (:no_baseline, none, none)
+  expect squid.standing() == (:too_few_readers, 100, none)
+}
+
+test "expected openings are added up over the tiles, and not as they're rounded for show" {
+  (others_visits, verdict) = each((3000, Verdict.overlooked), (3001, Verdict.no_baseline))
+  var tally = Tally {}
+  tally.show(1, "center", 90)
+  for position in ["left", "right"] {
+    tally.show(1, position, 0, visits: 15)
+    tally.show(2, position, 1000, visits: others_visits)
+  }
+
+  story = rank(tally, known)[0]
+  expect story.tiles[1..].all(tile => tile.expected_openings == hundredths(5, 1))
+  expect story.story_id == 1 and story.verdict == verdict
+}
+
 expect rank(Tally {}, known) == []
