@@ -52,6 +52,14 @@ pub fn rank(tally: Tally, stories: Map<Int, Story>) -> List<StoryFigures> {
     is_measured(story, tally) and is_judged(story) and story.visits > 0
   }
 
+  // No story is ranked or singled out on a pull that a handful of openings decided.
+  claim every story in result {
+    if story.rank is not none or story.verdict is :overlooked | :loses_readers {
+      tally.by_story.get(story.story_id) is some(counted)
+        and not rests_on_a_handful(tally, story.story_id, counted)
+    }
+  }
+
   // A story's completion and stay come from its own readers and its own length.
   claim if every id, story in stories { story.id == id } {
     every story in result {
@@ -186,9 +194,18 @@ spec fn expected_in(tally: Tally, id: Int, slots: [SlotEntry]) -> Int {
   })
 }
 
+// Both the openings and the expected openings behind the story's pull are under 10.
+spec fn rests_on_a_handful(tally: Tally, id: Int, counted: StoryTally) -> Bool {
+  slots = comparable(tally, id, counted.slots.entry_list())
+  slots.sum(slot => slot.value.reported.opened) < 10 and expected_in(tally, id, slots) < 10_000_000
+}
+
 spec fn is_pull(pull: Int?, tally: Tally, id: Int, counted: StoryTally) -> Bool {
   slots = comparable(tally, id, counted.slots.entry_list())
   if slots.sum(slot => slot.value.reported.visits) < 30 { return pull is none }
+
+  // A story with too few readers to be ranked shows its pull, however little that rests on.
+  if counted.readers.count >= 10 and rests_on_a_handful(tally, id, counted) { return pull is none }
   opened = slots.sum(slot => slot.value.reported.opened)
   pull is some(found) and found == scores.pull_of(opened, expected_in(tally, id, slots))
 }
