@@ -14,9 +14,6 @@ The spec leaves these open. Each has the answer that the service uses until the 
 - **Where does a tile count if it moves during a visit?** Where it was first opened, or else where it
   first was. That flatters a story that often moves to a better position in mid-visit, against rule 5,
   since only those who open it count there. The alternative is to share a visit among positions by time.
-- **How much of a story's display does its pull need?** 30 visits in tiles that have an expectation,
-  however many it had elsewhere. So a verdict can rest on two openings in a corner, and ignore a hundred
-  in a position that no other story has had. Asking for more would leave more stories unranked.
 - **Which kinds of day are there?** Weekday, weekend and holiday. Curators list the holidays.
 - **When is a story overlooked or popular, and when does it hold or lose readers?** The thresholds in
   README.md are the programmer's choice, and haven't been tried on a real museum's taps.
@@ -34,6 +31,8 @@ The spec leaves these open. Each has the answer that the service uses until the 
 6. A table can add only its own taps, and can read nothing.
 7. A saved tap is never changed or deleted.
 8. Once a token has been replaced or its account deleted, nothing more is saved on its authority.
+9. No story is ranked or singled out when both the openings and the expected openings behind its pull
+   are under 10.
 
 ## Other rules
 - A read that began before its token ended may still be answered.

@@ -69,6 +69,10 @@ or else until the visit's last tap. Percentages are rounded down, and a figure t
 | `unremarkable` | Any other ranked story |
 | `too_few_visits`, `no_baseline`, `too_few_readers` | It's listed last, with no rank: it had under 30 visits, under 30 in tiles that have an expectation, or under 10 readers |
 
+A story that passes those three tests also needs 10 openings or 10 expected openings, in its tiles that have an
+expectation taken together. That goes by the expected openings that its pull uses, and not the rounded ones
+shown. With neither it gets `no_baseline`, and has no pull, attention or rank.
+
 `off_display_openings` counts openings of tiles that no layout had on display then. They count for no
 story, and usually mean that a layout is missing or wrong.
 
@@ -85,7 +89,7 @@ statement does, or how the routes pass one step's answer to the next.
 | Displays | A visit is matched with just the tiles that its table displayed during it. It's a story's reader just if it opened the story while that was on display, with the total time and furthest point of those readings. Every other opening counts as off display. A tile that moved counts where it was first opened, or else where it first was. The stories together never get more time than the visit took | Finding the layouts. The parts about readers, openings and tiles that moved take them to be in order, with no overlap |
 | Counting | Adding a visit counts it once for each of those stories, in that position and kind of day, and changes no other story. Only a reported visit adds a reader | Which visits are added and which are reported, and their kinds of day |
 | Pull | It's a story's openings over those expected at the other stories' rates, leaving out its own visits. A story gets 100 if it matched their rate in each position, and at least 100 if it never fell short or less than one opening was expected. One that never beat their rate gets at most 100 | The figures shown in `tiles` |
-| Ranking | Each story with a reported visit is listed once. Its completion, stay and mean progress come from its own readers and length. Its hold, attention and verdict follow from its other figures as the tables above say, and so do the order and the ranks | `mean_seconds`, the lists of titles, and the JSON |
+| Ranking | Each story with a reported visit is listed once. Its completion, stay and mean progress come from its own readers and length. Its hold, attention and verdict follow from its other figures as the tables above say, and so do the order and the ranks. None is ranked or singled out if both the openings and the expected openings behind its pull are under 10 | `mean_seconds`, the lists of titles, and the JSON |
 
 All that's in the last column is only tested. So is who may call what: each route that the server has
 is tried with each kind of caller, and a test checks that an upload's reply doesn't depend on another

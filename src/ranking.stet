@@ -286,8 +286,7 @@ fn figures_of(story: Story, tally: Tally, baselines: Map<Slot, Counts>) -> Story
 
   tiles.sort_by(tile => (tile.position[..], Int(tile.day_kind)))
   visits = tiles.sum(tile => tile.visits)
-  has_baseline = compared.sum(tile => tile.own.visits) >= scores.min_visits
-  pull = if has_baseline { some(scores.pull_percent(compared)) } else { none }
+  pull = pull_from(compared, counted.readers.count)
   reading = reading_figures(counted.readers, story.length())
   (verdict, attention) = judge(visits, counted.readers.count, pull, reading?.hold_percent)
   StoryFigures {
@@ -314,6 +313,15 @@ fn compare(own: SlotTally, everyone: Counts) -> Comparison? {
 
   if others.visits < scores.min_visits { return none }
   Comparison { own: own.reported, others }
+}
+
+// Returns none if the tiles that have an expectation give too little to go on.
+fn pull_from(compared: [Comparison], readers: Int) -> Int? {
+  if compared.sum(tile => tile.own.visits) < scores.min_visits { return none }
+
+  // A story with too few readers keeps its pull, since it won't be ranked by it.
+  if readers >= scores.min_readers and not scores.has_enough_openings(compared) { return none }
+  scores.pull_percent(compared)
 }
 
 fn reading_figures(readers: Readers, length: Duration) -> ReadingFigures? {

@@ -68,7 +68,7 @@ test "a story isn't called overlooked for going unopened in a corner where nothi
   tally.show(1, "corner", 0, visits: 30)
   tally.show(2, "corner", each(0, 1))
   story = rank(tally, known)[0]
-  expect (story.verdict, story.pull_percent, story.attention) == (:unremarkable, 100, 100)
+  expect (story.verdict, story.pull_percent, story.attention) == (:no_baseline, none, none)
 }
 
 test "a story with too little to go on is listed last, with no rank" {

@@ -5,9 +5,10 @@ import ./visits { Percent }
 // Of the visits during which a tile was on display, how many opened it.
 pub data Counts { visits: Size = 0, opened: Size = 0 } where opened <= visits
 
-// Fewer visits or readers than these say more about chance than about a story.
+// Fewer visits, readers or openings than these say more about chance than about a story.
 pub const min_visits = 30
 pub const min_readers = 10
+const min_openings = 10
 
 pub const million = 1_000_000
 
@@ -72,6 +73,14 @@ pub fn pull_percent(tiles: [Comparison]) -> Int {
   }
 
   if expected < million { 100 * max(opened, 1) } else { opened * million * 100 / expected }
+}
+
+// Whether a story can be ranked by its pull. Few openings do say something, if many were expected.
+pub fn has_enough_openings(tiles: [Comparison]) -> Bool {
+  claim result == (tiles.sum(tile => tile.own.opened) >= 10 or total_expected(tiles) >= 10_000_000)
+
+  tiles.sum(tile => tile.own.opened) >= min_openings
+    or tiles.sum(tile => tile.expected()) >= min_openings * million
 }
 
 // How well a story keeps those who open it: the mean of the share who finished it, and the share

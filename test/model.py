@@ -218,6 +218,8 @@ def story_figures(story, own, baseline):
         verdict = "no_baseline"
     elif len(readers) < 10:
         verdict = "too_few_readers"
+    elif sum(compared) < 10 and expected < 10:
+        verdict, pull = "no_baseline", None
     else:
         hold = reading["hold_percent"]
         attention = pull * hold // 100
