@@ -1,0 +1,81 @@
+#!/usr/bin/env python3
+"""Checks the reports and visit lists of a table whose first seat is stuck, for hours or for a month."""
+import sys
+from concurrent.futures import ThreadPoolExecutor
+from datetime import datetime, timedelta, timezone
+
+sys.dont_write_bytecode = True
+from service import add_table, call, running, show
+
+MONDAY = datetime(2025, 6, 2, tzinfo=timezone.utc)
+WHALES = 1
+READER = dict(seat=2, started_at="2025-06-02T10:00:00.000Z", ended_at="2025-06-02T10:00:45.000Z", taps=2,
+              stuck=False, readings=[dict(story_id=WHALES, seconds=45, percent=100)])
+
+
+class Table:
+    """The only table of a new gallery. It shows Whales, which seat 2 reads once on Monday."""
+
+    def __init__(self, gallery):
+        self.gallery_id = call("POST", "/galleries", {"name": gallery, "time_zone": "UTC"})["id"]
+        self.id, self.token = add_table(self.gallery_id, "North", 2)
+        show(self.id, MONDAY, {"center": WHALES})
+        self.upload([dict(number=-1, seat=2, at=READER["started_at"], action="open", story_id=WHALES),
+                     dict(number=-2, seat=2, at=READER["ended_at"], action="progress", story_id=WHALES, percent=100)])
+
+    def upload(self, taps):
+        assert call("POST", "/taps", {"taps": taps}, self.token) == {"added": len(taps), "repeated": 0}
+
+    def keep_opening(self, numbers, step):
+        """Seat 1 opens Whales at each of these numbers of steps from Monday's midnight."""
+        def send(first):
+            self.upload([dict(number=n, seat=1, at=(MONDAY + n * step).isoformat(), action="open", story_id=WHALES)
+                         for n in numbers[first:first + 2000]])
+
+        with ThreadPoolExecutor(4) as pool:
+            list(pool.map(send, range(0, len(numbers), 2000)))
+
+    def report(self, day="2025-06-02", day_kind=""):
+        return call("GET", f"/galleries/{self.gallery_id}/report?from={day}&to={day}&day_kind={day_kind}")
+
+    def visits(self, day="2025-06-02"):
+        return call("GET", f"/tables/{self.id}/visits?day={day}")["visits"]
+
+
+def check_stuck(table, ended_at, taps):
+    """Seat 1's visit is pointed out, and only seat 2's is counted."""
+    report = table.report()
+    [whales] = report["stories"]
+    assert (report["visits"], whales["visits"], whales["openings"]) == (1, 1, 1), report
+    assert (whales["reading"]["completion_percent"], whales["reading"]["stay_percent"]) == (100, 75)
+
+    stuck = dict(seat=1, started_at="2025-06-02T00:00:00.000Z", ended_at=ended_at, taps=taps)
+    assert report["stuck_visits"] == [dict(stuck, table_id=table.id)]
+    assert table.report(day_kind="weekend")["stuck_visits"] == []
+    assert table.visits() == [dict(stuck, stuck=True, readings=[]), READER]
+    assert table.visits("2025-06-03") == []
+
+    # The baseline for 1 September begins on 4 June.
+    for day, stuck_visits in [("2025-08-01", report["stuck_visits"]), ("2025-09-01", [])]:
+        later = table.report(day)
+        assert (later["visits"], later["stuck_visits"]) == (0, stuck_visits)
+
+
+def check_the_limit():
+    table, step = Table("Stuck for hours"), timedelta(milliseconds=100)
+    table.keep_opening(range(100_000), step)
+    report = table.report()
+    assert (report["visits"], report["stories"][0]["openings"], report["stuck_visits"]) == (2, 2, [])
+    assert [(visit["stuck"], len(visit["readings"])) for visit in table.visits()] == [(False, 100_000), (False, 1)]
+
+    table.keep_opening([100_000], step)
+    check_stuck(table, "2025-06-02T02:46:40.000Z", 100_001)
+
+
+with running():
+    call("POST", "/stories", {"title": "Whales", "length_seconds": 60})
+
+    month = Table("Stuck for a month")
+    month.keep_opening(range(2_600_000), timedelta(seconds=1))
+    check_stuck(month, "2025-07-02T02:13:19.000Z", 2_600_000)
+    check_the_limit()
