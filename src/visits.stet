@@ -10,6 +10,8 @@ pub data Tap { seat: Seat, at: Moment, action: Action }
 
 pub type Visit { pub readonly taps: List<Tap> }
   claim @taps.size > 0
+  // However long a seat is stuck, its taps are never kept in memory or counted as a visitor's.
+  claim @taps.size <= 100_000
   // Different seats are never merged.
   claim every tap in @taps { tap.seat == @taps[0].seat }
   claim every i in 0..@taps.size, j in i..@taps.size { @taps[i].at <= @taps[j].at }

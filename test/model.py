@@ -27,6 +27,7 @@ EPOCH = datetime(1970, 1, 1, tzinfo=timezone.utc)
 HOLIDAYS = [date(2025, 3, 28), date(2010, 11, 7), date(2010, 9, 6), date(2018, 11, 2)]
 LENGTHS = {1: 10, 2: 30, 3: 60, 4: 120, 5: 20, 6: 45}
 APPEAL = [8, 1, 8, 3, 2, 0.05]
+MAX_TAPS = 100_000
 KINDS = ["weekday", "weekend", "holiday"]
 
 
@@ -49,6 +50,7 @@ class Gallery:
     pauses: list  # between taps, besides those at the edge of the idle gap
     seats: list  # of each table
     has_bursts: bool = False
+    sticks: bool = False
 
     def day_of(self, at):
         def date_at(at):
@@ -69,6 +71,9 @@ GALLERIES = [
     # The shortest, with several pages of taps around each midnight. The clocks skip one of those.
     Gallery("America/Sao_Paulo", "2018-11-04T03:00Z", (-3, -2), "2018-11-02T12:00Z", 3, 1,
             [0, 0, 1, 999, 333_333, HOUR // 2], [2], has_bursts=True),
+    # Each seat is stuck once, for a moment or for weeks.
+    Gallery("Europe/Paris", "2025-03-30T01:00Z", (1, 2), "2024-12-25T00:00Z", 100, 90,
+            [SECOND, 20 * SECOND, 9 * HOUR], [2, 1], sticks=True),
 ]
 
 
@@ -90,6 +95,11 @@ def random_times(rng, gallery, seat):
         if gallery.has_bursts and seat == 1:
             # Many share a moment, so a page of 2,000 ends among those.
             times += [midnight + rng.randrange(-30, 30) * idle // 2 for _ in range(4500)]
+    if gallery.sticks:
+        # Seats often stick at the same moment, on a day that the last days' baselines may not reach.
+        stuck_at = start + rng.choice([3 * DAY, 3 * DAY, rng.randrange(gallery.days - 25) * DAY + 23 * HOUR - 1])
+        step = rng.choice([0, SECOND // 10, 20 * SECOND])
+        times += [stuck_at + i * step for i in range(MAX_TAPS + rng.choice([1, rng.randrange(2, 4000)]))]
     return sorted(times)
 
 
@@ -135,6 +145,10 @@ def visits_of(taps, idle):
         else:
             visits.append([tap])
     return visits
+
+
+def is_stuck(visit):
+    return len(visit) > MAX_TAPS
 
 
 def readings_of(visit):
@@ -229,10 +243,14 @@ def story_figures(story, own, baseline):
                 pull_percent=pull, visits=len(own), openings=len(readers), reading=reading, tiles=tiles)
 
 
-def check_report(gallery_id, facts, first, last, kind):
+def check_report(gallery_id, facts, stuck, first, last, kind):
     """Returns the verdicts."""
     baseline_from = min(first, last - timedelta(days=89))
-    facts = [fact for fact in facts if baseline_from <= fact[0] <= last and kind in ("", kind_of(fact[0]))]
+
+    def is_wanted(day):
+        return baseline_from <= day <= last and kind in ("", kind_of(day))
+
+    facts = [fact for fact in facts if is_wanted(fact[0])]
     baseline = [row for _, _, rows in facts for row in rows]
     stories = [story_figures(story, own, baseline) for story in LENGTHS
                if (own := [row for row in baseline if row["story"] == story and row["day"] >= first])]
@@ -247,6 +265,8 @@ def check_report(gallery_id, facts, first, last, kind):
     assert report["baseline_from"] == str(baseline_from)
     assert report["visits"] == sum(day >= first for day, _, _ in facts)
     assert report["off_display_openings"] == sum(count for day, count, _ in facts if day >= first)
+    assert [(micros(visit["started_at"]), visit["table_id"], visit["seat"], micros(visit["ended_at"]), visit["taps"])
+            for visit in report["stuck_visits"]] == sorted(visit for day, visit in stuck if is_wanted(day))
     for verdict in ("overlooked", "loses_readers"):
         assert report[verdict] == [story["title"] for story in stories if story["verdict"] == verdict]
     return [story["verdict"] for story in stories]
@@ -255,12 +275,13 @@ def check_report(gallery_id, facts, first, last, kind):
 def check_visits(table_id, visits, day):
     """Returns how many taps the day's visits have."""
     expected = [
-        (visit[0]["at"], visit[0]["seat"], visit[-1]["at"], len(visit),
+        (visit[0]["at"], visit[0]["seat"], visit[-1]["at"], len(visit), is_stuck(visit),
          [dict(story_id=story, seconds=time / SECOND, percent=percent)
-          for story, _, time, percent in readings_of(visit)])
+          for story, _, time, percent in ([] if is_stuck(visit) else readings_of(visit))])
         for visit in visits
     ]
-    found = [(micros(visit["started_at"]), visit["seat"], micros(visit["ended_at"]), visit["taps"], visit["readings"])
+    found = [(micros(visit["started_at"]), visit["seat"], micros(visit["ended_at"]), visit["taps"],
+              visit["stuck"], visit["readings"])
              for visit in call("GET", f"/tables/{table_id}/visits?day={day}")["visits"]]
     assert found == sorted(expected), (table_id, day, [pair for pair in zip(found, sorted(expected)) if pair[0] != pair[1]][:1])
     return sum(visit[3] for visit in found)
@@ -284,7 +305,7 @@ def check_gallery(seed, gallery):
     gallery_id = call("POST", "/galleries", settings)["id"]
     days = [moment(micros(gallery.start)).date() + timedelta(days=n) for n in range(-1, gallery.days + 2)]
 
-    facts = []
+    facts, stuck = [], []
     for number, seats in enumerate(gallery.seats):
         table_id, token = add_table(gallery_id, f"table {number}", seats)
         taps = random_taps(rng, gallery, seats)
@@ -294,15 +315,19 @@ def check_gallery(seed, gallery):
             show(table_id, moment(at), tiles)
         by_day = defaultdict(list)
         for visit in visits_of(taps, gallery.idle_seconds * SECOND):
-            by_day[gallery.day_of(visit[0]["at"])].append(visit)
-            facts.append(facts_of(gallery, visit, layouts))
+            day = gallery.day_of(visit[0]["at"])
+            by_day[day].append(visit)
+            if is_stuck(visit):
+                stuck.append((day, (visit[0]["at"], table_id, visit[0]["seat"], visit[-1]["at"], len(visit))))
+            else:
+                facts.append(facts_of(gallery, visit, layouts))
         assert sum(check_visits(table_id, by_day[day], day) for day in days) == len(taps)
 
     # The last days include the clock change. In a long gallery, their baselines leave out the first.
     runs = [(days[0], days[-1])] + [sorted(rng.sample(days, 2)) for _ in range(3)]
     runs += [(day, day) for day in days[-13:]]
     return [verdict for first, last in runs for kind in [""] + KINDS
-            for verdict in check_report(gallery_id, facts, first, last, kind)]
+            for verdict in check_report(gallery_id, facts, stuck, first, last, kind)]
 
 
 with running():
