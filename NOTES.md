@@ -17,13 +17,10 @@ The spec leaves these open. Each has the answer that the service uses until the 
 - **Which kinds of day are there?** Weekday, weekend and holiday. Curators list the holidays.
 - **When is a story overlooked or popular, and when does it hold or lose readers?** The thresholds in
   README.md are the programmer's choice, and haven't been tried on a real museum's taps.
-- **May a faulty table's taps be removed?** No, by rule 7. A sensor that's stuck for weeks makes one
-  visit too large to report on, which fails each of its gallery's reports whose days or baseline reach it.
-  Removing it would take a migration that drops the database's rule. The alternatives are to let an
-  admin mark a seat's taps as not a visitor's, or to set a longest visit.
 
 ## Rules that must always hold
-1. Every visitor tap belongs to exactly one visit, however late, often or out of order it's uploaded.
+1. Every visitor tap belongs to exactly one listed visit, stuck or not, however late, often or out of
+   order it's uploaded.
 2. Different seats are never merged into one visit, and nor are different tables.
 3. Idle time after a visit's last tap never counts as reading, and no moment counts for two stories.
 4. A story is judged only on visits during which its tile was on display.
@@ -33,6 +30,8 @@ The spec leaves these open. Each has the answer that the service uses until the 
 8. Once a token has been replaced or its account deleted, nothing more is saved on its authority.
 9. No story is ranked or singled out when both the openings and the expected openings behind its pull
    are under 10.
+10. A report's figures are just what they'd be had the stuck visits' taps never been sent.
+11. No report or visit list runs out of memory on a stuck visit, however long it is.
 
 ## Other rules
 - A read that began before its token ended may still be answered.

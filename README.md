@@ -76,6 +76,12 @@ shown. With neither it gets `no_baseline`, and has no pull, attention or rank.
 `off_display_openings` counts openings of tiles that no layout had on display then. They count for no
 story, and usually mean that a layout is missing or wrong.
 
+A visit of more than 100,000 taps is **stuck**, on whatever days those fall. Its taps stay saved, but it counts
+in none of a report's figures, nor in the baseline. `stuck_visits` says which seats to repair. It has each
+that began from `baseline_from` to `to`, on the kind of day asked for, with its `table_id`, `seat`, `started_at`,
+`ended_at` and `taps`. The order is by start, then table, then seat. A table's visit list has it on the day
+that it began, with `stuck` true and no readings.
+
 ## What's proved, and what's tested
 Each step from taps to ranks is proved by itself, for whatever it's given. No proof sees what a SQL
 statement does, or how the routes pass one step's answer to the next.

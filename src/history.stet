@@ -12,7 +12,7 @@ import ./readings
 import ./scans { Scan }
 import ./taps
 import ./touch_tables { TouchTable }
-import ./visits { Seat, Visit }
+import ./visits { Seat, StuckVisit, Visit }
 
 pub fn add_routes(edit router: http.Router<Bearer>) {
   router.query("GET /tables/:id/visits", list_visits)
@@ -20,6 +20,7 @@ pub fn add_routes(edit router: http.Router<Bearer>) {
 
 // Calls `f` with batches of the table's visits that began from the day `first` to the day `last`,
 // in the gallery's time zone. A batch has one seat's visits in order of time, and isn't empty.
+// Stuck visits are in no batch, and are returned instead.
 pub fn each_batch(
   edit tx: Tx,
   employee: Employee,
@@ -28,20 +29,30 @@ pub fn each_batch(
   first: Date,
   last: Date,
   f: fn(edit Tx, [Visit]) fails error.Error,
-) {
+) -> List<StuckVisit> {
   zone = gallery.zone()
   from = zone.start_of_day(first)
   until = zone.start_of_day(last.plus_days(1) else panic("a Day has a next day"))
   idle_gap = Duration.from_seconds(gallery.idle_seconds)
 
+  var stuck = List<StuckVisit>()
   for number in 1..=touch_table.seats {
     var scan = Scan.new(from, until, idle_gap)
     var cursor = taps.Cursor.new(Seat { table_id: touch_table.id, number }, scan.start())
     while not scan.is_done {
-      batch = scan.add_page(cursor.next_page(edit tx, employee, scan.horizon()))
+      var batch = List<Visit>()
+      for found in take scan.add_page(cursor.next_page(edit tx, employee, scan.horizon())) {
+        match take found {
+          :ordinary(visit) => batch.push(visit)
+          :stuck(visit) => stuck.push(visit)
+        }
+      }
+
       if not batch.is_empty() { f(edit tx, batch) }
     }
   }
+
+  stuck
 }
 
 data OnDay is http.Query { day: Day }
@@ -52,6 +63,7 @@ data VisitView is Json {
   started_at: Moment,
   ended_at: Moment,
   taps: Int,
+  stuck: Bool,
   readings: List<ReadingView>,
 }
 
@@ -62,10 +74,11 @@ fn list_visits(employee: Employee, edit tx: Tx, id: Int, on: OnDay) -> VisitList
   gallery = galleries.find(edit tx, touch_table.gallery_id)
 
   var found = List<VisitView>()
-  each_batch(edit tx, employee, gallery, touch_table, on.day, on.day, (_, batch) => {
+  stuck = each_batch(edit tx, employee, gallery, touch_table, on.day, on.day, (_, batch) => {
     found.append(batch.map(view))
   })
 
+  found.append(stuck.map(stuck_view))
   found.sort_by(visit => (visit.started_at, visit.seat))
   VisitList { visits: found }
 }
@@ -76,8 +89,20 @@ fn view(visit: Visit) -> VisitView {
     started_at: visit.started_at(),
     ended_at: visit.ended_at(),
     taps: visit.taps.size,
+    stuck: false,
     readings: readings.of(visit).map(each => {
       ReadingView { story_id: each.story_id, seconds: each.to - each.from, percent: each.percent }
     }),
+  }
+}
+
+fn stuck_view(visit: StuckVisit) -> VisitView {
+  VisitView {
+    seat: visit.seat.number,
+    started_at: visit.started_at,
+    ended_at: visit.ended_at,
+    taps: visit.tap_count,
+    stuck: true,
+    readings: [],
   }
 }

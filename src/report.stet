@@ -11,7 +11,7 @@ import ./access { Bearer, Employee }
 import ./calendar { Day, DayKind }
 import ./exposures { Display, Exposures }
 import ./galleries { Gallery }
-import ./history
+import ./history { each_batch }
 import ./layouts
 import ./ranking { StoryFigures }
 import ./scores { Verdict }
@@ -19,7 +19,7 @@ import ./stories { Story }
 import ./tally { Tally }
 import ./taps
 import ./touch_tables
-import ./visits { Visit }
+import ./visits { StuckVisit, Visit }
 
 pub fn add_routes(edit router: http.Router<Bearer>) {
   // A report reads every tap of its days, which may be millions.
@@ -37,6 +37,10 @@ const baseline_days = 90
 data Wanted is http.Query { from: Day? = none, to: Day? = none, day_kind: DayKind? = none }
 data Scope { baseline_from: Date, from: Date, to: Date, day_kind: DayKind? }
 
+fn Scope.includes(self, day_kind: DayKind) -> Bool { @day_kind is none or @day_kind == day_kind }
+
+data StuckView is Json { table_id: Int, seat: Int, started_at: Moment, ended_at: Moment, taps: Int }
+
 data Report {
   gallery: Text,
   from: Date,
@@ -45,6 +49,7 @@ data Report {
   baseline_from: Date,
   visits: Int,
   off_display_openings: Int,
+  stuck_visits: List<StuckView>,
   overlooked: List<Text>,
   loses_readers: List<Text>,
   stories: List<StoryFigures>,
@@ -62,7 +67,7 @@ fn build(edit tx: Tx, employee: Employee, id: Int, wanted: Wanted) -> Report {
   gallery = galleries.find(edit tx, id)
   scope = scope_of(wanted, calendar.day_of(Clock.now(), gallery.zone()))
   known = stories.all(edit tx)
-  counted = count_visits(edit tx, employee, gallery, scope, known)
+  (counted, stuck) = count_visits(edit tx, employee, gallery, scope, known)
   ranked = ranking.rank(counted, known)
   Report {
     gallery: gallery.name,
@@ -72,6 +77,8 @@ fn build(edit tx: Tx, employee: Employee, id: Int, wanted: Wanted) -> Report {
     baseline_from: scope.baseline_from,
     visits: counted.visits,
     off_display_openings: counted.off_display_openings,
+    stuck_visits: stuck.map(stuck_view)
+      .sorted_by(visit => (visit.started_at, visit.table_id, visit.seat)),
     overlooked: titles(ranked, :overlooked),
     loses_readers: titles(ranked, :loses_readers),
     stories: ranked,
@@ -97,31 +104,34 @@ fn first_of_days(count: Int, last: Date) -> Date {
   last.plus_days(1 - count) else panic("a Day has years before it")
 }
 
+// Also returns the stuck visits that it left out.
 fn count_visits(
   edit tx: Tx,
   employee: Employee,
   gallery: Gallery,
   scope: Scope,
   known: Map<Int, Story>,
-) -> Tally {
+) -> (Tally, List<StuckVisit>) {
   zone = gallery.zone()
   holidays = calendar.holidays(edit tx, employee)
   (first, last) = (scope.baseline_from, scope.to)
 
-  var counted = Tally {}
+  var counted = Tally {}, stuck = List<StuckVisit>()
   for touch_table in touch_tables.in_gallery(edit tx, gallery.id) {
-    history.each_batch(edit tx, employee, gallery, touch_table, first, last, (same, batch) => {
+    stuck += each_batch(edit tx, employee, gallery, touch_table, first, last, (same, batch) => {
       each_exposed(edit same, employee, batch, (visit, seen) => {
         day = calendar.day_of(visit.started_at(), zone)
         day_kind = calendar.kind_of(day, holidays)
-        if scope.day_kind is none or scope.day_kind == day_kind {
-          counted.add(seen, day_kind, day >= scope.from, known)
-        }
+        if scope.includes(day_kind) { counted.add(seen, day_kind, day >= scope.from, known) }
       })
     })
   }
 
-  counted
+  stuck.retain(visit => {
+    scope.includes(calendar.kind_of(calendar.day_of(visit.started_at, zone), holidays))
+  })
+
+  (counted, stuck)
 }
 
 // Calls `f` with each of one seat's visits, and the stories that were on display during it.
@@ -157,4 +167,14 @@ fn exposures_of(visit: Visit, displays: [Display]) -> Exposures {
 
 fn titles(ranked: [StoryFigures], verdict: Verdict) -> List<Text> {
   ranked.filter(story => story.verdict == verdict).map(story => copy story.title)
+}
+
+fn stuck_view(visit: StuckVisit) -> StuckView {
+  StuckView {
+    table_id: visit.seat.table_id,
+    seat: visit.seat.number,
+    started_at: visit.started_at,
+    ended_at: visit.ended_at,
+    taps: visit.tap_count,
+  }
 }

@@ -2,7 +2,7 @@
 part proofs/scans
 
 import ./galleries
-import ./visits { Tap, Visit, split, taps_of_each, with_tap }
+import ./visits { AnyVisit, Tap, split, taps_of, taps_of_each, with_tap }
 
 // How far past a visit's latest tap to look for more. No idle gap is longer.
 const follow_ahead = Duration.from_seconds(galleries.max_idle_seconds)
@@ -14,7 +14,7 @@ pub type Scan {
   pub readonly is_done: Bool = false,
 
   // The last visit so far, which may go on in the next page.
-  pending: List<Visit> = [],
+  pending: List<AnyVisit> = [],
 
   // All the taps that it's been given, their finished visits, and those of them that it returned.
   taps: ProofOnly<List<Tap>> = proof_only([]),
@@ -58,7 +58,7 @@ pub fn Scan.horizon(self) -> Moment {
 
 // Takes any number of the next taps before the horizon, or none if there are no more. Returns the
 // visits that began in the span and are now known to be over.
-pub fn Scan.add_page(edit self, page: [Tap]) -> List<Visit> {
+pub fn Scan.add_page(edit self, page: [Tap]) -> List<AnyVisit> {
   require not @is_done
   claim @span == old @span and @taps == old @taps + page
   claim @returned == old @returned + taps_of_each(result)

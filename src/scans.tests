@@ -1,3 +1,4 @@
+import ./samples { kept_taps }
 import ./visits { Seat }
 
 // Times are counted in steps, and the idle gap is three of them.
@@ -26,7 +27,7 @@ fn scanned(stored: [Tap], span: Span, page_size: PageSize) -> (List<List<Tap>>, 
     page =
       stored[next..].filter(tap => tap.at < scan.horizon()).first_items(page_size).map(tap => tap)
     next += page.size
-    found.append(scan.add_page(page).map(visit => copy visit.taps))
+    found.append(scan.add_page(page).map(kept_taps))
   }
 
   (found, next - first)

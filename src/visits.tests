@@ -1,11 +1,13 @@
+import ./samples { kept_taps }
+
 fn touch(second: Int, seat: Int = 1, table_id: Int = 1) -> Tap {
   Tap { seat: Seat { table_id, number: seat }, at: Moment.from_seconds(second), action: :touch }
 }
 
 fn sizes(taps: [Tap]) -> List<Int> {
-  var visits = List<Visit>()
+  var visits = List<AnyVisit>()
   add_taps(edit visits, taps, 90s)
-  visits.map(visit => visit.taps.size)
+  visits.map(visit => kept_taps(visit).size)
 }
 
 expect sizes([]) == []
@@ -27,9 +29,22 @@ test "the visits are the same if the taps come in two parts" (pauses: List<u8>, 
   taps = List.filled_by(pauses.size, i => touch(pauses[..=i].sum(pause => Int(pause))))
   at = Int(cut) % (taps.size + 1)
 
-  var visits = List<Visit>()
+  var visits = List<AnyVisit>()
   add_taps(edit visits, taps[..at], 90s)
   add_taps(edit visits, taps[at..], 90s)
-  expect visits.map(visit => visit.taps.size) == sizes(taps)
-  expect visits.flat_map(visit => copy visit.taps) == taps
+  expect visits.map(visit => kept_taps(visit).size) == sizes(taps)
+  expect visits.flat_map(kept_taps) == taps
+}
+
+test "a visit is stuck from its 100,001st tap, and then keeps just its times and its count" {
+  var visits = List<AnyVisit>()
+  add_taps(edit visits, List.filled_by(100_000, i => touch(i)), 90s)
+  expect visits.map(visit => kept_taps(visit).size) == [100_000]
+
+  count = each(100_001, 100_005)
+  for second in 100_000..count { add_taps(edit visits, [touch(second)], 90s) }
+  add_taps(edit visits, [touch(count + 89)], 90s)
+  [:stuck(stuck), next] = visits else panic("the first of two visits should be stuck")
+  expect (stuck.started_at.seconds(), stuck.ended_at.seconds()) == (0, count - 1)
+  expect stuck.tap_count == count and kept_taps(next) == [touch(count + 89)]
 }

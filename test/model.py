@@ -72,7 +72,7 @@ GALLERIES = [
     Gallery("America/Sao_Paulo", "2018-11-04T03:00Z", (-3, -2), "2018-11-02T12:00Z", 3, 1,
             [0, 0, 1, 999, 333_333, HOUR // 2], [2], has_bursts=True),
     # Each seat is stuck once, for a moment or for weeks.
-    Gallery("Europe/Paris", "2025-03-30T01:00Z", (1, 2), "2024-12-25T00:00Z", 100, 90,
+    Gallery("Europe/Rome", "2025-03-30T01:00Z", (1, 2), "2024-12-25T00:00Z", 100, 90,
             [SECOND, 20 * SECOND, 9 * HOUR], [2, 1], sticks=True),
 ]
 
@@ -325,7 +325,8 @@ def check_gallery(seed, gallery):
 
     # The last days include the clock change. In a long gallery, their baselines leave out the first.
     runs = [(days[0], days[-1])] + [sorted(rng.sample(days, 2)) for _ in range(3)]
-    runs += [(day, day) for day in days[-13:]]
+    step = 4 if gallery.sticks else 1  # Each report on stuck seats reads 300,000 taps.
+    runs += [(day, day) for day in days[-13::step]]
     return [verdict for first, last in runs for kind in [""] + KINDS
             for verdict in check_report(gallery_id, facts, stuck, first, last, kind)]
 

@@ -26,8 +26,8 @@ proof fn ends_with_last_tap(taps: [Tap], idle_gap: Duration) {
   }
 }
 
-proof fn same_visits_are_kept(span: Span, found: [Visit]) {
-  claim taps_of_each(found.filter(visit => span.from <= visit.taps[0].at < span.until))
+proof fn same_visits_are_kept(span: Span, found: [AnyVisit]) {
+  claim taps_of_each(found.filter(visit => span.from <= taps_of(visit)[0].at < span.until))
     == begun_in(span, taps_of_each(found))
 
   if found.size > 0 { same_visits_are_kept(span, found[..found.size - 1]) }
