@@ -53,6 +53,7 @@ pub fn Scan.start(self) -> Moment { @span.from - @span.idle_gap }
 // to its end, however late that is.
 pub fn Scan.horizon(self) -> Moment {
   visit = @pending.last() else return @span.until
+  if visit.started_at() < @span.from { return @span.until }
   max(@span.until, visit.ended_at() + follow_ahead)
 }
 

@@ -60,3 +60,10 @@ test "a scan stops soon after its span, however many taps follow" {
   (found, taps_read) = scanned(stored, span, 4)
   expect found.size == 10 and taps_read == 12
 }
+
+test "a scan doesn't follow a visit that began before its span" {
+  stored = taps_after(List.filled(1000, Pause(1)), 30s)
+  span = Span { from: stored[500].at, until: stored[510].at, idle_gap: 90s }
+  (found, taps_read) = scanned(stored, span, 4)
+  expect found.is_empty() and taps_read == 13
+}

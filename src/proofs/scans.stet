@@ -38,15 +38,13 @@ spec fn last_run(span: Span, taps: [Tap]) -> [Tap] { split([], taps, span.idle_g
 // A tap from the span's end on adds nothing to a visit in the span, unless it carries one on.
 spec fn is_beyond(span: Span, run: [Tap], tap: Tap) -> Bool {
   tap.at >= span.until
-    and (run.size == 0 or run[0].at >= span.until or tap.at - run[run.size - 1].at >= span.idle_gap)
+    and (not began_in(span, run) or tap.at - run[run.size - 1].at >= span.idle_gap)
 }
 
 proof fn later_taps_add_nothing(span: Span, taps: [Tap], later: [Tap]) {
   require every tap in later { is_beyond(span, last_run(span, taps), tap) }
   claim visits_in(span, taps + later) == visits_in(span, taps)
-  claim if later.size > 0 {
-    last_run(span, taps + later).first() is some(tap) and tap.at >= span.until
-  }
+  claim if later.size > 0 { not began_in(span, last_run(span, taps + later)) }
 
   if later.size > 0 {
     rest = later[..later.size - 1]
