@@ -1,5 +1,7 @@
 import keys
+import tasks
 import server/scenarios { Reply }
+import server/test_db
 import ./scenes { add_gallery, add_story, add_table, admin, open, progress, touch, with_server }
 
 with scenarios
@@ -77,5 +79,45 @@ test "a visit isn't cut where a page of taps ends, even among taps at one moment
     _ = north.upload(List.filled_by(taps.page_size - 2, i => touch(i, 0)))
     _ = north.upload(List.filled_by(5, i => touch(taps.page_size + i, 500)))
     expect tap_counts("2027-02-01") == [taps.page_size - 2, 5]
+  })
+}
+
+// Lists and reports read their gallery first, and uploads never do. So this makes just those slow.
+fn lock_galleries(duration: Duration) {
+  var database = test_db.of_scene()
+  database.idle_transaction_timeout = none
+  with db.Pool = db.new_pool(), db.Db = database {
+    db.bulk_transaction(tx => {
+      tx.execute("lock table gallery")
+      _ = tx.one<Int>("select 1")
+      _ = tasks.sleep(duration)
+    })
+  }
+}
+
+test "slow lists and reports don't hold up an upload, and a list that gets no turn is refused" {
+  set_time_limit(120s)
+  reports = each(0, 4)
+  with_server(() => {
+    north = add_table(add_gallery("Oceans"), "North")
+    (_, statuses, _) = tasks.all(
+      () => lock_galleries(50s),
+      () => tasks.map_index(32, i => {
+        scenarios.wait(if i < reports { 1s } else { 2s })
+        if i < reports {
+          admin().get("/galleries/1/report").status()
+        } else {
+          visits_on("2027-02-01").status()
+        }
+      }),
+      () => {
+        scenarios.wait(3s)
+        began = Clock.monotonic()
+        expect north.upload([touch(1, 0)]).status() == 200
+        expect Clock.monotonic() - began < 100ms
+      },
+    )
+
+    expect statuses.sorted() == List.filled(4, 200) + List.filled(28, 503)
   })
 }

@@ -10,6 +10,12 @@ import urllib.request
 ADMIN_TOKEN = "the-admin-token-for-scripts"
 
 
+class Refused(AssertionError):
+    def __init__(self, request, status, body):
+        super().__init__(f"{request}: {status} {body}")
+        self.status = status
+
+
 def call(method, path, body=None, token=ADMIN_TOKEN):
     request = urllib.request.Request(
         os.environ["URL"] + path,
@@ -21,7 +27,7 @@ def call(method, path, body=None, token=ADMIN_TOKEN):
         with urllib.request.urlopen(request, timeout=300) as reply:
             return json.loads(reply.read() or "null")
     except urllib.error.HTTPError as error:
-        raise AssertionError(f"{method} {path}: {error.code} {error.read()}") from None
+        raise Refused(f"{method} {path}", error.code, error.read()) from None
 
 
 def add_table(gallery_id, name, seats):

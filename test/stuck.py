@@ -1,11 +1,12 @@
 #!/usr/bin/env python3
 """Checks the reports and visit lists of a table whose first seat is stuck, for hours or for a month."""
 import sys
+import time
 from concurrent.futures import ThreadPoolExecutor
 from datetime import datetime, timedelta, timezone
 
 sys.dont_write_bytecode = True
-from service import add_table, call, running, show
+from service import Refused, add_table, call, running, show
 
 MONDAY = datetime(2025, 6, 2, tzinfo=timezone.utc)
 WHALES = 1
@@ -72,10 +73,34 @@ def check_the_limit():
     check_stuck(table, "2025-06-02T02:46:40.000Z", 100_001)
 
 
+def check_a_crowd(table):
+    """Asks for 32 lists at once, and uploads a tap meanwhile."""
+    expected = table.visits()
+
+    def status_of_list():
+        try:
+            assert table.visits() == expected
+            return 200
+        except Refused as refused:
+            return refused.status
+
+    with ThreadPoolExecutor(32) as pool:
+        lists = [pool.submit(status_of_list) for _ in range(32)]
+        time.sleep(0.2)
+        table.upload([dict(number=-3, seat=2, at="2025-01-01T00:00:00Z", action="touch")])
+        finished_first = sum(each.done() for each in lists)
+    statuses = [each.result() for each in lists]
+    assert set(statuses) - {503} == {200}, statuses
+
+    # An upload that had queued behind the lists would come after at least 16, on 16 connections.
+    assert finished_first < 8, f"the upload waited for {finished_first} lists"
+
+
 with running():
     call("POST", "/stories", {"title": "Whales", "length_seconds": 60})
 
     month = Table("Stuck for a month")
     month.keep_opening(range(2_600_000), timedelta(seconds=1))
     check_stuck(month, "2025-07-02T02:13:19.000Z", 2_600_000)
+    check_a_crowd(month)
     check_the_limit()
