@@ -23,6 +23,10 @@ import ./touch_tables
 // Every tap is saved by the one handler that checks it.
 claim never uses access.add_own_taps except [taps.upload]
 
+// Reading taps can take minutes. Long snapshots get only a quarter of the database's connections,
+// so however many people read taps, uploads have the rest.
+claim before access.taps(_) inside db.long_snapshot { true }
+
 fn add_routes(edit router: http.Router<Bearer>) {
   router.require_sign_in()
 
