@@ -32,6 +32,7 @@ The spec leaves these open. Each has the answer that the service uses until the 
    are under 10.
 10. A report's figures are just what they'd be had the stuck visits' taps never been sent.
 11. No report or visit list runs out of memory on a stuck visit, however long it is.
+12. An upload doesn't wait for reports or visit lists to finish. In a crowd, each list is answered or gets 503.
 
 ## Other rules
 - A read that began before its token ended may still be answered.

@@ -47,6 +47,10 @@ A tap's `action` is `open` with a `story_id`, `progress` with a `story_id` and t
 `close`, or `touch` for anything else. A table gives each of its taps a different `number`, so it can
 send taps late, in any order, and again if it's unsure that they arrived.
 
+Each copy of the service works on up to 4 reports and 6 visit lists at once, which leaves the rest of its 16
+database connections for uploads. A list that has waited 30 seconds for its turn gets 503, and can be asked
+for again.
+
 ## Reading the report
 A **visit** is one seat's taps with no pause of `idle_seconds` or more. It belongs to the gallery's local
 day on which it began. A **reading** lasts from an opening until the story is closed or another is tapped,

@@ -1,8 +1,9 @@
 // Rebuilds a table's visits from its stored taps, and lists them by day.
 import error
 import json { Json }
+import settings
 import time { Date }
-import server/db { Tx }
+import server/db { Db, Tx }
 import server/http
 import server/verbs { Verbs }
 import ./access { Bearer, Employee }
@@ -15,7 +16,21 @@ import ./touch_tables { TouchTable }
 import ./visits { Seat, StuckVisit, Visit }
 
 pub fn add_routes(edit router: http.Router<Bearer>) {
-  router.query("GET /tables/:id/visits", list_visits)
+  // A list follows its day's visits to their ends, and a stuck one may have millions of taps.
+  router.with(
+    http.Options { time_limit: 5m },
+    group => group.read("GET /tables/:id/visits", list_visits),
+  )
+}
+
+// Lists take a connection only while fewer than half are in use, so they can't hold up uploads.
+// They aren't long snapshots, since a few reports would then hold up every list.
+pub fn database_for_lists(database: db.Database) -> db.Database {
+  var for_lists = database.for_background()
+
+  // After this a list gets 503. Otherwise it could spend all of its time in a queue, and get 504.
+  for_lists.acquire_timeout = 30s
+  for_lists
 }
 
 // Calls `f` with batches of the table's visits that began from the day `first` to the day `last`,
@@ -69,12 +84,18 @@ data VisitView is Json {
 
 data VisitList is Json { visits: List<VisitView> }
 
-fn list_visits(employee: Employee, edit tx: Tx, id: Int, on: OnDay) -> VisitList {
+fn list_visits(employee: Employee, id: Int, on: OnDay) -> VisitList {
+  with Db = settings.Given<db.Database>.get() {
+    db.snapshot(tx => build_list(edit tx, employee, id, on.day))
+  }
+}
+
+fn build_list(edit tx: Tx, employee: Employee, id: Int, day: Day) -> VisitList {
   touch_table = touch_tables.find(edit tx, id)
   gallery = galleries.find(edit tx, touch_table.gallery_id)
 
   var found = List<VisitView>()
-  stuck = each_batch(edit tx, employee, gallery, touch_table, on.day, on.day, (_, batch) => {
+  stuck = each_batch(edit tx, employee, gallery, touch_table, day, day, (_, batch) => {
     found.append(batch.map(view))
   })
 

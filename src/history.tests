@@ -95,29 +95,31 @@ fn lock_galleries(duration: Duration) {
   }
 }
 
+fn statuses_of_crowd(delay: Duration, size: Int, path: Str) -> List<Int> {
+  scenarios.wait(delay)
+  tasks.map_index(size, _ => admin().get(path).status()).sorted()
+}
+
 test "slow lists and reports don't hold up an upload, and a list that gets no turn is refused" {
   set_time_limit(120s)
-  reports = each(0, 4)
+
+  // The reports come either before the lists or after them.
+  (reports_delay, answered) = each((1s, 2), (3s, 6))
   with_server(() => {
     north = add_table(add_gallery("Oceans"), "North")
-    (_, statuses, _) = tasks.all(
+    (_, reports, lists, _) = tasks.all(
       () => lock_galleries(50s),
-      () => tasks.map_index(32, i => {
-        scenarios.wait(if i < reports { 1s } else { 2s })
-        if i < reports {
-          admin().get("/galleries/1/report").status()
-        } else {
-          visits_on("2027-02-01").status()
-        }
-      }),
+      () => statuses_of_crowd(reports_delay, 8, "/galleries/1/report"),
+      () => statuses_of_crowd(2s, 32, "/tables/1/visits?day=2027-02-01"),
       () => {
-        scenarios.wait(3s)
+        scenarios.wait(4s)
         began = Clock.monotonic()
         expect north.upload([touch(1, 0)]).status() == 200
         expect Clock.monotonic() - began < 100ms
       },
     )
 
-    expect statuses.sorted() == List.filled(4, 200) + List.filled(28, 503)
+    expect reports == List.filled(8, 200)
+    expect lists == List.filled(answered, 200) + List.filled(32 - answered, 503)
   })
 }

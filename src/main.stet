@@ -23,9 +23,8 @@ import ./touch_tables
 // Every tap is saved by the one handler that checks it.
 claim never uses access.add_own_taps except [taps.upload]
 
-// Reading taps can take minutes. Long snapshots get only a quarter of the database's connections,
-// so however many people read taps, uploads have the rest.
-claim before access.taps(_) inside db.long_snapshot { true }
+// Reading taps back can take minutes, so it's only done where that leaves connections for uploads.
+claim before access.taps(_) inside db.long_snapshot, history.list_visits { true }
 
 fn add_routes(edit router: http.Router<Bearer>) {
   router.require_sign_in()
@@ -68,7 +67,7 @@ pub fn main() {
   // Up to four cores serve requests. They share what's created above, and the database's
   // connections. Each has its own copy of anything that's created inside this call.
   cores.each(config.core_count(port), _ => {
-    with Db = opened {
+    with Db = opened, settings.Given = settings.give(history.database_for_lists(opened)) {
       http.serve(
         host,
         port,
