@@ -13,8 +13,8 @@ DAYS = 14
 SECONDS = DAYS * 86_400
 START = "timestamptz '2025-01-02T00:00Z'"
 
-# With taps under 90 seconds apart, all of the days are one visit.
-SECONDS_BETWEEN_TAPS = [1, 80, 90, 3600]
+# With taps under 90 seconds apart, all of the days are one visit. At under 13, it's stuck.
+SECONDS_BETWEEN_TAPS = [1, 13, 80, 90, 3600]
 SECONDS_BETWEEN_LAYOUTS = [60, 3600, SECONDS]
 TILES = [2, 100]
 
@@ -41,6 +41,11 @@ def check(name, tap_step, layout_step, tiles):
     began = time.monotonic()
     report = call("GET", f"/galleries/{gallery_id}/report?from=2025-01-01")
     print(f"{name}: {time.monotonic() - began:.1f} s")
+
+    if tap_step == 1:
+        assert [visit["taps"] for visit in report["stuck_visits"]] == [SECONDS]
+        assert (report["visits"], report["off_display_openings"], report["stories"]) == (0, 0, [])
+        return
 
     visits = 1 if tap_step < 90 else SECONDS // tap_step
     assert (report["visits"], report["off_display_openings"]) == (visits, 0)
