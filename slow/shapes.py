@@ -19,9 +19,13 @@ SECONDS_BETWEEN_LAYOUTS = [60, 3600, SECONDS]
 TILES = [2, 100]
 
 
+def psql(statements):
+    subprocess.run(["psql", os.environ["DATABASE_URL"], "-qc", statements], check=True)
+
+
 def fill(table_id, tap_step, layout_step, tiles):
     """Each tap opens story 1, and each layout moves the stories along by one."""
-    subprocess.run(["psql", os.environ["DATABASE_URL"], "-qc", f"""
+    psql(f"""
         insert into tap (table_id, number, seat, at, action, story_id)
           select {table_id}, s, 1, {START} + s * interval '1s', 'open', 1
           from generate_series(0, {SECONDS - 1}, {tap_step}) s;
@@ -31,7 +35,7 @@ def fill(table_id, tap_step, layout_step, tiles):
           select id, 'position ' || p, (id + p) % {tiles} + 1
           from layout, generate_series(1, {tiles}) p where table_id = {table_id} order by id;
         analyze tap, layout, tile
-        """], check=True)
+        """)
 
 
 def check(name, tap_step, layout_step, tiles):
@@ -53,7 +57,36 @@ def check(name, tap_step, layout_step, tiles):
     assert found == {story: (visits, visits if story == 1 else 0) for story in range(1, tiles + 1)}
 
 
+def check_a_new_table():
+    """A report is about as fast before Postgres has analyzed a table's taps as it is afterward."""
+    def add_touches(name, count):
+        gallery_id = call("POST", "/galleries", {"name": name, "time_zone": "UTC"})["id"]
+        psql(f"""
+            insert into tap (table_id, number, seat, at, action)
+              select {add_table(gallery_id, "table", 1)[0]}, s, 1, {START} + s * interval '1s', 'touch'
+              from generate_series(1, {count}) s
+            """)
+        return gallery_id
+
+    def seconds_for_report(gallery_id):
+        began = time.monotonic()
+        assert len(call("GET", f"/galleries/{gallery_id}/report?from=2025-01-01")["stuck_visits"]) == 1
+        return time.monotonic() - began
+
+    # At this size the index by seat is a level deeper than the primary key's, and so seems to cost more.
+    psql("alter table tap set (autovacuum_enabled = false)")
+    add_touches("old", 6_500_000)
+    psql("analyze tap")
+    new = add_touches("new", 400_000)
+    before = seconds_for_report(new)
+    psql("analyze tap; alter table tap reset (autovacuum_enabled)")
+    after = seconds_for_report(new)
+    print(f"a new table: {before:.1f} s, and {after:.1f} s once it's analyzed")
+    assert before < 3 * after + 1
+
+
 with running():
+    check_a_new_table()
     for story in range(max(TILES)):
         call("POST", "/stories", {"title": f"story {story}", "length_seconds": 30})
 
