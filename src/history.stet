@@ -50,6 +50,7 @@ pub fn each_batch(
   until = zone.start_of_day(last.plus_days(1) else panic("a Day has a next day"))
   idle_gap = Duration.from_seconds(gallery.idle_seconds)
 
+  taps.prefer_index_order(edit tx)
   var stuck = List<StuckVisit>()
   for number in 1..=touch_table.seats {
     var scan = Scan.new(from, until, idle_gap)

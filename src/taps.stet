@@ -123,6 +123,15 @@ fn check_repeats(edit tx: Tx, uploader: Uploader, taps: [TapRecord]) {
 
 pub const page_size = 2000
 
+// Call this before reading pages. Otherwise Postgres may sort all of a table's taps for each page,
+// until it has analyzed them. Any sort that's left then looks costly enough to set off its slow
+// JIT.
+pub fn prefer_index_order(edit tx: Tx) {
+  _ = tx.one<Text>(
+    "select set_config('enable_sort', 'off', true) || set_config('jit', 'off', true)"
+  )
+}
+
 // A place in one seat's taps, which are in order of time and then of number. It has the time and
 // the number of the last tap that was read, or at first just the time to start from.
 pub type Cursor { seat: Seat, at: Moment, number: Int? }
