@@ -1,30 +1,16 @@
 # Notes
 
 ## Open questions
-The spec leaves these open. Each has the answer that the service uses until the owner gives another.
-
-- **How long is an idle gap?** 90 seconds or more, unless the gallery sets its own. Someone who reads
-  for that long without a touch is taken to have left, so a long story that needs no touches seems to
-  lose its readers. A gallery that has one needs a longer gap.
-- **Are some taps not a visitor's?** Every uploaded tap is taken as a visitor's, so a table has to
-  leave out those of staff and of its own demonstrations.
-- **What does a position "usually" get?** What other stories got in the position of that name, on the
-  gallery's tables and the same kind of day. A story isn't compared with itself, so tiles have to move
-  before stories can be ranked.
-- **Where does a tile count if it moves during a visit?** Where it was first opened, or else where it
-  first was. That flatters a story that often moves to a better position in mid-visit, against rule 5,
-  since only those who open it count there. The alternative is to share a visit among positions by time.
-- **Which kinds of day are there?** Weekday, weekend and holiday. Curators list the holidays.
-- **When is a story overlooked or popular, and when does it hold or lose readers?** The thresholds in
-  README.md are the programmer's choice, and haven't been tried on a real museum's taps.
+None.
 
 ## Rules that must always hold
-1. Every visitor tap belongs to exactly one listed visit, stuck or not, however late, often or out of
+1. Every tap belongs to exactly one listed visit, stuck or not, however late, often or out of
    order it's uploaded.
 2. Different seats are never merged into one visit, and nor are different tables.
 3. Idle time after a visit's last tap never counts as reading, and no moment counts for two stories.
 4. A story is judged only on visits during which its tile was on display.
-5. A story gets no credit for a prominent position, and no blame for a poor one.
+5. A story gets no credit for a prominent position, and no blame for a poor one. README.md gives the one
+   limit that the owner has accepted, for tiles that move the same way in every visit.
 6. A table can add only its own taps, and can read nothing.
 7. A saved tap is never changed or deleted.
 8. Once a token has been replaced or its account deleted, nothing more is saved on its authority.
@@ -39,11 +25,15 @@ The spec leaves these open. Each has the answer that the service uses until the 
 - An upload is saved whole or not at all. A refusal names the tap: one with an unknown seat or story,
   the wrong fields for its action, or a time before 2 January 1900 or over an hour ahead of the server's.
 - A tap whose number its table has used for a different tap gets 409, so a table mustn't reset its counter.
+- Every uploaded tap outside a stuck visit counts as a visitor's, so a table has to leave out those of
+  staff and of its own demonstrations.
+- A late tap or a longer idle gap can make a visit stuck, and a shorter gap can split one into visits that count.
 - Taps at the same moment are taken in the order of their numbers.
 - Progress in a story that the visit didn't open, such as one left open by the last visitor, isn't a reading.
 - A visit that opens a story several times is one reader, with the total time and the furthest point.
 - A reading that began while its tile was on display isn't cut short when the tile goes.
 - A layout has each position and each story at most once. One with no tiles is a blank screen.
+- A story is compared only with other stories on its gallery's tables, so tiles have to move before any is ranked.
 - Positions are compared by their exact names, so tables with different screens need different names.
 - A tile's expected openings are rounded down to a millionth. When a pull is worked out, less than one
   expected opening counts as one, and a story that then had no openings gets 100.

@@ -86,6 +86,12 @@ that began from `baseline_from` to `to`, on the kind of day asked for, with its 
 `ended_at` and `taps`. The order is by start, then table, then seat. A table's visit list has it on the day
 that it began, with `stuck` true and no readings.
 
+Curators should know of two limits:
+- **Tiles that move the same way in every visit aren't compared fairly.** A tile that moves in mid-visit counts
+  where it was first opened, or else where it first was. That flatters a story that always moves to a better position.
+- **Reading without a touch for a whole idle gap isn't seen.** The reader is taken to have left at their last tap,
+  so a long story that needs no touches seems to lose its readers. Give its gallery a longer `idle_seconds`.
+
 ## What's proved, and what's tested
 Each step from taps to ranks is proved by itself, for whatever it's given. No proof sees what a SQL
 statement does, or how the routes pass one step's answer to the next.
@@ -93,8 +99,8 @@ statement does, or how the routes pass one step's answer to the next.
 | Step | What's proved | Where the proof stops |
 |-|-|-|
 | Uploading | Only one handler calls the function that saves taps. It passes just the taps that were sent, as its caller's own, and in seats that the table has | Storing them, spotting repeats, and the other refusals |
-| Splitting | Each tap goes in exactly one visit, and visits are split only at an idle gap, a change of seat or a tap that's out of order. No visit has two seats or two tables in it, or an idle gap | |
-| Paging | Reading a seat's taps in pages of any size gives just the visits that began in the span of time asked for, each whole and once, as if all of its taps had been split together | That the database is asked for the right pages and returns them in order, and where a local day begins |
+| Splitting | Each tap goes in exactly one visit, and visits are split only at an idle gap, a change of seat or a tap that's out of order. No visit has two seats or two tables in it, or an idle gap. A visit is stuck just if it has over 100,000 taps, and then has its true seat, times and count | Which stuck visits a report or a list shows, and their order |
+| Paging | Reading a seat's taps in pages of any size gives just the visits that began in the span of time asked for, each whole and once, stuck or not, as if all of its taps had been split together | That the database is asked for the right pages and returns them in order, and where a local day begins |
 | Readings | Each opening has one reading. It ends at the first close, opening or progress in another story, or else at the visit's last tap, and has the furthest progress made in it. No two overlap | |
 | Displays | A visit is matched with just the tiles that its table displayed during it. It's a story's reader just if it opened the story while that was on display, with the total time and furthest point of those readings. Every other opening counts as off display. A tile that moved counts where it was first opened, or else where it first was. The stories together never get more time than the visit took | Finding the layouts. The parts about readers, openings and tiles that moved take them to be in order, with no overlap |
 | Counting | Adding a visit counts it once for each of those stories, in that position and kind of day, and changes no other story. Only a reported visit adds a reader | Which visits are added and which are reported, and their kinds of day |
@@ -106,14 +112,24 @@ is tried with each kind of caller, and a test checks that an upload's reply does
 table's taps. A route that's open to anyone doesn't build, apart from a health check. Each route
 that writes is also tested with a token that ends while its request is arriving.
 
+A stuck visit has a type of its own, with no taps in it, so code that took readings from one wouldn't build.
+It's proved that only visit lists, and long snapshots such as a report's, read a seat's taps back. That those
+leave connections for uploads, and that a list gets 503 in a crowd, is only tested.
+
 test/model.py compares the built program with a plain model on random taps, to the microsecond. It has
-several galleries, idle gaps and clock changes, and more days than a baseline. slow/model_seeds.sh runs it
-on more seeds. Uploads are also tested under races, crashes and lost replies.
+several galleries, idle gaps, clock changes and stuck seats, and more days than a baseline.
+slow/model_seeds.sh runs it on more seeds. test/stuck.py has a seat that's stuck for a month, and
+slow/shapes.sh tries long visits and tiles that often move. Uploads are also tested under races, crashes
+and lost replies.
 
 Checked at run time: the database refuses an `update`, a `delete` or a `truncate` of taps, whoever
 sends it. Arithmetic that overflows fails its request, and the proofs are about calls that return.
 
-Reports are worked out from the taps each time, at about a million taps a second in a trial with nine
-million. One that takes over five minutes fails. So does one that meets a single unbroken visit whose
-taps and layouts don't fit in 256 MiB: one of 2 million openings fits, and one of 2.6 million doesn't.
-slow/shapes.sh tries reports on long visits and on tiles that often move.
+## Limits on size
+Reports and visit lists are worked out from the taps each time, at about a million taps a second, and one that
+takes over five minutes gets 504. That includes all the taps of a stuck visit that began in its days or baseline.
+In a trial, one of 40 million taps took 16 seconds, with the whole service in 20 MB.
+
+A request gets 507 if it needs more than 256 MiB, which only visits that aren't stuck can cause. A list holds
+all of its day's readings: 3.2 million fit, and 6.4 million don't. A report holds all the layouts shown during
+one visit: 20,000 of 100 tiles each fit.
