@@ -9,5 +9,8 @@ limits src/main.stet
   only src/access may use server/tables
   nobody may use db.unchecked
 
+  // Only visit lists swap main's provider of the database, for one with a share of its connections.
+  only src/main, src/history may use Db.implement
+
   // A route that took one of these callers would let a touch table in.
   nobody may use http.SignedIn.admit, http.MaybeStaff.admit
