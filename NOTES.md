@@ -16,17 +16,24 @@ None.
 8. Once a token has been replaced or its account deleted, nothing more is saved on its authority.
 9. No story is ranked or singled out when both the openings and the expected openings behind its pull
    are under 10.
-10. A report's figures are just what they'd be had the stuck visits' taps never been sent.
+10. Apart from `left_out` and `stuck_visits`, a report is just what it would be had the left-out visits'
+    taps never been sent. A visit is left out whole, for the first that applies of `stuck`, `excluded`
+    and `out_of_hours`.
 11. No report or visit list runs out of memory on a stuck visit, however long it is.
 12. An upload doesn't wait for reports or visit lists to finish. In a crowd, each list is answered or gets 503.
+13. A report's `visits` and its three `left_out` counts add up to the visits that its tables' lists show
+    for those days, reason by reason.
+14. Opening hours and exclusions never change how taps are split into visits, and never affect another gallery.
 
 ## Other rules
 - A read that began before its token ended may still be answered.
 - An upload is saved whole or not at all. A refusal names the tap: one with an unknown seat or story,
   the wrong fields for its action, or a time before 2 January 1900 or over an hour ahead of the server's.
 - A tap whose number its table has used for a different tap gets 409, so a table mustn't reset its counter.
-- Every uploaded tap outside a stuck visit counts as a visitor's, so a table has to leave out those of
-  staff and of its own demonstrations.
+- Every visit that isn't stuck, excluded or out of hours counts as a visitor's, even if staff or a table's
+  own demonstration made it.
+- An exclusion that falls between two taps of a visit leaves that visit out. One may be in the future, or overlap others.
+- An exclusion's `reason` doesn't make it a different one (409), and a `table_id` that no table has gets 400.
 - A late tap or a longer idle gap can make a visit stuck, and a shorter gap can split one into visits that count.
 - Taps at the same moment are taken in the order of their numbers.
 - Progress in a story that the visit didn't open, such as one left open by the last visitor, isn't a reading.
@@ -38,9 +45,11 @@ None.
 - A tile's expected openings are rounded down to a millionth. When a pull is worked out, less than one
   expected opening counts as one, and a story that then had no openings gets 100.
 - A holiday applies to every gallery, and counts as a holiday even at a weekend.
-- Changing a layout, a holiday, a story's length or a gallery's settings changes reports on past days too.
+- Changing a layout, a holiday, a story's length, or a gallery's settings, hours or exclusions changes reports
+  on past days too. Hours and exclusions also apply to taps that arrive late.
 - A visit that's still going on is reported as far as it has been uploaded.
 - A table's gallery and seats are fixed, so one that moves is registered anew.
 - Names of galleries and accounts, titles of stories, and names of a gallery's tables are unique (409).
 - If a gallery's clocks go back over midnight, the new day begins at the first of its two midnights.
+  A visit in the repeated time is judged by the new day's periods, at the time that the clock showed.
 - A day has to be in the years 1900 to 9998.
