@@ -195,3 +195,15 @@ Holidays is tables.Shared { name = "holiday" }
 
 pub fn holidays(_: Employee) -> sql.Rows<Holidays> { Holidays.rows().read_only() }
 pub fn holidays_to_edit(_: Curator) -> sql.Writable<Holidays, sql.Everyone> { Holidays.rows() }
+
+// A statement can reach only one gallery's schedules.
+pub type Schedules {}
+Schedules is tables.Shared { name = "schedule" }
+
+pub fn schedules(_: Employee, gallery_id: Int) -> sql.Rows<Schedules> {
+  Schedules.rows().where("gallery_id = {gallery_id}").read_only()
+}
+
+pub fn schedules_to_edit(_: Curator, gallery_id: Int) -> sql.Writable<Schedules, sql.Everyone> {
+  Schedules.rows().restrict_to("gallery_id = {gallery_id}")
+}

@@ -28,6 +28,9 @@ const routes: [(Str, Str, [Str])] = [
   ("GET", "/holidays", everyone),
   ("PUT", "/holidays/:day", ["curator", "admin"]),
   ("DELETE", "/holidays/:day", ["curator", "admin"]),
+  ("GET", "/galleries/:id/hours", everyone),
+  ("PUT", "/galleries/:id/hours/:starts_on", ["curator", "admin"]),
+  ("DELETE", "/galleries/:id/hours/:starts_on", ["curator", "admin"]),
   ("POST", "/taps", ["table"]),
   ("GET", "/tables/:id/visits", everyone),
   ("GET", "/galleries/:id/report", everyone),
@@ -38,6 +41,7 @@ fn path_for(method: Str, pattern: Str) -> Text {
   pattern
     .replace(":id", if method == "GET" { "1" } else { "9" })
     .replace(":starts_at", "2027-02-01T00:00:00Z")
+    .replace(":starts_on", "2027-02-01")
     .replace(":day", "2027-02-01")
     .replace("/visits", "/visits?day=2027-02-01")
 }

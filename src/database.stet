@@ -89,5 +89,16 @@ pub Migrations is db.Schema {
     // Visits are rebuilt from taps, so one that changed or went would change past reports.
     db_rules.on_update("tap_never_changes", "tap", "false").ignorable(),
     db_rules.on_delete("tap_is_never_deleted", "tap", "false").ignorable(),
+
+    db.step(
+      "create_schedule",
+      """
+        create table schedule (
+          gallery_id bigint not null references gallery,
+          starts_on date not null,
+          periods jsonb not null,
+          primary key (gallery_id, starts_on))
+        """,
+    ),
   ]
 }

@@ -14,6 +14,7 @@ import ./calendar
 import ./database
 import ./galleries
 import ./history
+import ./hours
 import ./layouts
 import ./report
 import ./stories
@@ -39,6 +40,7 @@ fn add_routes(edit router: http.Router<Bearer>) {
   taps.add_routes(edit router)
   layouts.add_routes(edit router)
   calendar.add_routes(edit router)
+  hours.add_routes(edit router)
   history.add_routes(edit router)
   report.add_routes(edit router)
   router.health("/healthz", () => true)

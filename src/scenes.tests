@@ -103,3 +103,12 @@ pub fn TestTable.show(self, second: Int, tiles: [(Str, Int)]) -> Reply {
   )
   admin().put("/tables/{@id}/layouts/{moment(second)}", `{"tiles":[` + items.join(",") + "]}")
 }
+
+pub fn period(on: Str, opens: Str, closes: Str) -> Text {
+  json.object().put("on", on).put("opens", opens).put("closes", closes).finish()
+}
+
+pub fn put_hours(starts_on: Str, periods: [Text], gallery_id: Int = 1) -> Reply {
+  admin()
+    .put("/galleries/{gallery_id}/hours/{starts_on}", `{"periods":[` + periods.join(",") + "]}")
+}

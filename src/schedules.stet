@@ -1,0 +1,42 @@
+// A gallery's opening hours, which are periods on its own clock.
+import json { Json }
+import time { Date }
+
+// A time from 00:00 to 24:00, which is written as HH:MM.
+pub data ClockTime { minutes: Int } where 0 <= minutes <= 24 * 60
+
+pub ClockTime is Shown {
+  fn text(self) -> Text {
+    "{(@minutes / 60).zero_pad(2)}:{(@minutes % 60).zero_pad(2)}"
+  }
+}
+
+pub ClockTime is FromText {
+  misfit = "must be HH:MM, from 00:00 to 24:00"
+  fn read(text: Str) -> ClockTime? {
+    if text == "24:00" { return ClockTime { minutes: 24 * 60 } }
+    if text.size != "HH:MM".size { return none }
+    parsed = try time.TimeOfDay.parse(text)
+    ClockTime { minutes: parsed.hour * 60 + parsed.minute }
+  }
+}
+
+// The days of the week are numbered as `Date.weekday` numbers them.
+pub table DayName | weekday: Int? {
+  monday          | 1
+  tuesday         | 2
+  wednesday       | 3
+  thursday        | 4
+  friday          | 5
+  saturday        | 6
+  sunday          | 7
+  holiday         | none
+}
+
+pub data Period { on: DayName, opens: ClockTime, closes: ClockTime }
+  where opens.minutes < closes.minutes, "must open before it closes"
+
+pub Period is Json
+
+// It lasts from this local day until the gallery's next schedule.
+pub data Schedule is Json { starts_on: Date, periods: List<Period> }
