@@ -9,6 +9,8 @@ import server/verbs { Verbs }
 import ./access { Bearer, Employee }
 import ./calendar { Day }
 import ./galleries { Gallery }
+import ./hours
+import ./left_out { Reason, Rules }
 import ./readings
 import ./scans { Scan }
 import ./taps
@@ -71,17 +73,35 @@ pub fn each_batch(
   stuck
 }
 
+// Returns the rules for the gallery's visits that began from the day `first` to the day `last`.
+pub fn rules_for(
+  edit tx: Tx,
+  employee: Employee,
+  gallery: Gallery,
+  first: Date,
+  last: Date,
+) -> Rules {
+  Rules {
+    zone: gallery.zone(),
+    holidays: calendar.holidays(edit tx, employee),
+    hours: hours.between(edit tx, employee, gallery.id, first, last),
+  }
+}
+
 data OnDay is http.Query { day: Day }
 data ReadingView is Json { story_id: Int, seconds: time.Seconds, percent: Int }
 
-data VisitView is Json {
+data VisitView {
   seat: Int,
   started_at: Moment,
   ended_at: Moment,
   taps: Int,
   stuck: Bool,
+  left_out: Reason?,
   readings: List<ReadingView>,
 }
+
+VisitView is Json { writes_null = true }
 
 data VisitList is Json { visits: List<VisitView> }
 
@@ -94,10 +114,11 @@ fn list_visits(employee: Employee, id: Int, on: OnDay) -> VisitList {
 fn build_list(edit tx: Tx, employee: Employee, id: Int, day: Day) -> VisitList {
   touch_table = touch_tables.find(edit tx, id)
   gallery = galleries.find(edit tx, touch_table.gallery_id)
+  rules = rules_for(edit tx, employee, gallery, day, day)
 
   var found = List<VisitView>()
   stuck = each_batch(edit tx, employee, gallery, touch_table, day, day, (_, batch) => {
-    found.append(batch.map(view))
+    found.append(batch.map(visit => view(visit, rules)))
   })
 
   found.append(stuck.map(stuck_view))
@@ -105,13 +126,14 @@ fn build_list(edit tx: Tx, employee: Employee, id: Int, day: Day) -> VisitList {
   VisitList { visits: found }
 }
 
-fn view(visit: Visit) -> VisitView {
+fn view(visit: Visit, rules: Rules) -> VisitView {
   VisitView {
     seat: visit.seat().number,
     started_at: visit.started_at(),
     ended_at: visit.ended_at(),
     taps: visit.taps.size,
     stuck: false,
+    left_out: rules.reason_for(visit),
     readings: readings.of(visit).map(each => {
       ReadingView { story_id: each.story_id, seconds: each.to - each.from, percent: each.percent }
     }),
@@ -125,6 +147,7 @@ fn stuck_view(visit: StuckVisit) -> VisitView {
     ended_at: visit.ended_at,
     taps: visit.tap_count,
     stuck: true,
+    left_out: :stuck,
     readings: [],
   }
 }

@@ -9,7 +9,7 @@ import ./access { Bearer, Curator, Employee }
 import ./api { Paging }
 import ./calendar { Day }
 import ./galleries
-import ./schedules { Period, Schedule }
+import ./schedules { OpeningHours, Period, Schedule }
 
 pub fn add_routes(edit router: http.Router<Bearer>) {
   router.query("GET /galleries/:id/hours", list_schedules)
@@ -30,6 +30,25 @@ fn list_schedules(employee: Employee, edit tx: Tx, id: Int, paging: Paging) -> P
   _ = galleries.find(edit tx, id)
   page = tx.page<ScheduleRow>(access.schedules(employee, id), "starts_on", paging.page())
   Page { items: page.items.map(to_schedule), next: page.next }
+}
+
+// Returns the schedules that apply from the day `first` to the day `last`.
+pub fn between(
+  edit tx: Tx,
+  employee: Employee,
+  gallery_id: Int,
+  first: Date,
+  last: Date,
+) -> OpeningHours {
+  rows = access.schedules(employee, gallery_id)
+  found = tx.all<ScheduleRow>("""
+    (select * from {rows} where starts_on <= {first} order by starts_on desc limit 1)
+    union all
+    (select * from {rows} where starts_on > {first} and starts_on <= {last})
+    order by starts_on
+    """)
+
+  OpeningHours { schedules: found.map(to_schedule) }
 }
 
 // Replaces any schedule that starts on the same day.

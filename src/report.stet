@@ -13,6 +13,7 @@ import ./exposures { Display, Exposures }
 import ./galleries { Gallery }
 import ./history { each_batch }
 import ./layouts
+import ./left_out { ReasonCounts, Rules }
 import ./ranking { StoryFigures }
 import ./scores { Verdict }
 import ./stories { Story }
@@ -39,6 +40,12 @@ data Scope { baseline_from: Date, from: Date, to: Date, day_kind: DayKind? }
 
 fn Scope.includes(self, day_kind: DayKind) -> Bool { @day_kind is none or @day_kind == day_kind }
 
+// True if a visit that began then is one that the report is about, and not just in its baseline.
+fn Scope.reports_on(self, started_at: Moment, rules: Rules) -> Bool {
+  day = calendar.day_of(started_at, rules.zone)
+  @from <= day <= @to and @includes(calendar.kind_of(day, rules.holidays))
+}
+
 data StuckView is Json { table_id: Int, seat: Int, started_at: Moment, ended_at: Moment, taps: Int }
 
 data Report {
@@ -48,6 +55,7 @@ data Report {
   day_kind: DayKind?,
   baseline_from: Date,
   visits: Int,
+  left_out: ReasonCounts,
   off_display_openings: Int,
   stuck_visits: List<StuckView>,
   overlooked: List<Text>,
@@ -67,7 +75,7 @@ fn build(edit tx: Tx, employee: Employee, id: Int, wanted: Wanted) -> Report {
   gallery = galleries.find(edit tx, id)
   scope = scope_of(wanted, calendar.day_of(Clock.now(), gallery.zone()))
   known = stories.all(edit tx)
-  (counted, stuck) = count_visits(edit tx, employee, gallery, scope, known)
+  (counted, left_out, stuck) = count_visits(edit tx, employee, gallery, scope, known)
   ranked = ranking.rank(counted, known)
   Report {
     gallery: gallery.name,
@@ -76,6 +84,7 @@ fn build(edit tx: Tx, employee: Employee, id: Int, wanted: Wanted) -> Report {
     day_kind: scope.day_kind,
     baseline_from: scope.baseline_from,
     visits: counted.visits,
+    left_out,
     off_display_openings: counted.off_display_openings,
     stuck_visits: stuck.map(stuck_view)
       .sorted_by(visit => (visit.started_at, visit.table_id, visit.seat)),
@@ -104,22 +113,23 @@ fn first_of_days(count: Int, last: Date) -> Date {
   last.plus_days(1 - count) else panic("a Day has years before it")
 }
 
-// Also returns the stuck visits that it left out.
+// Also returns how many visits it left out, and those that were stuck.
 fn count_visits(
   edit tx: Tx,
   employee: Employee,
   gallery: Gallery,
   scope: Scope,
   known: Map<Int, Story>,
-) -> (Tally, List<StuckVisit>) {
-  zone = gallery.zone()
-  holidays = calendar.holidays(edit tx, employee)
+) -> (Tally, ReasonCounts, List<StuckVisit>) {
   (first, last) = (scope.baseline_from, scope.to)
+  rules = history.rules_for(edit tx, employee, gallery, first, last)
+  Rules { zone, holidays, .. } = rules
 
-  var counted = Tally {}, stuck = List<StuckVisit>()
+  var counted = Tally {}, left_out = ReasonCounts {}, stuck = List<StuckVisit>()
   for touch_table in touch_tables.in_gallery(edit tx, gallery.id) {
     stuck += each_batch(edit tx, employee, gallery, touch_table, first, last, (same, batch) => {
-      each_exposed(edit same, employee, batch, (visit, seen) => {
+      kept = keep_visitors(batch, rules, scope, edit left_out)
+      each_exposed(edit same, employee, kept, (visit, seen) => {
         day = calendar.day_of(visit.started_at(), zone)
         day_kind = calendar.kind_of(day, holidays)
         if scope.includes(day_kind) { counted.add(seen, day_kind, day >= scope.from, known) }
@@ -131,7 +141,26 @@ fn count_visits(
     scope.includes(calendar.kind_of(calendar.day_of(visit.started_at, zone), holidays))
   })
 
-  (counted, stuck)
+  left_out.stuck = stuck.count(visit => scope.reports_on(visit.started_at, rules))
+  (counted, left_out, stuck)
+}
+
+// Returns the visits that count, and adds the others to `left_out` if the report is about them.
+fn keep_visitors(
+  batch: [Visit],
+  rules: Rules,
+  scope: Scope,
+  edit left_out: ReasonCounts,
+) -> List<Visit> {
+  var kept = List<Visit>()
+  for visit in batch {
+    match rules.reason_for(visit) {
+      none => kept.push(visit)
+      some(reason) => if scope.reports_on(visit.started_at(), rules) { left_out.add(reason) }
+    }
+  }
+
+  kept
 }
 
 // Calls `f` with each of one seat's visits, and the stories that were on display during it.

@@ -55,9 +55,8 @@ pub fn call_slowly(
 
 pub data TestTable { id: Int, client: TestClient }
 
-// It has four seats.
-pub fn add_table(gallery_id: Int, name: Str) -> TestTable {
-  body = json.object().put("name", name).put("seats", 4).finish()
+pub fn add_table(gallery_id: Int, name: Str, seats: Int = 4) -> TestTable {
+  body = json.object().put("name", name).put("seats", seats).finish()
   id = admin().post("/galleries/{gallery_id}/tables", body).int_at("id")
   token = admin().post("/tables/{id}/token", "").text_at("token")
   TestTable { id, client: with_token(name, token) }
@@ -90,6 +89,10 @@ pub fn open(number: Int, second: Int, story_id: Int, seat: Int = 1) -> Text {
 
 pub fn progress(number: Int, second: Int, story_id: Int, percent: Int, seat: Int = 1) -> Text {
   json.encode(SentTap { number, seat, at: moment(second), action: "progress", story_id, percent })
+}
+
+pub fn close(number: Int, second: Int) -> Text {
+  json.encode(SentTap { number, seat: 1, at: moment(second), action: "close" })
 }
 
 pub fn TestTable.upload(self, taps: [Text]) -> Reply {

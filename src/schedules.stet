@@ -1,6 +1,6 @@
 // A gallery's opening hours, which are periods on its own clock.
 import json { Json }
-import time { Date }
+import time { Date, TimeOfDay }
 
 // A time from 00:00 to 24:00, which is written as HH:MM.
 pub data ClockTime { minutes: Int } where 0 <= minutes <= 24 * 60
@@ -16,7 +16,7 @@ pub ClockTime is FromText {
   fn read(text: Str) -> ClockTime? {
     if text == "24:00" { return ClockTime { minutes: 24 * 60 } }
     if text.size != "HH:MM".size { return none }
-    parsed = try time.TimeOfDay.parse(text)
+    parsed = try TimeOfDay.parse(text)
     ClockTime { minutes: parsed.hour * 60 + parsed.minute }
   }
 }
@@ -40,3 +40,21 @@ pub Period is Json
 
 // It lasts from this local day until the gallery's next schedule.
 pub data Schedule is Json { starts_on: Date, periods: List<Period> }
+
+pub data OpeningHours { schedules: List<Schedule> }
+  where every i in 1..schedules.size { schedules[i - 1].starts_on < schedules[i].starts_on }
+
+// Before its first schedule, a gallery is always open.
+pub fn OpeningHours.is_open(self, day: Date, is_holiday: Bool, clock: TimeOfDay) -> Bool {
+  begun = @schedules.partition_point(schedule => schedule.starts_on <= day)
+  begun == 0 or @schedules[begun - 1].is_open(day, is_holiday, clock)
+}
+
+fn Schedule.is_open(self, day: Date, is_holiday: Bool, clock: TimeOfDay) -> Bool {
+  has_holiday_hours = is_holiday and @periods.any(period => period.on is :holiday)
+  weekday: Int? = if has_holiday_hours { none } else { day.weekday() }
+  minute = clock.hour * 60 + clock.minute
+  @periods.any(period => {
+    period.on.weekday == weekday and period.opens.minutes <= minute < period.closes.minutes
+  })
+}

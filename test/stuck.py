@@ -10,8 +10,9 @@ from service import Refused, add_table, call, running, show
 
 MONDAY = datetime(2025, 6, 2, tzinfo=timezone.utc)
 WHALES = 1
+NONE_LEFT_OUT = dict(stuck=0, excluded=0, out_of_hours=0)
 READER = dict(seat=2, started_at="2025-06-02T10:00:00.000Z", ended_at="2025-06-02T10:00:45.000Z", taps=2,
-              stuck=False, readings=[dict(story_id=WHALES, seconds=45, percent=100)])
+              stuck=False, left_out=None, readings=[dict(story_id=WHALES, seconds=45, percent=100)])
 
 
 class Table:
@@ -52,14 +53,16 @@ def check_stuck(table, ended_at, taps):
 
     stuck = dict(seat=1, started_at="2025-06-02T00:00:00.000Z", ended_at=ended_at, taps=taps)
     assert report["stuck_visits"] == [dict(stuck, table_id=table.id)]
-    assert table.report(day_kind="weekend")["stuck_visits"] == []
-    assert table.visits() == [dict(stuck, stuck=True, readings=[]), READER]
+    assert report["left_out"] == dict(NONE_LEFT_OUT, stuck=1)
+    weekends = table.report(day_kind="weekend")
+    assert (weekends["stuck_visits"], weekends["left_out"]) == ([], NONE_LEFT_OUT)
+    assert table.visits() == [dict(stuck, stuck=True, left_out="stuck", readings=[]), READER]
     assert table.visits("2025-06-03") == []
 
     # The baseline for 1 September begins on 4 June.
     for day, stuck_visits in [("2025-08-01", report["stuck_visits"]), ("2025-09-01", [])]:
         later = table.report(day)
-        assert (later["visits"], later["stuck_visits"]) == (0, stuck_visits)
+        assert (later["visits"], later["stuck_visits"], later["left_out"]) == (0, stuck_visits, NONE_LEFT_OUT)
 
 
 def check_the_limit():
