@@ -196,7 +196,7 @@ Holidays is tables.Shared { name = "holiday" }
 pub fn holidays(_: Employee) -> sql.Rows<Holidays> { Holidays.rows().read_only() }
 pub fn holidays_to_edit(_: Curator) -> sql.Writable<Holidays, sql.Everyone> { Holidays.rows() }
 
-// A statement can reach only one gallery's schedules.
+// A statement can reach only one gallery's schedules or exclusions.
 pub type Schedules {}
 Schedules is tables.Shared { name = "schedule" }
 
@@ -206,4 +206,15 @@ pub fn schedules(_: Employee, gallery_id: Int) -> sql.Rows<Schedules> {
 
 pub fn schedules_to_edit(_: Curator, gallery_id: Int) -> sql.Writable<Schedules, sql.Everyone> {
   Schedules.rows().restrict_to("gallery_id = {gallery_id}")
+}
+
+pub type Exclusions {}
+Exclusions is tables.Shared { name = "exclusion" }
+
+pub fn exclusions(_: Employee, gallery_id: Int) -> sql.Rows<Exclusions> {
+  Exclusions.rows().where("gallery_id = {gallery_id}").read_only()
+}
+
+pub fn exclusions_to_edit(_: Curator, gallery_id: Int) -> sql.Writable<Exclusions, sql.Everyone> {
+  Exclusions.rows().restrict_to("gallery_id = {gallery_id}")
 }

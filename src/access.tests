@@ -31,6 +31,9 @@ const routes: [(Str, Str, [Str])] = [
   ("GET", "/galleries/:id/hours", everyone),
   ("PUT", "/galleries/:id/hours/:starts_on", ["curator", "admin"]),
   ("DELETE", "/galleries/:id/hours/:starts_on", ["curator", "admin"]),
+  ("GET", "/galleries/:id/exclusions", everyone),
+  ("POST", "/galleries/:id/exclusions", ["curator", "admin"]),
+  ("DELETE", "/galleries/:id/exclusions/:exclusion_id", ["curator", "admin"]),
   ("POST", "/taps", ["table"]),
   ("GET", "/tables/:id/visits", everyone),
   ("GET", "/galleries/:id/report", everyone),
@@ -40,6 +43,7 @@ const routes: [(Str, Str, [Str])] = [
 fn path_for(method: Str, pattern: Str) -> Text {
   pattern
     .replace(":id", if method == "GET" { "1" } else { "9" })
+    .replace(":exclusion_id", "9")
     .replace(":starts_at", "2027-02-01T00:00:00Z")
     .replace(":starts_on", "2027-02-01")
     .replace(":day", "2027-02-01")

@@ -100,5 +100,20 @@ pub Migrations is db.Schema {
           primary key (gallery_id, starts_on))
         """,
     ),
+    db.step(
+      "create_exclusion",
+      """
+        create table exclusion (
+          id bigserial primary key,
+          gallery_id bigint not null references gallery,
+          starts_at timestamptz not null,
+          ends_at timestamptz not null check (ends_at > starts_at),
+          reason text not null,
+          table_id bigint references touch_table,
+          seat integer check (seat is null or (seat >= 1 and table_id is not null)));
+        create unique index exclusion_once
+          on exclusion (gallery_id, ends_at, starts_at, coalesce(table_id, 0), coalesce(seat, 0))
+        """,
+    ),
   ]
 }

@@ -12,6 +12,7 @@ import ./access { Bearer, Role }
 import ./accounts
 import ./calendar
 import ./database
+import ./exclusions
 import ./galleries
 import ./history
 import ./hours
@@ -30,7 +31,7 @@ claim before access.taps(_) inside db.long_snapshot, history.list_visits { true 
 fn add_routes(edit router: http.Router<Bearer>) {
   router.require_sign_in()
 
-  // Names and taps' numbers are unique, so a write that's sent twice can't add anything twice.
+  // Names, exclusions and taps' numbers are unique, so a repeated write can't add anything twice.
   router.ignore_idempotency_keys()
 
   galleries.add_routes(edit router)
@@ -41,6 +42,7 @@ fn add_routes(edit router: http.Router<Bearer>) {
   layouts.add_routes(edit router)
   calendar.add_routes(edit router)
   hours.add_routes(edit router)
+  exclusions.add_routes(edit router)
   history.add_routes(edit router)
   report.add_routes(edit router)
   router.health("/healthz", () => true)

@@ -115,3 +115,23 @@ pub fn put_hours(starts_on: Str, periods: [Text], gallery_id: Int = 1) -> Reply 
   admin()
     .put("/galleries/{gallery_id}/hours/{starts_on}", `{"periods":[` + periods.join(",") + "]}")
 }
+
+data SentExclusion is json.Json {
+  from: Moment,
+  until: Moment,
+  reason: Text,
+  table_id: Int?,
+  seat: Int?,
+}
+
+pub fn exclude(
+  from: Int,
+  until: Int,
+  table_id: Int? = none,
+  seat: Int? = none,
+  gallery_id: Int = 1,
+  reason: Str = "Cleaning",
+) -> Reply {
+  sent = SentExclusion { from: moment(from), until: moment(until), reason, table_id, seat }
+  admin().post("/galleries/{gallery_id}/exclusions", json.encode(sent))
+}
