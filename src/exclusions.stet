@@ -7,6 +7,7 @@ import server/http { Created }
 import server/verbs { Verbs }
 import ./access { Bearer, Curator, Employee }
 import ./api { Name, Paging }
+import ./excluded_times { ExcludedTimes, Exclusion }
 import ./galleries
 import ./touch_tables
 
@@ -42,6 +43,15 @@ fn list_exclusions(
 ) -> Page<SavedExclusion> {
   _ = galleries.find(edit tx, id)
   tx.page<SavedExclusion>(access.exclusions(employee, id), "id", paging.page())
+}
+
+// Returns what's needed for visits that began at `first` or later. That includes exclusions after
+// the last of them began, since a visit may run on into one.
+pub fn since(edit tx: Tx, employee: Employee, gallery_id: Int, first: Moment) -> ExcludedTimes {
+  ExcludedTimes(tx.all<Exclusion>("""
+    select starts_at, ends_at, table_id, seat from {access.exclusions(employee, gallery_id)}
+    where ends_at > {first}
+    """))
 }
 
 fn create_exclusion(

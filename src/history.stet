@@ -8,6 +8,7 @@ import server/http
 import server/verbs { Verbs }
 import ./access { Bearer, Employee }
 import ./calendar { Day }
+import ./exclusions
 import ./galleries { Gallery }
 import ./hours
 import ./left_out { Reason, Rules }
@@ -81,10 +82,12 @@ pub fn rules_for(
   first: Date,
   last: Date,
 ) -> Rules {
+  zone = gallery.zone()
   Rules {
-    zone: gallery.zone(),
+    zone,
     holidays: calendar.holidays(edit tx, employee),
     hours: hours.between(edit tx, employee, gallery.id, first, last),
+    excluded: exclusions.since(edit tx, employee, gallery.id, zone.start_of_day(first)),
   }
 }
 

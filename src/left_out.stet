@@ -3,6 +3,7 @@ import json { Json }
 import time { Date }
 import zone { Zone }
 import ./calendar
+import ./excluded_times { ExcludedTimes }
 import ./schedules { OpeningHours }
 import ./visits { Visit }
 
@@ -11,10 +12,11 @@ pub type Reason = stuck | excluded | out_of_hours
 pub Reason is Json
 
 // What one gallery's visits are judged by.
-pub data Rules { zone: Zone, holidays: Set<Date>, hours: OpeningHours }
+pub data Rules { zone: Zone, holidays: Set<Date>, hours: OpeningHours, excluded: ExcludedTimes }
 
 // Returns none if the visit counts. A Visit is never stuck.
 pub fn Rules.reason_for(self, visit: Visit) -> Reason? {
+  if @excluded.covers(visit.seat(), visit.started_at(), visit.ended_at()) { return :excluded }
   if @is_open_at(visit.started_at()) { none } else { :out_of_hours }
 }
 

@@ -1,7 +1,13 @@
 import keys
+import sql
+import tasks
+import server/db { Schema }
 import server/scenarios { Reply }
+import server/test_db
+import ./database
+import ./main
 import ./scenes {
-  TestTable, add_gallery, add_story, add_table, admin, period, put_hours, with_server,
+  TestTable, add_gallery, add_story, add_table, admin, exclude, period, put_hours, with_server,
 }
 
 with scenarios
@@ -155,5 +161,115 @@ test "a schedule with no periods closes its gallery every day, and no other gall
       == (0, ReasonCounts { out_of_hours: 7 })
     expect counts(report()) == (0, ReasonCounts { out_of_hours: 1 })
     expect counts(report(gallery_id: 2)) == (1, ReasonCounts {})
+  })
+}
+
+test "exclusions leave out the visits that they touch, in their own seats and gallery" {
+  with_server(() => {
+    north = set_up()
+    for clock in ["10:59:15", "11:30:00", "12:00:00"] { north.reader(at(clock)) }
+    north.reader(at("11:30:00"), seat: 2)
+    table_showing(whales, add_gallery("Space", "Europe/London"), "Other").reader(at("11:30:00"))
+    other_report = report(gallery_id: 2)
+    expect counts(other_report) == (1, ReasonCounts {})
+
+    first = exclude(at("11:00:00"), at("12:00:00"), table_id: north.id, seat: 1).int_at("id")
+    expect counts(report()) == (2, ReasonCounts { excluded: 2 })
+    expect listed_reasons() == [:excluded, :excluded, none, none]
+
+    second = exclude(at("11:15:00"), at("11:45:00")).int_at("id")
+    expect counts(report()) == (1, ReasonCounts { excluded: 3 })
+    expect exclude(at("11:15:00"), at("11:45:00")).status() == 409
+    expect report(gallery_id: 2).body == other_report.body
+
+    expect admin().delete("/galleries/1/exclusions/{first}").status() == 204
+    expect admin().delete("/galleries/2/exclusions/{second}").status() == 404
+    expect listed_reasons() == [none, :excluded, :excluded, none]
+  })
+}
+
+// Uploads 30 visits of one tap each, over an hour. The first `openings` of them open the story.
+fn TestTable.crowd(self, start: Int, story_id: Int, openings: Int) {
+  sent = List.filled_by(30, i => {
+    second = start + i * 120
+    if i < openings { scenes.open(second, second, story_id) } else { scenes.touch(second, second) }
+  })
+
+  expect @upload(sent).status() == 200
+}
+
+fn expected_openings_and_pull(found: Reply) -> (F64, Int) {
+  expected = json.decode<F64>(found.json_at("stories.0.tiles.0.expected_openings"))
+  (expected, found.int_at("stories.0.pull_percent"))
+}
+
+test "a visit that's left out isn't in the baseline, or in the counts of a later day's report" {
+  is_excluded = each(true, false)
+  with_server(() => {
+    set_up().crowd(at("11:00:00"), whales, 15)
+    (squid, may) = (add_story("Squid"), "2025-05-19")
+    south = table_showing(squid, 1, "South")
+    south.crowd(at("09:00:00", may), squid, 30)
+    south.crowd(at("14:00:00", may), squid, 10)
+    expect expected_openings_and_pull(report()) == (20.0, 75)
+
+    if is_excluded {
+      _ = exclude(at("00:00:00", may), at("12:00:00", may))
+    } else {
+      _ = put_hours(may, [period("monday", "12:00", "17:00")])
+      open_on_mondays()
+    }
+
+    expect expected_openings_and_pull(report()) == (10.0, 150)
+    expect counts(report()) == (30, ReasonCounts {})
+  })
+}
+
+test "an exclusion comes before opening hours, and covers a visit that runs on into its day" {
+  with_server(() => {
+    north = set_up()
+    open_on_mondays()
+    _ = exclude(at("00:00:15", "2025-06-03"), at("01:00:00", "2025-06-03"))
+    _ = north.upload([scenes.touch(1, at("23:59:30"))])
+    expect listed_reasons() == [:out_of_hours]
+
+    _ = north.upload([scenes.touch(2, at("00:00:15", "2025-06-03"))])
+    expect listed_reasons() == [:excluded]
+    expect counts(report()) == (0, ReasonCounts { excluded: 1 })
+    expect counts(report("2025-06-03")) == (0, ReasonCounts {})
+  })
+}
+
+test "a report that's made while an exclusion is saved applies it to every table or to none" {
+  with_server(() => {
+    set_up().reader(at("11:00:00"))
+    table_showing(whales, 1, "South").reader(at("11:00:00"))
+    found = tasks.map_index(8, i => {
+      if i == 4 {
+        expect exclude(at("11:00:00"), at("12:00:00")).status() == 201
+      }
+
+      counts(report())
+    })
+
+    before = (2, ReasonCounts {})
+    after = (0, ReasonCounts { excluded: 2 })
+    expect found.all(each => each == before or each == after) and found[4] == after
+  })
+}
+
+test "a database from before hours and exclusions keeps its visits, and can leave them out" {
+  rows: Sql = """
+    insert into gallery (name, time_zone, idle_seconds) values ('Oceans', 'Europe/London', 90);
+    insert into touch_table (gallery_id, name, seats) values (1, 'North', 2);
+    insert into tap (table_id, number, seat, at, action)
+      values (1, 1, 1, '2025-06-02T08:00+01', 'touch'), (1, 2, 1, '2025-06-02T11:00+01', 'touch')
+    """
+
+  test_db.run(main.main, database.Migrations.steps[..10], inserts: [rows], () => {
+    expect listed_reasons() == [none, none]
+    open_on_mondays()
+    _ = exclude(at("11:00:00"), at("12:00:00"))
+    expect listed_reasons() == [:out_of_hours, :excluded]
   })
 }

@@ -41,6 +41,17 @@ def show(table_id, starts_at, story_by_position):
     call("PUT", f"/tables/{table_id}/layouts/{starts_at.isoformat()}", {"tiles": tiles})
 
 
+def put_hours(gallery_id, starts_on, periods):
+    """Each period has its `on`, `opens` and `closes`."""
+    sent = [dict(on=on, opens=opens, closes=closes) for on, opens, closes in periods]
+    call("PUT", f"/galleries/{gallery_id}/hours/{starts_on}", {"periods": sent})
+
+
+def exclude(gallery_id, start, end, table_id=None, seat=None):
+    sent = {"from": start.isoformat(), "until": end.isoformat(), "reason": "🐋" * 200, "table_id": table_id, "seat": seat}
+    call("POST", f"/galleries/{gallery_id}/exclusions", sent)
+
+
 @contextlib.contextmanager
 def running():
     with open("server.log", "w") as log:

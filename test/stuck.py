@@ -6,7 +6,7 @@ from concurrent.futures import ThreadPoolExecutor
 from datetime import datetime, timedelta, timezone
 
 sys.dont_write_bytecode = True
-from service import Refused, add_table, call, running, show
+from service import Refused, add_table, call, exclude, put_hours, running, show
 
 MONDAY = datetime(2025, 6, 2, tzinfo=timezone.utc)
 WHALES = 1
@@ -76,6 +76,33 @@ def check_the_limit():
     check_stuck(table, "2025-06-02T02:46:40.000Z", 100_001)
 
 
+def check_the_first_reason():
+    """A stuck visit that's also excluded and out of hours is left out as stuck, and still pointed out."""
+    gallery_id = call("POST", "/galleries", {"name": "Stuck while shut", "time_zone": "Europe/London"})["id"]
+    table_id, token = add_table(gallery_id, "North", 2)
+    show(table_id, datetime(2025, 1, 1, tzinfo=timezone.utc), {"center": WHALES})
+    midnight = MONDAY - timedelta(hours=1)
+
+    def tap(seat, second, action, **fields):
+        return dict(fields, seat=seat, at=(midnight + timedelta(seconds=second)).isoformat(), action=action)
+
+    taps = [tap(1, 8 * 3600, "open", story_id=WHALES), tap(1, 8 * 3600 + 2, "close"),
+            tap(1, 11 * 3600, "open", story_id=WHALES), tap(1, 11 * 3600 + 45, "progress", story_id=WHALES, percent=100)]
+    taps += [tap(2, n / 10, "touch") for n in range(100_001)]
+    for first in range(0, len(taps), 2000):
+        batch = [dict(each, number=n) for n, each in enumerate(taps[first:first + 2000], first)]
+        call("POST", "/taps", {"taps": batch}, token)
+    put_hours(gallery_id, "2025-06-01", [("monday", "10:00", "17:00")])
+    exclude(gallery_id, midnight, midnight + timedelta(days=1))
+
+    report = call("GET", f"/galleries/{gallery_id}/report?from=2025-06-02&to=2025-06-02")
+    assert (report["visits"], report["stories"]) == (0, [])
+    assert report["left_out"] == dict(stuck=1, excluded=2, out_of_hours=0)
+    assert [visit["seat"] for visit in report["stuck_visits"]] == [2]
+    listed = call("GET", f"/tables/{table_id}/visits?day=2025-06-02")["visits"]
+    assert [visit["left_out"] for visit in listed] == ["stuck", "excluded", "excluded"]
+
+
 def check_a_crowd(table):
     """Asks for 32 lists at once, and uploads a tap meanwhile."""
     expected = table.visits()
@@ -107,3 +134,4 @@ with running():
     check_stuck(month, "2025-07-02T02:13:19.000Z", 2_600_000)
     check_a_crowd(month)
     check_the_limit()
+    check_the_first_reason()
