@@ -273,3 +273,18 @@ test "a database from before hours and exclusions keeps its visits, and can leav
     expect listed_reasons() == [:out_of_hours, :excluded]
   })
 }
+
+test "if the clocks go back over midnight, the repeated time is judged by the new day's periods" {
+  with_server(() => {
+    // At 00:01 on Sunday 7 November 2010, the clocks there went back to 23:01. Both visits began at
+    // 23:30.
+    north = add_table(add_gallery("Oceans", "America/St_Johns"), "North")
+    _ = put_hours("2010-11-01", [period("sunday", "23:00", "24:00")])
+    for number, utc in ["02:00", "03:00"] {
+      _ = north.upload([scenes.touch(number, second_of("2010-11-07T{utc}:00Z"))])
+    }
+
+    expect listed_reasons("2010-11-06") == [:out_of_hours]
+    expect listed_reasons("2010-11-07") == [none]
+  })
+}

@@ -10,7 +10,7 @@ from concurrent.futures import ThreadPoolExecutor
 from datetime import datetime, timedelta, timezone
 
 sys.dont_write_bytecode = True
-from service import add_table, call, running, show
+from service import add_table, call, exclude, put_hours, running, show
 
 START = datetime(2024, 1, 1, tzinfo=timezone.utc)
 DAYS = int(os.environ.get("DAYS", 45))
@@ -51,6 +51,36 @@ def report(gallery_id):
     return found
 
 
+def seconds_for_year(gallery_id):
+    """Returns the least of a few tries, since other scripts share the machine."""
+    def once():
+        began = time.monotonic()
+        call("GET", f"/galleries/{gallery_id}/report?from=2024-01-01&to=2024-12-31")
+        return time.monotonic() - began
+
+    return min(once() for _ in range(3))
+
+
+def check_many_exclusions(gallery_id, table_ids):
+    """They fall in the gaps between visits, and the gallery never closes, so the report is spared no work."""
+    def add(i):
+        start = START + timedelta(days=i % DAYS, seconds=170 * (i // DAYS % 500) + 60, microseconds=i)
+        place = (table_ids[i % len(table_ids)], i % 5 + 1)[:i % 3]
+        exclude(gallery_id, start, start + timedelta(seconds=30), *place)
+
+    expected, before = report(gallery_id), seconds_for_year(gallery_id)
+    for i in range(10_000):
+        add(i)
+    for day in (START + timedelta(days=n) for n in range(366)):
+        on = f"{day:%A}".lower()
+        put_hours(gallery_id, day.date(), [(on, "23:59", "24:00")] * 49 + [(on, "00:00", "24:00")])
+    after = seconds_for_year(gallery_id)
+    print(f"A year took {before:.2f} s, and {after:.2f} s with 10,000 exclusions and a full schedule for each day")
+    assert report(gallery_id) == expected and after < before + 1
+    for listed in ("hours", "exclusions"):
+        assert len(call("GET", f"/galleries/{gallery_id}/{listed}")["items"]) == 100
+
+
 with running():
     for story in range(100):
         call("POST", "/stories", {"title": f"{story:0200}", "length_seconds": 30})
@@ -63,6 +93,7 @@ with running():
     for found in reports:
         assert found["visits"] == DAYS * 2000 and len(found["stories"]) == 20
         assert all(story["rank"] == 1 and story["attention"] == 100 for story in found["stories"])
+    check_many_exclusions(busy, [table_id for table_id, _ in tables])
 
     widest = add_gallery("Most seats and tiles")
     table = add_table(widest, "table", 64)

@@ -3,6 +3,7 @@
 
 The taps are random and untidy: they cross midnights, clock changes and changes of layout, and
 several clients upload them at once, out of order and more than once. Times are in microseconds.
+Each gallery is checked twice, the second time with random opening hours and exclusions.
 
 Set SEEDS to try others, as in SEEDS="7 8 9".
 """
@@ -17,7 +18,7 @@ from fractions import Fraction
 from math import floor
 
 sys.dont_write_bytecode = True
-from service import add_table, call, running, show
+from service import add_table, call, exclude, put_hours, running, show
 
 SEEDS = os.environ.get("SEEDS", "1 2").split()
 SECOND = 1_000_000
@@ -29,6 +30,8 @@ LENGTHS = {1: 10, 2: 30, 3: 60, 4: 120, 5: 20, 6: 45}
 APPEAL = [8, 1, 8, 3, 2, 0.05]
 MAX_TAPS = 100_000
 KINDS = ["weekday", "weekend", "holiday"]
+WEEK = ["monday", "tuesday", "wednesday", "thursday", "friday", "saturday", "sunday"]
+REASONS = ["stuck", "excluded", "out_of_hours"]
 
 
 def micros(text):
@@ -52,13 +55,12 @@ class Gallery:
     has_bursts: bool = False
     sticks: bool = False
 
-    def day_of(self, at):
-        def date_at(at):
-            return (moment(at) + timedelta(hours=self.hours_ahead[at >= change])).date()
+    def clock_at(self, at):
+        return moment(at) + timedelta(hours=self.hours_ahead[at >= micros(self.clocks_change)])
 
+    def day_of(self, at):
         # A day that has begun goes on, even if the clocks go back over midnight.
-        change = micros(self.clocks_change)
-        return max(date_at(at), date_at(min(at, change - 1)))
+        return max(self.clock_at(at), self.clock_at(min(at, micros(self.clocks_change) - 1))).date()
 
 
 GALLERIES = [
@@ -136,6 +138,33 @@ def random_layouts(rng, gallery, taps):
     return layouts
 
 
+def random_schedules(rng, gallery, days, visits):
+    """Returns each first day's periods. Many open or close in the minute that a visit began, or the next."""
+    def edge():
+        at = rng.choice(visits)[0]["at"] + rng.choice([0, 60 * SECOND, rng.randrange(DAY)])
+        return rng.choice([f"{gallery.clock_at(at):%H:%M}"] * 4 + ["00:00", "24:00"])
+
+    def periods():
+        names = WEEK + rng.choice([[], ["holiday"]])
+        drawn = [(rng.choice(names), *sorted([edge(), edge()])) for _ in range(rng.choice([0, 12, 12, 25, 25, 50]))]
+        return [(on, opens, closes) for on, opens, closes in drawn if opens < closes]
+
+    return {day: periods() for day in rng.sample(days, 3 + len(days) // 20)}
+
+
+def random_exclusions(rng, gallery, tables):
+    """Each begins or ends within a microsecond of a visit's first or last tap."""
+    exclusions = []
+    for _ in range(100):
+        table_id, visits = rng.choice(list(tables.items()))
+        visit = rng.choice(visits)
+        edge = visit[rng.choice([0, -1])]["at"] + rng.choice([-1, 0, 1])
+        other = edge + rng.choice([-1, 1]) * rng.choice([1, SECOND, HOUR // 10, gallery.days * DAY // 50])
+        place = rng.choice([(None, None), (table_id, None), (table_id, visit[0]["seat"])])
+        exclusions.append((min(edge, other), max(edge, other), *place))
+    return list(dict.fromkeys(exclusions))
+
+
 def visits_of(taps, idle):
     visits = []
     for tap in sorted(taps, key=lambda tap: (tap["seat"], tap["at"], tap["number"])):
@@ -149,6 +178,28 @@ def visits_of(taps, idle):
 
 def is_stuck(visit):
     return len(visit) > MAX_TAPS
+
+
+def is_excluded(table_id, visit, exclusions):
+    return any(table in (None, table_id) and seat in (None, visit[0]["seat"])
+               and visit[0]["at"] < until and visit[-1]["at"] >= start
+               for start, until, table, seat in exclusions)
+
+
+def is_in_hours(gallery, visit, schedules):
+    day, clock = gallery.day_of(visit[0]["at"]), f"{gallery.clock_at(visit[0]['at']):%H:%M}"
+    begun = [starts_on for starts_on in schedules if starts_on <= day]
+    if not begun:
+        return True
+    periods = schedules[max(begun)]
+    name = "holiday" if day in HOLIDAYS and any(on == "holiday" for on, _, _ in periods) else WEEK[day.weekday()]
+    return any(on == name and opens <= clock < closes for on, opens, closes in periods)
+
+
+def reason_for(gallery, table_id, visit, schedules, exclusions):
+    return ("stuck" if is_stuck(visit)
+            else "excluded" if is_excluded(table_id, visit, exclusions)
+            else None if is_in_hours(gallery, visit, schedules) else "out_of_hours")
 
 
 def readings_of(visit):
@@ -243,7 +294,7 @@ def story_figures(story, own, baseline):
                 pull_percent=pull, visits=len(own), openings=len(readers), reading=reading, tiles=tiles)
 
 
-def check_report(gallery_id, facts, stuck, first, last, kind):
+def check_report(gallery_id, facts, stuck, left_out, first, last, kind):
     """Returns the verdicts."""
     baseline_from = min(first, last - timedelta(days=89))
 
@@ -264,6 +315,8 @@ def check_report(gallery_id, facts, stuck, first, last, kind):
     assert report["stories"] == stories, (first, last, kind, report["stories"], stories)
     assert report["baseline_from"] == str(baseline_from)
     assert report["visits"] == sum(day >= first for day, _, _ in facts)
+    assert report["left_out"] == {reason: sum(is_wanted(day) and day >= first for day in left_out[reason])
+                                  for reason in REASONS}
     assert report["off_display_openings"] == sum(count for day, count, _ in facts if day >= first)
     assert [(micros(visit["started_at"]), visit["table_id"], visit["seat"], micros(visit["ended_at"]), visit["taps"])
             for visit in report["stuck_visits"]] == sorted(visit for day, visit in stuck if is_wanted(day))
@@ -273,15 +326,15 @@ def check_report(gallery_id, facts, stuck, first, last, kind):
 
 
 def check_visits(table_id, visits, day):
-    """Returns how many taps the day's visits have."""
+    """Takes each of the day's visits with why it's left out, and returns how many taps they have."""
     expected = [
-        (visit[0]["at"], visit[0]["seat"], visit[-1]["at"], len(visit), is_stuck(visit),
+        (visit[0]["at"], visit[0]["seat"], visit[-1]["at"], len(visit), is_stuck(visit), reason,
          [dict(story_id=story, seconds=time / SECOND, percent=percent)
           for story, _, time, percent in ([] if is_stuck(visit) else readings_of(visit))])
-        for visit in visits
+        for visit, reason in visits
     ]
     found = [(micros(visit["started_at"]), visit["seat"], micros(visit["ended_at"]), visit["taps"],
-              visit["stuck"], visit["readings"])
+              visit["stuck"], visit["left_out"], visit["readings"])
              for visit in call("GET", f"/tables/{table_id}/visits?day={day}")["visits"]]
     assert found == sorted(expected), (table_id, day, [pair for pair in zip(found, sorted(expected)) if pair[0] != pair[1]][:1])
     return sum(visit[3] for visit in found)
@@ -305,30 +358,50 @@ def check_gallery(seed, gallery):
     gallery_id = call("POST", "/galleries", settings)["id"]
     days = [moment(micros(gallery.start)).date() + timedelta(days=n) for n in range(-1, gallery.days + 2)]
 
-    facts, stuck = [], []
+    tables, layouts, tap_counts = {}, {}, {}
     for number, seats in enumerate(gallery.seats):
         table_id, token = add_table(gallery_id, f"table {number}", seats)
         taps = random_taps(rng, gallery, seats)
-        layouts = random_layouts(rng, gallery, taps)
+        layouts[table_id] = random_layouts(rng, gallery, taps)
         upload(rng, token, taps)
-        for at, tiles in layouts.items():
+        for at, tiles in layouts[table_id].items():
             show(table_id, moment(at), tiles)
-        by_day = defaultdict(list)
-        for visit in visits_of(taps, gallery.idle_seconds * SECOND):
-            day = gallery.day_of(visit[0]["at"])
-            by_day[day].append(visit)
-            if is_stuck(visit):
-                stuck.append((day, (visit[0]["at"], table_id, visit[0]["seat"], visit[-1]["at"], len(visit))))
-            else:
-                facts.append(facts_of(gallery, visit, layouts))
-        assert sum(check_visits(table_id, by_day[day], day) for day in days) == len(taps)
+        tables[table_id], tap_counts[table_id] = visits_of(taps, gallery.idle_seconds * SECOND), len(taps)
 
     # The last days include the clock change. In a long gallery, their baselines leave out the first.
     runs = [(days[0], days[-1])] + [sorted(rng.sample(days, 2)) for _ in range(3)]
     step = 4 if gallery.sticks else 1  # Each report on stuck seats reads 300,000 taps.
     runs += [(day, day) for day in days[-13::step]]
-    return [verdict for first, last in runs for kind in [""] + KINDS
-            for verdict in check_report(gallery_id, facts, stuck, first, last, kind)]
+
+    def check(runs, schedules, exclusions):
+        facts, stuck, left_out = [], [], defaultdict(list)
+        for table_id, visits in tables.items():
+            by_day = defaultdict(list)
+            for visit in visits:
+                day = gallery.day_of(visit[0]["at"])
+                reason = reason_for(gallery, table_id, visit, schedules, exclusions)
+                by_day[day].append((visit, reason))
+                if is_stuck(visit):
+                    stuck.append((day, (visit[0]["at"], table_id, visit[0]["seat"], visit[-1]["at"], len(visit))))
+                if reason:
+                    left_out[reason].append(day)
+                else:
+                    facts.append(facts_of(gallery, visit, layouts[table_id]))
+            assert sum(check_visits(table_id, by_day[day], day) for day in days) == tap_counts[table_id]
+        print(f"  {len(facts)} visits count, and these are left out:", {reason: len(left_out[reason]) for reason in REASONS})
+        with ThreadPoolExecutor(3) as pool:
+            reports = [pool.submit(check_report, gallery_id, facts, stuck, left_out, first, last, kind)
+                       for first, last in runs for kind in [""] + KINDS]
+        return [verdict for report in reports for verdict in report.result()]
+
+    verdicts = check(runs, {}, [])
+    schedules = random_schedules(rng, gallery, days, [visit for visits in tables.values() for visit in visits])
+    exclusions = random_exclusions(rng, gallery, tables)
+    for starts_on, periods in schedules.items():
+        put_hours(gallery_id, starts_on, periods)
+    for start, until, table_id, seat in exclusions:
+        exclude(gallery_id, moment(start), moment(until), table_id, seat)
+    return verdicts + check(runs[::4], schedules, exclusions)
 
 
 with running():
