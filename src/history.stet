@@ -130,6 +130,8 @@ fn build_list(edit tx: Tx, employee: Employee, id: Int, day: Day) -> VisitList {
 }
 
 fn view(visit: Visit, rules: Rules) -> VisitView {
+  claim result.left_out == rules.reason_for(visit)
+
   VisitView {
     seat: visit.seat().number,
     started_at: visit.started_at(),

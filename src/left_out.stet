@@ -16,6 +16,33 @@ pub data Rules { zone: Zone, holidays: Set<Date>, hours: OpeningHours, excluded:
 
 // Returns none if the visit counts. A Visit is never stuck.
 pub fn Rules.reason_for(self, visit: Visit) -> Reason? {
+  spec first = visit.taps[0]
+  spec last = visit.taps[visit.taps.size - 1]
+  spec day = calendar.day_of(first.at, @zone)
+  claim if any each in @excluded.all {
+    excluded_times.applies(each, first.seat, first.at, last.at)
+  } {
+    result == :excluded
+  } else if schedules.is_in_hours(@hours, day, @holidays.has(day), @zone.to_local(first.at).time) {
+    result is none
+  } else {
+    result == :out_of_hours
+  }
+
+  // No tap that was made while staff had its seat is counted as a visitor's.
+  claim every tap in visit.taps, each in @excluded.all {
+    if excluded_times.applies(each, tap.seat, tap.at, tap.at) { result is not none }
+  }
+
+  // No visitor is lost to another table's or seat's exclusions, or to hours that hadn't begun.
+  claim if (every schedule in @hours.schedules { schedule.starts_on > day })
+      and (every each in @excluded.all {
+        (each.table_id is some(id) and id != first.seat.table_id)
+          or (each.seat is some(number) and number != first.seat.number)
+      }) {
+    result is none
+  }
+
   if @excluded.covers(visit.seat(), visit.started_at(), visit.ended_at()) { return :excluded }
   if @is_open_at(visit.started_at()) { none } else { :out_of_hours }
 }
@@ -26,6 +53,14 @@ fn Rules.is_open_at(self, at: Moment) -> Bool {
 }
 
 pub data ReasonCounts is Json { stuck: Int = 0, excluded: Int = 0, out_of_hours: Int = 0 }
+
+pub spec fn count_for(counts: ReasonCounts, reason: Reason) -> Int {
+  match reason {
+    :stuck => counts.stuck
+    :excluded => counts.excluded
+    :out_of_hours => counts.out_of_hours
+  }
+}
 
 pub fn ReasonCounts.add(edit self, reason: Reason) {
   match reason {

@@ -13,7 +13,7 @@ import ./exposures { Display, Exposures }
 import ./galleries { Gallery }
 import ./history { each_batch }
 import ./layouts
-import ./left_out { ReasonCounts, Rules }
+import ./left_out { Reason, ReasonCounts, Rules, count_for }
 import ./ranking { StoryFigures }
 import ./scores { Verdict }
 import ./stories { Story }
@@ -152,6 +152,14 @@ fn keep_visitors(
   scope: Scope,
   edit left_out: ReasonCounts,
 ) -> List<Visit> {
+  claim result == batch.filter(visit => rules.reason_for(visit) is none)
+  claim every reason: Reason {
+    count_for(left_out, reason)
+      == count_for(old left_out, reason) + batch.count(visit => {
+        rules.reason_for(visit) == reason and scope.reports_on(visit.started_at(), rules)
+      })
+  }
+
   var kept = List<Visit>()
   for visit in batch {
     match rules.reason_for(visit) {

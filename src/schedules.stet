@@ -44,8 +44,46 @@ pub data Schedule is Json { starts_on: Date, periods: List<Period> }
 pub data OpeningHours { schedules: List<Schedule> }
   where every i in 1..schedules.size { schedules[i - 1].starts_on < schedules[i].starts_on }
 
-// Before its first schedule, a gallery is always open.
+spec fn is_in_force(schedule: Schedule, all: [Schedule], day: Date) -> Bool {
+  schedule.starts_on <= day and not any other in all { schedule.starts_on < other.starts_on <= day }
+}
+
+spec fn is_for_day(period: Period, schedule: Schedule, day: Date, is_holiday: Bool) -> Bool {
+  if is_holiday and any each in schedule.periods { each.on is :holiday } {
+    return period.on is :holiday
+  }
+
+  (day.weekday(), period.on) is (1, :monday)
+    | (2, :tuesday)
+    | (3, :wednesday)
+    | (4, :thursday)
+    | (5, :friday)
+    | (6, :saturday)
+    | (7, :sunday)
+}
+
+// Before its first schedule none is in force, so a gallery is always open.
+pub spec fn is_in_hours(
+  hours: OpeningHours,
+  day: Date,
+  is_holiday: Bool,
+  clock: TimeOfDay,
+) -> Bool {
+  every schedule in hours.schedules {
+    if is_in_force(schedule, hours.schedules, day) {
+      any period in schedule.periods {
+        is_for_day(period, schedule, day, is_holiday)
+          and period.opens.minutes * 60_000
+            <= clock.ms_since_midnight()
+            < period.closes.minutes * 60_000
+      }
+    }
+  }
+}
+
 pub fn OpeningHours.is_open(self, day: Date, is_holiday: Bool, clock: TimeOfDay) -> Bool {
+  claim result == is_in_hours(self, day, is_holiday, clock)
+
   begun = @schedules.partition_point(schedule => schedule.starts_on <= day)
   begun == 0 or @schedules[begun - 1].is_open(day, is_holiday, clock)
 }
