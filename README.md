@@ -38,8 +38,10 @@ Each takes a bearer token, apart from `GET /healthz`. An admin may do all that a
 | `POST /stories`, `PUT /stories/:id` | designer | `title`, `length_seconds` (the time to read all of it) |
 | `PUT`, `DELETE /tables/:id/layouts/:starts_at` | designer | `tiles`: up to 100 of `position` and `story_id`. A layout lasts until the table's next |
 | `PUT`, `DELETE /holidays/:day` | curator | None |
+| `PUT`, `DELETE /galleries/:id/hours/:starts_on` | curator | `periods`: up to 50 of `on`, `opens` and `closes` |
+| `POST /galleries/:id/exclusions`, `DELETE /galleries/:id/exclusions/:exclusion_id` | curator | `from`, a later `until`, `reason` (1 to 200 characters), and optionally `table_id` and `seat` |
 | `POST /taps` | a table | `taps`: up to 2,000 of `number`, `seat`, `at` and `action` |
-| `GET /galleries`, `/galleries/:id/tables`, `/stories`, `/tables/:id/layouts`, `/holidays` | any person | `limit`, and `after` from the last page's `next` |
+| `GET /galleries`, `/galleries/:id/tables`, `/galleries/:id/hours`, `/galleries/:id/exclusions`, `/stories`, `/tables/:id/layouts`, `/holidays` | any person | `limit`, and `after` from the last page's `next` |
 | `GET /tables/:id/visits` | any person | `day` |
 | `GET /galleries/:id/report` | any person | `from`, `to` (the last 30 days if left out), `day_kind` (weekday, weekend or holiday) |
 
@@ -92,6 +94,36 @@ Curators should know of two limits:
 - **Reading without a touch for a whole idle gap isn't seen.** The reader is taken to have left at their last tap,
   so a long story that needs no touches seems to lose its readers. Give its gallery a longer `idle_seconds`.
 
+## Counting only visitors
+A table can't tell staff from visitors, so curators give a gallery opening hours and exclusions, beforehand or
+afterward. Those change past reports too, but never which taps are saved or how they're split into visits.
+
+    api /galleries/1/hours/2025-06-01 -X PUT --json '{"periods": [{"on": "monday", "opens": "10:00", "closes": "17:00"}]}'
+    api /galleries/1/exclusions --json '{"from": "2025-06-02T10:00:00Z", "until": "2025-06-02T10:30:00Z",
+      "reason": "Demonstration", "table_id": 1}'
+
+A **schedule** lasts from its local day until the gallery's next, and before the first the gallery is always open.
+A period is `on` a day of the week or `holiday`, with times as HH:MM from 00:00 to 24:00. It includes `opens` but
+not `closes`, and may overlap others. A holiday uses just the schedule's `holiday` periods if it has any, and
+otherwise those for its day of the week. A day with no periods is closed.
+
+An **exclusion** covers the whole gallery, one of its tables, or one of that table's seats. One with the same
+moments, table and seat as another in its gallery gets 409.
+
+A visit is left out whole, for the first of these reasons that applies. It then counts in none of a report's
+figures, nor in the baseline.
+
+| Reason | When |
+|-|-|
+| `stuck` | It has more than 100,000 taps |
+| `excluded` | An exclusion covers its seat, its first tap is before `until`, and its last tap is at or after `from` |
+| `out_of_hours` | At its first tap, the gallery's clock wasn't in any of its day's periods |
+
+A report's `left_out` counts these for the days from `from` to `to`, of the kind asked for. A table's list still
+has every visit, with its reason or null in `left_out`.
+
+**A visitor who takes a seat within the idle gap after staff is left out with them,** since their taps make one visit.
+
 ## What's proved, and what's tested
 Each step from taps to ranks is proved by itself, for whatever it's given. No proof sees what a SQL
 statement does, or how the routes pass one step's answer to the next.
@@ -101,6 +133,7 @@ statement does, or how the routes pass one step's answer to the next.
 | Uploading | Only one handler calls the function that saves taps. It passes just the taps that were sent, as its caller's own, and in seats that the table has | Storing them, spotting repeats, and the other refusals |
 | Splitting | Each tap goes in exactly one visit, and visits are split only at an idle gap, a change of seat or a tap that's out of order. No visit has two seats or two tables in it, or an idle gap. A visit is stuck just if it has over 100,000 taps, and then has its true seat, times and count | Which stuck visits a report or a list shows, and their order |
 | Paging | Reading a seat's taps in pages of any size gives just the visits that began in the span of time asked for, each whole and once, stuck or not, as if all of its taps had been split together | That the database is asked for the right pages and returns them in order, and where a local day begins |
+| Leaving out | A visit that isn't stuck is excluded, out of hours or kept just as the rules above say. None is kept if it has a tap during an exclusion of its seat, and none is lost to another seat's exclusions or to hours that hadn't begun. A list gives it that reason. A report keeps just those with no reason, and counts each of its others once, under its reason | Reading, saving and finding the gallery's hours and exclusions. A visit's local day and time. Which left-out visits are the report's own, and its count of stuck ones |
 | Readings | Each opening has one reading. It ends at the first close, opening or progress in another story, or else at the visit's last tap, and has the furthest progress made in it. No two overlap | |
 | Displays | A visit is matched with just the tiles that its table displayed during it. It's a story's reader just if it opened the story while that was on display, with the total time and furthest point of those readings. Every other opening counts as off display. A tile that moved counts where it was first opened, or else where it first was. The stories together never get more time than the visit took | Finding the layouts. The parts about readers, openings and tiles that moved take them to be in order, with no overlap |
 | Counting | Adding a visit counts it once for each of those stories, in that position and kind of day, and changes no other story. Only a reported visit adds a reader | Which visits are added and which are reported, and their kinds of day |
@@ -117,7 +150,7 @@ It's proved that only visit lists, and long snapshots such as a report's, read a
 leave connections for uploads, and that a list gets 503 in a crowd, is only tested.
 
 test/model.py compares the built program with a plain model on random taps, to the microsecond. It has
-several galleries, idle gaps, clock changes and stuck seats, and more days than a baseline.
+several galleries, idle gaps, clock changes, stuck seats, hours and exclusions, and more days than a baseline.
 slow/model_seeds.sh runs it on more seeds. test/stuck.py has a seat that's stuck for a month, and
 slow/shapes.sh tries long visits and tiles that often move. Uploads are also tested under races, crashes
 and lost replies.
@@ -130,6 +163,10 @@ Reports and visit lists are worked out from the taps each time, at about a milli
 takes over five minutes gets 504. That includes all the taps of a stuck visit that began in its days or baseline.
 In a trial, one of 40 million taps took 16 seconds, with the whole service in 20 MB.
 
-A request gets 507 if it needs more than 256 MiB, which only visits that aren't stuck can cause. A list holds
+A request gets 507 if it needs more than 256 MiB, which no stuck visit can cause. A list holds
 all of its day's readings: 3.2 million fit, and 6.4 million don't. A report holds all the layouts shown during
 one visit: 20,000 of 100 tiles each fit.
+
+Ten thousand exclusions add under 0.1 seconds to a year's report, and 100,000 add about 0.4. A report or a list
+loads all of its gallery's that end after its first day or baseline begins, and gets 500 if those are as many as
+a million. A report also loads its days' schedules: 3,660 of 50 periods each work, and 36,600 get 500.
