@@ -5,14 +5,15 @@ None.
 
 ## Rules that must always hold
 1. Every tap belongs to exactly one listed visit, stuck or not, however late, often or out of
-   order it's uploaded.
+   order it's uploaded. A reset isn't a tap: it makes no visit, and counts neither in `taps` nor toward being stuck.
 2. Different seats are never merged into one visit, and nor are different tables.
-3. Idle time after a visit's last tap never counts as reading, and no moment counts for two stories.
+3. Idle time after a visit's last tap never counts as reading, even if a reset ends the visit. No moment counts
+   for two stories.
 4. A story is judged only on visits during which its tile was on display.
 5. A story gets no credit for a prominent position, and no blame for a poor one. README.md gives the one
    limit that the owner has accepted, for tiles that move the same way in every visit.
-6. A table can add only its own taps, and can read nothing.
-7. A saved tap is never changed or deleted.
+6. A table can add only its own taps and resets, and can read nothing.
+7. A saved tap or reset is never changed or deleted.
 8. Once a token has been replaced or its account deleted, nothing more is saved on its authority.
 9. No story is ranked or singled out when both the openings and the expected openings behind its pull
    are under 10.
@@ -24,18 +25,24 @@ None.
 13. A report's `visits` and its three `left_out` counts add up to the visits that its tables' lists show
     for those days, reason by reason.
 14. Opening hours and exclusions never change how taps are split into visits, and never affect another gallery.
+15. Two taps with a reset of their seat between them are never in the same visit.
+16. A reset never joins two visits, and never changes another seat's or table's.
 
 ## Other rules
 - A read that began before its token ended may still be answered.
 - An upload is saved whole or not at all. A refusal names the tap: one with an unknown seat or story,
   the wrong fields for its action, or a time before 2 January 1900 or over an hour ahead of the server's.
-- A tap whose number its table has used for a different tap gets 409, so a table mustn't reset its counter.
+- A tap whose number its table has used for a different tap gets 409, so a table mustn't restart its counter.
 - Every visit that isn't stuck, excluded or out of hours counts as a visitor's, even if staff or a table's
   own demonstration made it.
 - An exclusion that falls between two taps of a visit leaves that visit out. One may be in the future, or overlap others.
 - An exclusion's `reason` doesn't make it a different one (409), and a `table_id` that no table has gets 400.
-- A late tap or a longer idle gap can make a visit stuck, and a shorter gap can split one into visits that count.
-- Taps at the same moment are taken in the order of their numbers.
+- A late tap or a longer idle gap can make a visit stuck, and a late reset or a shorter gap can split one into
+  visits that count.
+- Resets are checked, numbered and saved as taps are. Taps and resets at the same moment are taken in the order
+  of their numbers.
+- A visit's tiles are those on display from its first tap to its last. One that first appears between its last tap
+  and its reset isn't judged on it.
 - Progress in a story that the visit didn't open, such as one left open by the last visitor, isn't a reading.
 - A visit that opens a story several times is one reader, with the total time and the furthest point.
 - A reading that began while its tile was on display isn't cut short when the tile goes.
