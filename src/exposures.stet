@@ -144,7 +144,8 @@ pub fn of(visit: Visit, displays: [Display]) -> Exposures {
   }
 
   // The stories together are never credited with more time than the visit took.
-  claim credited_micros(result.by_story) <= visit.ended_at().micros() - visit.started_at().micros()
+  claim credited_micros(result.by_story)
+    <= visit.last_tap_at().micros() - visit.started_at().micros()
 
   all = readings.of(visit)
   var by_story = tiles_seen(visit, displays), off_display = 0
@@ -225,7 +226,11 @@ fn tiles_seen(visit: Visit, displays: [Display]) -> Map<Int, Exposure> {
 
   var seen = Map<Int, Exposure>()
   for display in displays {
-    if not display.is_shown_between(visit.seat().table_id, visit.started_at(), visit.ended_at()) {
+    if not display.is_shown_between(
+      visit.seat().table_id,
+      visit.started_at(),
+      visit.last_tap_at(),
+    ) {
       continue
     }
 

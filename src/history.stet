@@ -135,7 +135,7 @@ fn view(visit: Visit, rules: Rules) -> VisitView {
   VisitView {
     seat: visit.seat().number,
     started_at: visit.started_at(),
-    ended_at: visit.ended_at(),
+    ended_at: visit.last_tap_at(),
     taps: visit.taps.size,
     stuck: false,
     left_out: rules.reason_for(visit),
@@ -149,7 +149,7 @@ fn stuck_view(visit: StuckVisit) -> VisitView {
   VisitView {
     seat: visit.seat.number,
     started_at: visit.started_at,
-    ended_at: visit.ended_at,
+    ended_at: visit.last_tap_at,
     taps: visit.tap_count,
     stuck: true,
     left_out: :stuck,

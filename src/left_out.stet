@@ -43,7 +43,7 @@ pub fn Rules.reason_for(self, visit: Visit) -> Reason? {
     result is none
   }
 
-  if @excluded.covers(visit.seat(), visit.started_at(), visit.ended_at()) { return :excluded }
+  if @excluded.covers(visit.seat(), visit.started_at(), visit.last_tap_at()) { return :excluded }
   if @is_open_at(visit.started_at()) { none } else { :out_of_hours }
 }
 

@@ -57,12 +57,12 @@ pub fn of(visit: Visit) -> List<Reading> {
 
   // Idle time after the last tap never counts as reading.
   claim every reading in result {
-    visit.started_at() <= reading.from <= reading.to <= visit.ended_at()
+    visit.started_at() <= reading.from <= reading.to <= visit.last_tap_at()
   }
 
   // No moment counts for two stories.
   claim every i in 0..result.size, j in i + 1..result.size { result[i].to <= result[j].from }
-  claim total_micros(result) <= visit.ended_at().micros() - visit.started_at().micros()
+  claim total_micros(result) <= visit.last_tap_at().micros() - visit.started_at().micros()
 
   var readings = List<Reading>(), is_reading = false
   spec var firsts: [Int] = []

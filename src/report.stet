@@ -180,13 +180,13 @@ fn each_exposed(edit tx: Tx, employee: Employee, batch: [Visit], f: fn(Visit, Ex
     (table_id, from) = (first.seat().table_id, first.started_at())
     page_end = layouts.page_end(edit tx, employee, table_id, from)
     count = if page_end is some(end) {
-      max(1, rest.partition_point(visit => visit.ended_at() < end))
+      max(1, rest.partition_point(visit => visit.last_tap_at() < end))
     } else {
       rest.size
     }
 
     displays =
-      layouts.displays_between(edit tx, employee, table_id, from, rest[count - 1].ended_at())
+      layouts.displays_between(edit tx, employee, table_id, from, rest[count - 1].last_tap_at())
     for visit in rest[..count] { f(visit, exposures_of(visit, displays)) }
     rest = rest[count..]
   }
@@ -211,7 +211,7 @@ fn stuck_view(visit: StuckVisit) -> StuckView {
     table_id: visit.seat.table_id,
     seat: visit.seat.number,
     started_at: visit.started_at,
-    ended_at: visit.ended_at,
+    ended_at: visit.last_tap_at,
     taps: visit.tap_count,
   }
 }

@@ -54,7 +54,7 @@ pub fn Scan.start(self) -> Moment { @span.from - @span.idle_gap }
 pub fn Scan.horizon(self) -> Moment {
   visit = @pending.last() else return @span.until
   if visit.started_at() < @span.from { return @span.until }
-  max(@span.until, visit.ended_at() + follow_ahead)
+  max(@span.until, visit.last_tap_at() + follow_ahead)
 }
 
 // Takes any number of the next taps before the horizon, or none if there are no more. Returns the

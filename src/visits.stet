@@ -28,8 +28,7 @@ pub fn Visit.started_at(self) -> Moment {
   @taps[0].at
 }
 
-// A visit ends at its last tap, and not when the idle gap has passed.
-pub fn Visit.ended_at(self) -> Moment {
+pub fn Visit.last_tap_at(self) -> Moment {
   claim @taps.any(tap => tap.at == result) and @taps.all(tap => tap.at <= result)
 
   @taps[@taps.size - 1].at
@@ -39,13 +38,13 @@ pub fn Visit.ended_at(self) -> Moment {
 pub type StuckVisit {
   pub readonly seat: Seat,
   pub readonly started_at: Moment,
-  pub readonly ended_at: Moment,
+  pub readonly last_tap_at: Moment,
   pub readonly tap_count: Int,
   taps: ProofOnly<List<Tap>>,
 }
   claim @taps.size > 100_000 and @tap_count == @taps.size
-  claim @started_at == @taps[0].at and @ended_at == @taps[@taps.size - 1].at
-  claim every tap in @taps { tap.seat == @seat and @started_at <= tap.at <= @ended_at }
+  claim @started_at == @taps[0].at and @last_tap_at == @taps[@taps.size - 1].at
+  claim every tap in @taps { tap.seat == @seat and @started_at <= tap.at <= @last_tap_at }
 
 pub type AnyVisit = ordinary(Visit) | stuck(StuckVisit)
 
@@ -70,10 +69,10 @@ pub fn AnyVisit.started_at(self) -> Moment {
   }
 }
 
-pub fn AnyVisit.ended_at(self) -> Moment {
+pub fn AnyVisit.last_tap_at(self) -> Moment {
   match self {
-    :ordinary(visit) => visit.ended_at()
-    :stuck(visit) => visit.ended_at
+    :ordinary(visit) => visit.last_tap_at()
+    :stuck(visit) => visit.last_tap_at
   }
 }
 
@@ -120,7 +119,7 @@ pub spec fn with_tap(runs: [[Tap]], tap: Tap, idle_gap: Duration) -> [[Tap]] {
 }
 
 fn AnyVisit.goes_on_with(self, tap: Tap, idle_gap: Duration) -> Bool {
-  tap.seat == @seat() and @ended_at() <= tap.at and tap.at - @ended_at() < idle_gap
+  tap.seat == @seat() and @last_tap_at() <= tap.at and tap.at - @last_tap_at() < idle_gap
 }
 
 // Adds taps to the last of `visits`, and to new ones after it. Give it each seat's taps together
@@ -147,14 +146,14 @@ fn add_tap(edit visits: List<AnyVisit>, tap: Tap, idle_gap: Duration) {
 }
 
 fn AnyVisit.add(edit self, tap: Tap) {
-  proved require tap.seat == @seat() and @ended_at() <= tap.at
+  proved require tap.seat == @seat() and @last_tap_at() <= tap.at
   claim taps_of(self) == taps_of(old self) + [tap]
 
   if edit self is :ordinary(visit) and visit.taps.size < max_taps { return visit.taps.push(tap) }
   self = :stuck(StuckVisit {
     seat: tap.seat,
     started_at: @started_at(),
-    ended_at: tap.at,
+    last_tap_at: tap.at,
     tap_count: @tap_count() + 1,
     taps: proof_only(taps_of(self) + [tap]),
   })

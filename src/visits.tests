@@ -45,6 +45,6 @@ test "a visit is stuck from its 100,001st tap, and then keeps just its times and
   for second in 100_000..count { add_taps(edit visits, [touch(second)], 90s) }
   add_taps(edit visits, [touch(count + 89)], 90s)
   [:stuck(stuck), next] = visits else panic("the first of two visits should be stuck")
-  expect (stuck.started_at.seconds(), stuck.ended_at.seconds()) == (0, count - 1)
+  expect (stuck.started_at.seconds(), stuck.last_tap_at.seconds()) == (0, count - 1)
   expect stuck.tap_count == count and kept_taps(next) == [touch(count + 89)]
 }
