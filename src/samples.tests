@@ -1,5 +1,5 @@
 // Values for the tests of the pure modules. Times are in seconds.
-import ./visits { Action, AnyVisit, Seat, Tap, Visit }
+import ./visits { Action, AnyVisit, Event, Seat, Tap, Visit }
 
 pub fn at(second: Int) -> Moment { Moment.from_seconds(second) }
 
@@ -7,16 +7,16 @@ pub fn at(second: Int) -> Moment { Moment.from_seconds(second) }
 pub fn visit(actions: [(Int, Action)]) -> Visit {
   seat = Seat { table_id: 1, number: 1 }
   var found = List<AnyVisit>()
-  visits.add_taps(
+  visits.add_events(
     edit found,
-    actions.map(((second, action)) => Tap { seat, at: at(second), action }),
+    actions.map(((second, action)) => Event.tap(Tap { seat, at: at(second), action })),
     1h,
   )
   [:ordinary(only)] = found else panic("the taps should make one visit")
   only
 }
 
-pub fn kept_taps(found: AnyVisit) -> List<Tap> {
+pub fn kept_taps(found: AnyVisit) -> List<Event> {
   :ordinary(kept) = found else panic("the visit shouldn't be stuck")
-  kept.taps
+  kept.taps.map(tap => Event.tap(tap))
 }

@@ -10,7 +10,7 @@ import ./access { Bearer, Employee, Uploader }
 import ./calendar
 import ./stories
 import ./touch_tables
-import ./visits { Action, Percent, Seat, Tap }
+import ./visits { Action, Event, Percent, Seat, Tap }
 
 pub fn add_routes(edit router: http.Router<Bearer>) { router.change("POST /taps", upload) }
 
@@ -139,7 +139,7 @@ pub type Cursor { seat: Seat, at: Moment, number: Int? }
 pub fn Cursor.new(seat: Seat, from: Moment) -> Cursor { Cursor { seat, at: from, number: none } }
 
 // Returns the next taps that are earlier than `until`, and moves past them.
-pub fn Cursor.next_page(edit self, edit tx: Tx, employee: Employee, until: Moment) -> List<Tap> {
+pub fn Cursor.next_page(edit self, edit tx: Tx, employee: Employee, until: Moment) -> List<Event> {
   var rows = access.taps(employee)
     .where("table_id = {@seat.table_id} and seat = {@seat.number} and at >= {@at} and at < {until}")
   if @number is some(number) { rows = rows.where("(at, number) > ({@at}, {number})") }
@@ -152,6 +152,6 @@ pub fn Cursor.next_page(edit self, edit tx: Tx, employee: Employee, until: Momen
 
   records.map(record => {
     action = record.to_action() else panic("the table's checks give each action its fields")
-    Tap { seat: @seat, at: record.at, action }
+    Event.tap(Tap { seat: @seat, at: record.at, action })
   })
 }

@@ -1,7 +1,7 @@
-// Why a scan can go a page at a time, and needn't read all of a seat's taps.
+// Why a scan can go a page at a time, and needn't read all of a seat's events.
 part of scans
 
-proof fn split_in_two(runs: [[Tap]], first: [Tap], second: [Tap], idle_gap: Duration) {
+proof fn split_in_two(runs: [Run], first: [Event], second: [Event], idle_gap: Duration) {
   claim split(runs, first + second, idle_gap)
     == split(split(runs, first, idle_gap), second, idle_gap)
 
@@ -10,95 +10,113 @@ proof fn split_in_two(runs: [[Tap]], first: [Tap], second: [Tap], idle_gap: Dura
   }
 }
 
-proof fn finished_runs_stay(finished: [[Tap]], open: [[Tap]], taps: [Tap], idle_gap: Duration) {
+proof fn finished_runs_stay(finished: [Run], open: [Run], events: [Event], idle_gap: Duration) {
   require open.size > 0 or finished.size == 0
-  claim split(finished + open, taps, idle_gap) == finished + split(open, taps, idle_gap)
-  claim split(open, taps, idle_gap).size >= open.size
+  claim split(finished + open, events, idle_gap) == finished + split(open, events, idle_gap)
+  claim split(open, events, idle_gap).size >= open.size
 
-  if taps.size > 0 {
-    finished_runs_stay(finished, open, taps[..taps.size - 1], idle_gap)
-  }
-}
-
-proof fn ends_with_last_tap(taps: [Tap], idle_gap: Duration) {
-  claim if taps.last() is some(tap) {
-    split([], taps, idle_gap).last() is some(run) and run.last() == tap and run[0].at <= tap.at
+  if events.size > 0 {
+    finished_runs_stay(finished, open, events[..events.size - 1], idle_gap)
   }
 }
 
 proof fn same_visits_are_kept(span: Span, found: [AnyVisit]) {
-  claim taps_of_each(found.filter(visit => span.from <= taps_of(visit)[0].at < span.until))
-    == begun_in(span, taps_of_each(found))
+  claim runs_of(found.filter(visit => span.from <= taps_of(visit)[0].at < span.until))
+    == begun_in(span, runs_of(found))
 
   if found.size > 0 { same_visits_are_kept(span, found[..found.size - 1]) }
 }
 
-spec fn last_run(span: Span, taps: [Tap]) -> [Tap] { split([], taps, span.idle_gap).last() else [] }
-
-// A tap from the span's end on adds nothing to a visit in the span, unless it carries one on.
-spec fn is_beyond(span: Span, run: [Tap], tap: Tap) -> Bool {
-  tap.at >= span.until
-    and (not began_in(span, run) or tap.at - run[run.size - 1].at >= span.idle_gap)
+spec fn last_run(span: Span, events: [Event]) -> Run {
+  split([], events, span.idle_gap).last() else Run { taps: [], reset_at: none }
 }
 
-proof fn later_taps_add_nothing(span: Span, taps: [Tap], later: [Tap]) {
-  require every tap in later { is_beyond(span, last_run(span, taps), tap) }
-  claim visits_in(span, taps + later) == visits_in(span, taps)
-  claim if later.size > 0 { not began_in(span, last_run(span, taps + later)) }
+// An event from the span's end on changes no visit in the span, unless that's still going on.
+spec fn is_beyond(span: Span, run: Run, event: Event) -> Bool {
+  time_of(event) >= span.until and not (began_in(span, run) and reaches(run, event, span.idle_gap))
+}
+
+proof fn later_events_add_nothing(span: Span, events: [Event], later: [Event]) {
+  require every event in later { is_beyond(span, last_run(span, events), event) }
+  claim visits_in(span, events + later) == visits_in(span, events)
+  claim last_run(span, events + later) == last_run(span, events)
+    or not began_in(span, last_run(span, events + later))
 
   if later.size > 0 {
     rest = later[..later.size - 1]
-    later_taps_add_nothing(span, taps, rest)
-    one_more_tap(span, split([], taps + rest, span.idle_gap), later[later.size - 1])
+    later_events_add_nothing(span, events, rest)
+    one_more_event(span, events + rest, later[later.size - 1])
+    prove events + later == events + rest + [later[later.size - 1]]
   }
 }
 
-proof fn one_more_tap(span: Span, runs: [[Tap]], tap: Tap) {
-  claim if runs.last() is some(run)
-      and run.last() is some(latest)
-      and visits.follows(latest, tap, span.idle_gap) {
+proof fn one_more_event(span: Span, events: [Event], event: Event) {
+  spec runs = split([], events, span.idle_gap)
+  spec run = last_run(span, events)
+  claim if reaches(run, event, span.idle_gap) {
     kept = begun_in(span, runs[..runs.size - 1])
-    with_tap(runs, tap, span.idle_gap).last() == run + [tap]
+    last_run(span, events + [event]) == extended(run, event)
       and if began_in(span, run) {
-        begun_in(span, runs) == kept + [run]
-          and begun_in(span, with_tap(runs, tap, span.idle_gap)) == kept + [run + [tap]]
+        visits_in(span, events) == kept + [run]
+          and visits_in(span, events + [event]) == kept + [extended(run, event)]
       } else {
-        begun_in(span, with_tap(runs, tap, span.idle_gap)) == begun_in(span, runs)
+        visits_in(span, events + [event]) == visits_in(span, events)
       }
+  } else if event is :tap(tap) {
+    new = Run { taps: [tap], reset_at: none }
+    last_run(span, events + [event]) == new
+      and visits_in(span, events + [event]) == visits_in(span, events) + begun_in(span, [new])
   } else {
-    with_tap(runs, tap, span.idle_gap).last() == [tap]
-      and begun_in(span, with_tap(runs, tap, span.idle_gap))
-        == begun_in(span, runs) + begun_in(span, [[tap]])
+    split([], events + [event], span.idle_gap) == runs
   }
+
+  prove split([], events + [event], span.idle_gap) == with_event(runs, event, span.idle_gap)
 }
 
-proof fn earlier_taps_add_nothing(span: Span, earlier: [Tap], taps: [Tap]) {
+// A scan's last visit is the true one. Or else that began too soon, and the scan has only its end,
+// or none of it.
+spec fn is_seen_as(span: Span, whole: Run, own: Run) -> Bool {
+  if whole == own { return true }
+  latest = whole.taps.last() else return false
+  whole.taps[0].at < span.from
+    and if own.taps.size > 0 {
+      own.taps[0].at < span.from and own.taps.last() == latest and own.reset_at == whole.reset_at
+    } else {
+      latest.at < span.from - span.idle_gap
+    }
+}
+
+proof fn earlier_events_add_nothing(span: Span, earlier: [Event], events: [Event]) {
   require span.idle_gap > 0s and are_before(earlier, span.from - span.idle_gap)
-  claim visits_in(span, earlier + taps) == visits_in(span, taps)
+  claim visits_in(span, earlier + events) == visits_in(span, events)
+  claim is_seen_as(span, last_run(span, earlier + events), last_run(span, events))
 
-  // Their last visits are the same, or else both began too soon.
-  claim if taps.size > 0 {
-    (whole, own) = (last_run(span, earlier + taps), last_run(span, taps))
-    whole == own
-      or (whole.size > 0 and own.size > 0 and whole[0].at < span.from and own[0].at < span.from)
-  }
-
-  if taps.size == 0 {
+  if events.size == 0 {
     none_began_in(span, earlier)
+    last_run_is_before(span, earlier, span.from - span.idle_gap)
   } else {
-    (rest, tap) = (taps[..taps.size - 1], taps[taps.size - 1])
-    earlier_taps_add_nothing(span, earlier, rest)
-    prove (earlier + taps)[..earlier.size + taps.size - 1] == earlier + rest
-    ends_with_last_tap(earlier + rest, span.idle_gap)
-    ends_with_last_tap(rest, span.idle_gap)
-    one_more_tap(span, split([], earlier + rest, span.idle_gap), tap)
-    one_more_tap(span, split([], rest, span.idle_gap), tap)
+    (rest, event) = (events[..events.size - 1], events[events.size - 1])
+    earlier_events_add_nothing(span, earlier, rest)
+    prove events == rest + [event] and earlier + events == earlier + rest + [event]
+    one_more_event(span, earlier + rest, event)
+    one_more_event(span, rest, event)
   }
 }
 
-proof fn none_began_in(span: Span, taps: [Tap]) {
-  require are_before(taps, span.from)
-  claim visits_in(span, taps) == []
+proof fn last_run_is_before(span: Span, events: [Event], end: Moment) {
+  claim if are_before(events, end) {
+    every tap in last_run(span, events).taps { tap.at < end }
+  }
 
-  if taps.size > 0 { none_began_in(span, taps[..taps.size - 1]) }
+  if events.size > 0 { last_run_is_before(span, events[..events.size - 1], end) }
+}
+
+proof fn none_began_in(span: Span, events: [Event]) {
+  require are_before(events, span.from)
+  claim visits_in(span, events) == []
+
+  if events.size > 0 {
+    none_began_in(span, events[..events.size - 1])
+    one_more_event(span, events[..events.size - 1], events[events.size - 1])
+  }
 }
