@@ -6,32 +6,15 @@ import server/scenarios { Reply }
 import server/test_db
 import ./database
 import ./main
+import ./oceans {
+  at, completion_and_stay, counts, monday, report, second_of, set_up, table_showing, whales,
+}
 import ./scenes {
   TestTable, add_gallery, add_story, add_table, admin, exclude, period, put_hours, with_server,
 }
 
 with scenarios
 with Keys, KeyChecks = scenes.test_keys()
-
-const whales = 1
-const monday: Str = "2025-06-02"
-
-fn second_of(timestamp: Str) -> Int {
-  (time.parse(timestamp) else panic("it's a time")).seconds() - scenes.moment(0).seconds()
-}
-
-// A time on London's clock in summer.
-fn at(clock: Str, day: Str = monday) -> Int { second_of("{day}T{clock}+01:00") }
-
-fn table_showing(story_id: Int, gallery_id: Int, name: Str) -> TestTable {
-  added = add_table(gallery_id, name, seats: 2)
-  expect added.show(second_of("2025-01-01T00:00:00Z"), [("center", story_id)]).status() == 204
-  added
-}
-
-fn set_up() -> TestTable {
-  table_showing(add_story("Whales"), add_gallery("Oceans", "Europe/London"), "North")
-}
 
 fn tap_number(second: Int, seat: Int) -> Int { second * 2 + seat }
 
@@ -53,19 +36,6 @@ fn TestTable.check_and_reader(self) {
 
 fn open_on_mondays(also: [Text] = []) {
   expect put_hours("2025-06-01", [period("monday", "10:00", "17:00")] + also).status() == 204
-}
-
-fn report(day: Str = monday, day_kind: Str = "", gallery_id: Int = 1) -> Reply {
-  admin().get("/galleries/{gallery_id}/report?from={day}&to={day}&day_kind={day_kind}")
-}
-
-fn counts(found: Reply) -> (Int, ReasonCounts) {
-  (found.int_at("visits"), json.decode<ReasonCounts>(found.json_at("left_out")))
-}
-
-fn completion_and_stay(found: Reply) -> (Int, Int) {
-  reading = "stories.0.reading"
-  (found.int_at("{reading}.completion_percent"), found.int_at("{reading}.stay_percent"))
 }
 
 fn listed_reasons(day: Str = monday) -> List<Reason?> {
