@@ -115,5 +115,17 @@ pub Migrations is db.Schema {
           on exclusion (gallery_id, ends_at, starts_at, coalesce(table_id, 0), coalesce(seat, 0))
         """,
     ),
+
+    // The old rows are checked in a step of their own, which doesn't hold up uploads.
+    db.step(
+      "allow_reset",
+      """
+        alter table tap
+          drop constraint tap_action_check,
+          add constraint tap_action_check
+            check (action in ('open', 'progress', 'close', 'touch', 'reset')) not valid
+        """,
+    ),
+    db.step("validate_tap_action", "alter table tap validate constraint tap_action_check"),
   ]
 }

@@ -98,6 +98,7 @@ data VisitView {
   seat: Int,
   started_at: Moment,
   ended_at: Moment,
+  reset: Bool,
   taps: Int,
   stuck: Bool,
   left_out: Reason?,
@@ -135,7 +136,8 @@ fn view(visit: Visit, rules: Rules) -> VisitView {
   VisitView {
     seat: visit.seat().number,
     started_at: visit.started_at(),
-    ended_at: visit.last_tap_at(),
+    ended_at: visit.ended_at(),
+    reset: visit.reset_at is not none,
     taps: visit.taps.size,
     stuck: false,
     left_out: rules.reason_for(visit),
@@ -149,7 +151,8 @@ fn stuck_view(visit: StuckVisit) -> VisitView {
   VisitView {
     seat: visit.seat.number,
     started_at: visit.started_at,
-    ended_at: visit.last_tap_at,
+    ended_at: visit.ended_at(),
+    reset: visit.reset_at is not none,
     taps: visit.tap_count,
     stuck: true,
     left_out: :stuck,

@@ -24,7 +24,8 @@ test "a visit shows its seat, its times and its readings" {
     _ = north.upload([open(1, 10, whales, seat: 3), progress(2, 40, whales, 80, seat: 3)])
     expect visits_on("2027-02-01").json_at("visits.0")
       == `{"seat":3,"started_at":"2027-02-01T00:00:10.000Z","ended_at":"2027-02-01T00:00:40.000Z",`
-        + `"taps":2,"stuck":false,"left_out":null,"readings":[{"story_id":1,"seconds":30,"percent":80}]}`
+        + `"reset":false,"taps":2,"stuck":false,"left_out":null,`
+        + `"readings":[{"story_id":1,"seconds":30,"percent":80}]}`
     expect visits_on("2027-02-01", 9).status() == 404
     expect visits_on("9999-12-31").status() == 400
   })

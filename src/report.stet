@@ -211,7 +211,7 @@ fn stuck_view(visit: StuckVisit) -> StuckView {
     table_id: visit.seat.table_id,
     seat: visit.seat.number,
     started_at: visit.started_at,
-    ended_at: visit.last_tap_at,
+    ended_at: visit.ended_at(),
     taps: visit.tap_count,
   }
 }

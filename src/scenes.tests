@@ -95,6 +95,10 @@ pub fn close(number: Int, second: Int) -> Text {
   json.encode(SentTap { number, seat: 1, at: moment(second), action: "close" })
 }
 
+pub fn reset(number: Int, second: Int, seat: Int = 1) -> Text {
+  json.encode(SentTap { number, seat, at: moment(second), action: "reset" })
+}
+
 pub fn TestTable.upload(self, taps: [Text]) -> Reply {
   @client.post("/taps", `{"taps":[` + taps.join(",") + "]}")
 }

@@ -1,5 +1,5 @@
-// Tables upload their taps. Only taps are stored, and visits are rebuilt from them for each
-// request, so a tap that arrives late can't leave a stale visit behind.
+// Tables upload their taps and resets. Only those are stored, and visits are rebuilt from them for
+// each request, so a tap that arrives late can't leave a stale visit behind.
 import error
 import json { Json }
 import sql { Row }
@@ -10,18 +10,18 @@ import ./access { Bearer, Employee, Uploader }
 import ./calendar
 import ./stories
 import ./touch_tables
-import ./visits { Action, Event, Percent, Seat, Tap }
+import ./visits { Action, Event, Percent, Reset, Seat, Tap }
 
 pub fn add_routes(edit router: http.Router<Bearer>) { router.change("POST /taps", upload) }
 
 // A table's clock may be this far ahead of the server's.
 const clock_slack = 1h
 
-type ActionName = open | progress | close | touch
+type ActionName = open | progress | close | touch | reset
 ActionName is Json
 ActionName is Row
 
-// A tap as it's sent and stored. The table gives each of its taps a different `number`.
+// A tap or a reset as it's sent and stored. The table gives each a different `number`.
 data TapRecord is Json, Row {
   number: Int,
   seat: Int,
@@ -32,14 +32,18 @@ data TapRecord is Json, Row {
 }
 
 // Returns none if the record has the wrong fields for its action.
-fn TapRecord.to_action(self) -> Action? {
-  match (@action, @story_id, @percent) {
+fn TapRecord.to_event(self, table_id: Int) -> Event? {
+  seat = Seat { table_id, number: @seat }
+  action: Action = match (@action, @story_id, @percent) {
     (:open, some(story_id), none) => :open(story_id)
     (:progress, some(story_id), some(percent)) => :progress(story_id, percent)
     (:close, none, none) => :close
     (:touch, none, none) => :touch
-    else => none
+    (:reset, none, none) => return :reset(Reset { seat, at: @at })
+    else => return none
   }
+
+  :tap(Tap { seat, at: @at, action })
 }
 
 type Batch = List<TapRecord> where it.size <= 2000, "can't have more than 2000 taps"
@@ -86,7 +90,7 @@ fn check_taps(edit tx: Tx, uploader: Uploader, taps: [TapRecord]) {
       fail error.bad_request("Tap {tap.number} needs a seat from 1 to {seats}.", code: "bad_seat")
     }
 
-    if tap.to_action() is none {
+    if tap.to_event(uploader.table_id) is none {
       fail error.bad_request(
         "Tap {tap.number} has the wrong fields for its action.",
         code: "bad_action",
@@ -138,7 +142,7 @@ pub type Cursor { seat: Seat, at: Moment, number: Int? }
 
 pub fn Cursor.new(seat: Seat, from: Moment) -> Cursor { Cursor { seat, at: from, number: none } }
 
-// Returns the next taps that are earlier than `until`, and moves past them.
+// Returns the next taps and resets that are earlier than `until`, and moves past them.
 pub fn Cursor.next_page(edit self, edit tx: Tx, employee: Employee, until: Moment) -> List<Event> {
   var rows = access.taps(employee)
     .where("table_id = {@seat.table_id} and seat = {@seat.number} and at >= {@at} and at < {until}")
@@ -151,7 +155,6 @@ pub fn Cursor.next_page(edit self, edit tx: Tx, employee: Employee, until: Momen
   }
 
   records.map(record => {
-    action = record.to_action() else panic("the table's checks give each action its fields")
-    Event.tap(Tap { seat: @seat, at: record.at, action })
+    record.to_event(@seat.table_id) else panic("the table's checks give each action its fields")
   })
 }

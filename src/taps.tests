@@ -4,7 +4,9 @@ import time
 import server/db
 import server/scenarios
 import server/test_db
-import ./scenes { TestTable, add_gallery, add_story, add_table, admin, open, touch, with_server }
+import ./scenes {
+  TestTable, add_gallery, add_story, add_table, admin, open, reset, touch, with_server,
+}
 
 with scenarios
 with Keys, KeyChecks = scenes.test_keys()
@@ -45,12 +47,25 @@ test "one bad tap refuses its whole upload" {
       (open(2, 0, story + 1), "unknown_story"),
       (touch(2, 365 * 86_400), "in_the_future"),
       (touch(2, 0).replace("2027-02-01", "0001-01-01"), "too_early"),
+      (open(2, 0, story).replace("open", "reset"), "bad_action"),
+      (reset(2, 0).replace(`"reset"`, `"reset","percent":50`), "bad_action"),
+      (reset(2, 365 * 86_400), "in_the_future"),
     ] {
       reply = north.upload([touch(1, 0), tap])
       expect reply.status() == 400 and reply.text_at("code") == code
     }
 
     expect saved_taps() == 0
+  })
+}
+
+test "a reset on a seat that the table lacks, or with a touch's number, refuses its upload" {
+  with_server(() => {
+    north = add_table(add_gallery("Oceans"), "North", seats: 2)
+    _ = north.upload([touch(1, 0)])
+    expect north.upload([touch(2, 5), reset(3, 6, seat: 3)]).status() == 400
+    expect north.upload([touch(2, 5), reset(1, 0)]).status() == 409
+    expect saved_taps() == 1
   })
 }
 

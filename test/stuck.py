@@ -12,7 +12,7 @@ MONDAY = datetime(2025, 6, 2, tzinfo=timezone.utc)
 WHALES = 1
 NONE_LEFT_OUT = dict(stuck=0, excluded=0, out_of_hours=0)
 READER = dict(seat=2, started_at="2025-06-02T10:00:00.000Z", ended_at="2025-06-02T10:00:45.000Z", taps=2,
-              stuck=False, left_out=None, readings=[dict(story_id=WHALES, seconds=45, percent=100)])
+              reset=False, stuck=False, left_out=None, readings=[dict(story_id=WHALES, seconds=45, percent=100)])
 
 
 class Table:
@@ -56,7 +56,7 @@ def check_stuck(table, ended_at, taps):
     assert report["left_out"] == dict(NONE_LEFT_OUT, stuck=1)
     weekends = table.report(day_kind="weekend")
     assert (weekends["stuck_visits"], weekends["left_out"]) == ([], NONE_LEFT_OUT)
-    assert table.visits() == [dict(stuck, stuck=True, left_out="stuck", readings=[]), READER]
+    assert table.visits() == [dict(stuck, reset=False, stuck=True, left_out="stuck", readings=[]), READER]
     assert table.visits("2025-06-03") == []
 
     # The baseline for 1 September begins on 4 June.
