@@ -16,7 +16,7 @@ import ./readings
 import ./scans { Scan }
 import ./taps
 import ./touch_tables { TouchTable }
-import ./visits { Seat, StuckVisit, Visit }
+import ./visits { AnyVisit, Seat, StuckVisit, Visit }
 
 pub fn add_routes(edit router: http.Router<Bearer>) {
   // A list follows its day's visits to their ends, and a stuck one may have millions of taps.
@@ -37,8 +37,7 @@ pub fn database_for_lists(database: db.Database) -> db.Database {
 }
 
 // Calls `f` with batches of the table's visits that began from the day `first` to the day `last`,
-// in the gallery's time zone. A batch has one seat's visits in order of time, and isn't empty.
-// Stuck visits are in no batch, and are returned instead.
+// in the gallery's time zone. A batch has one seat's visits, in the order that they happened.
 pub fn each_batch(
   edit tx: Tx,
   employee: Employee,
@@ -46,32 +45,22 @@ pub fn each_batch(
   touch_table: TouchTable,
   first: Date,
   last: Date,
-  f: fn(edit Tx, [Visit]) fails error.Error,
-) -> List<StuckVisit> {
+  f: fn(edit Tx, take List<AnyVisit>) fails error.Error,
+) {
   zone = gallery.zone()
   from = zone.start_of_day(first)
   until = zone.start_of_day(last.plus_days(1) else panic("a Day has a next day"))
   idle_gap = Duration.from_seconds(gallery.idle_seconds)
 
   taps.prefer_index_order(edit tx)
-  var stuck = List<StuckVisit>()
   for number in 1..=touch_table.seats {
     var scan = Scan.new(from, until, idle_gap)
     var cursor = taps.Cursor.new(Seat { table_id: touch_table.id, number }, scan.start())
     while not scan.is_done {
-      var batch = List<Visit>()
-      for found in take scan.add_page(cursor.next_page(edit tx, employee, scan.horizon())) {
-        match take found {
-          :ordinary(visit) => batch.push(visit)
-          :stuck(visit) => stuck.push(visit)
-        }
-      }
-
-      if not batch.is_empty() { f(edit tx, batch) }
+      batch = scan.add_page(cursor.next_page(edit tx, employee, scan.horizon()))
+      f(edit tx, batch)
     }
   }
-
-  stuck
 }
 
 // Returns the rules for the gallery's visits that began from the day `first` to the day `last`.
@@ -121,11 +110,14 @@ fn build_list(edit tx: Tx, employee: Employee, id: Int, day: Day) -> VisitList {
   rules = rules_for(edit tx, employee, gallery, day, day)
 
   var found = List<VisitView>()
-  stuck = each_batch(edit tx, employee, gallery, touch_table, day, day, (_, batch) => {
-    found.append(batch.map(visit => view(visit, rules)))
+  each_batch(edit tx, employee, gallery, touch_table, day, day, (_, batch) => {
+    found.append(batch.map(each => match each {
+      :ordinary(visit) => view(visit, rules)
+      :stuck(visit) => stuck_view(visit)
+    }))
   })
 
-  found.append(stuck.map(stuck_view))
+  // The sort is stable, so a seat's visits that began at one moment stay in order.
   found.sort_by(visit => (visit.started_at, visit.seat))
   VisitList { visits: found }
 }

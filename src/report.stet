@@ -20,7 +20,7 @@ import ./stories { Story }
 import ./tally { Tally }
 import ./taps
 import ./touch_tables
-import ./visits { StuckVisit, Visit }
+import ./visits { AnyVisit, StuckVisit, Visit }
 
 pub fn add_routes(edit router: http.Router<Bearer>) {
   // A report reads every tap of its days, which may be millions.
@@ -127,8 +127,8 @@ fn count_visits(
 
   var counted = Tally {}, left_out = ReasonCounts {}, stuck = List<StuckVisit>()
   for touch_table in touch_tables.in_gallery(edit tx, gallery.id) {
-    stuck += each_batch(edit tx, employee, gallery, touch_table, first, last, (same, batch) => {
-      kept = keep_visitors(batch, rules, scope, edit left_out)
+    each_batch(edit tx, employee, gallery, touch_table, first, last, (same, batch) => {
+      kept = keep_visitors(set_aside_stuck(batch, edit stuck), rules, scope, edit left_out)
       each_exposed(edit same, employee, kept, (visit, seen) => {
         day = calendar.day_of(visit.started_at(), zone)
         day_kind = calendar.kind_of(day, holidays)
@@ -143,6 +143,19 @@ fn count_visits(
 
   left_out.stuck = stuck.count(visit => scope.reports_on(visit.started_at, rules))
   (counted, left_out, stuck)
+}
+
+// Moves the stuck visits to `stuck`, and returns the others.
+fn set_aside_stuck(take batch: List<AnyVisit>, edit stuck: List<StuckVisit>) -> List<Visit> {
+  var ordinary = List<Visit>()
+  for found in take batch {
+    match take found {
+      :ordinary(visit) => ordinary.push(visit)
+      :stuck(visit) => stuck.push(visit)
+    }
+  }
+
+  ordinary
 }
 
 // Returns the visits that count, and adds the others to `left_out` if the report is about them.

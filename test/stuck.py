@@ -103,6 +103,39 @@ def check_the_first_reason():
     assert [visit["left_out"] for visit in listed] == ["stuck", "excluded", "excluded"]
 
 
+def report_and_list(name, events):
+    """Uploads (seat, second of Monday, action) to a new gallery in London, numbered in that order."""
+    gallery_id = call("POST", "/galleries", {"name": name, "time_zone": "Europe/London"})["id"]
+    table_id, token = add_table(gallery_id, "North", 2)
+    show(table_id, datetime(2025, 1, 1, tzinfo=timezone.utc), {"center": WHALES})
+    sent = [dict(number=n, seat=seat, at=(MONDAY + timedelta(hours=-1, seconds=second)).isoformat(), action=action)
+            for n, (seat, second, action) in enumerate(events)]
+    for first in range(0, len(sent), 2000):
+        call("POST", "/taps", {"taps": sent[first:first + 2000]}, token)
+    return (call("GET", f"/galleries/{gallery_id}/report?from=2025-06-02&to=2025-06-02"),
+            call("GET", f"/tables/{table_id}/visits?day=2025-06-02")["visits"])
+
+
+def check_the_order_at_one_moment():
+    """A stuck visit is listed in its turn among others that began on its seat at the same moment."""
+    sizes = [2, 100_001, 1]
+    events = [(1, 0, action) for size in sizes for action in ["touch"] * size + ["reset"]]
+    _, listed = report_and_list("Stuck for a moment", events)
+    assert [visit["taps"] for visit in listed] == sizes
+
+
+def check_resets_at_the_limit():
+    """A reset before the 100,001st tap keeps a seat from being stuck, and one after it ends the stuck visit."""
+    touches = [(seat, n / 10, "touch") for seat in (1, 2) for n in range(100_001)]
+    report, listed = report_and_list("Stuck until a reset", touches + [(1, 9999.95, "reset"), (2, 10_020, "reset")])
+    assert [(visit["seat"], visit["taps"], visit["stuck"], visit["reset"]) for visit in listed] == [
+        (1, 100_000, False, True), (2, 100_001, True, True), (1, 1, False, False)]
+    [stuck] = report["stuck_visits"]
+    assert (stuck["seat"], stuck["taps"]) == (2, 100_001)
+    assert stuck["ended_at"] == listed[1]["ended_at"] == "2025-06-02T01:47:00.000Z"
+    assert (report["visits"], report["left_out"]) == (2, dict(NONE_LEFT_OUT, stuck=1))
+
+
 def check_a_crowd(table):
     """Asks for 32 lists at once, and uploads a tap meanwhile."""
     expected = table.visits()
@@ -135,3 +168,5 @@ with running():
     check_a_crowd(month)
     check_the_limit()
     check_the_first_reason()
+    check_the_order_at_one_moment()
+    check_resets_at_the_limit()
