@@ -3,7 +3,8 @@
 
 The taps are random and untidy: they cross midnights, clock changes and changes of layout, and
 several clients upload them at once, out of order and more than once. Times are in microseconds.
-Each gallery is checked twice, the second time with random opening hours and exclusions.
+Each gallery is checked twice, the second time with random opening hours and exclusions, and with
+resets from its first table.
 
 Set SEEDS to try others, as in SEEDS="7 8 9".
 """
@@ -122,8 +123,19 @@ def random_taps(rng, gallery, seats):
                 tap["percent"] = rng.choice([100] if story in (2, 5) else [0, 30, 99, 100])
             taps.append(tap)
 
-    # Numbers only have to differ, so they don't follow the times.
-    return [dict(tap, number=number) for tap, number in zip(taps, rng.sample(range(-99, len(taps)), len(taps)))]
+    # Numbers only have to differ, so they don't follow the times. The odd ones are left for resets.
+    return [dict(tap, number=2 * number) for tap, number in zip(taps, rng.sample(range(-99, len(taps)), len(taps)))]
+
+
+def random_resets(rng, gallery, taps, visits):
+    """Each comes near a tap, often a visit's last. Some share its moment, or are at the edge of its idle gap."""
+    idle = gallery.idle_seconds * SECOND
+    near = [rng.choice([visit[-1], rng.choice(visit[:50])]) for visit in rng.choices(visits, k=500)]
+    near += [tap for visit in visits for tap in visit[-2:]
+             if is_stuck(visit) or gallery.day_of(visit[0]["at"]) != gallery.day_of(tap["at"] + idle)]
+    return [dict(number=number, seat=tap["seat"], action="reset",
+                 at=tap["at"] + rng.choice([-1, 0, 0, 1, rng.randrange(idle), idle - 1, idle]))
+            for tap, number in zip(near, rng.sample(range(-99, 2 * len(taps), 2), len(near)))]
 
 
 def random_layouts(rng, gallery, taps):
@@ -165,14 +177,27 @@ def random_exclusions(rng, gallery, tables):
     return list(dict.fromkeys(exclusions))
 
 
-def visits_of(taps, idle):
-    visits = []
-    for tap in sorted(taps, key=lambda tap: (tap["seat"], tap["at"], tap["number"])):
-        before = visits[-1][-1] if visits else None
-        if before and before["seat"] == tap["seat"] and tap["at"] - before["at"] < idle:
-            visits[-1].append(tap)
+class Visit(list):
+    """Its taps."""
+    reset_at = None
+
+    def ended_at(self):
+        return self[-1]["at"] if self.reset_at is None else self.reset_at
+
+
+def visits_of(events, idle):
+    visits, before = [], None
+    for event in sorted(events, key=lambda event: (event["seat"], event["at"], event["number"])):
+        is_going_on = (before and before["action"] != "reset" and before["seat"] == event["seat"]
+                       and event["at"] - before["at"] < idle)
+        if event["action"] == "reset":
+            if is_going_on:
+                visits[-1].reset_at = event["at"]
+        elif is_going_on:
+            visits[-1].append(event)
         else:
-            visits.append([tap])
+            visits.append(Visit([event]))
+        before = event
     return visits
 
 
@@ -328,15 +353,16 @@ def check_report(gallery_id, facts, stuck, left_out, first, last, kind):
 def check_visits(table_id, visits, day):
     """Takes each of the day's visits with why it's left out, and returns how many taps they have."""
     expected = [
-        (visit[0]["at"], visit[0]["seat"], visit[-1]["at"], len(visit), is_stuck(visit), reason,
+        (visit[0]["at"], visit[0]["seat"], visit.ended_at(), len(visit), visit.reset_at is not None, is_stuck(visit), reason,
          [dict(story_id=story, seconds=time / SECOND, percent=percent)
           for story, _, time, percent in ([] if is_stuck(visit) else readings_of(visit))])
         for visit, reason in visits
     ]
+    expected.sort(key=lambda visit: visit[:2])  # A seat's that began together stay as they happened.
     found = [(micros(visit["started_at"]), visit["seat"], micros(visit["ended_at"]), visit["taps"],
-              visit["stuck"], visit["left_out"], visit["readings"])
+              visit["reset"], visit["stuck"], visit["left_out"], visit["readings"])
              for visit in call("GET", f"/tables/{table_id}/visits?day={day}")["visits"]]
-    assert found == sorted(expected), (table_id, day, [pair for pair in zip(found, sorted(expected)) if pair[0] != pair[1]][:1])
+    assert found == expected, (table_id, day, [pair for pair in zip(found, expected) if pair[0] != pair[1]][:1])
     return sum(visit[3] for visit in found)
 
 
@@ -358,7 +384,7 @@ def check_gallery(seed, gallery):
     gallery_id = call("POST", "/galleries", settings)["id"]
     days = [moment(micros(gallery.start)).date() + timedelta(days=n) for n in range(-1, gallery.days + 2)]
 
-    tables, layouts, tap_counts = {}, {}, {}
+    tables, layouts, tokens, sent = {}, {}, {}, {}
     for number, seats in enumerate(gallery.seats):
         table_id, token = add_table(gallery_id, f"table {number}", seats)
         taps = random_taps(rng, gallery, seats)
@@ -366,7 +392,7 @@ def check_gallery(seed, gallery):
         upload(rng, token, taps)
         for at, tiles in layouts[table_id].items():
             show(table_id, moment(at), tiles)
-        tables[table_id], tap_counts[table_id] = visits_of(taps, gallery.idle_seconds * SECOND), len(taps)
+        tables[table_id], tokens[table_id], sent[table_id] = visits_of(taps, gallery.idle_seconds * SECOND), token, taps
 
     # The last days include the clock change. In a long gallery, their baselines leave out the first.
     runs = [(days[0], days[-1])] + [sorted(rng.sample(days, 2)) for _ in range(3)]
@@ -382,12 +408,12 @@ def check_gallery(seed, gallery):
                 reason = reason_for(gallery, table_id, visit, schedules, exclusions)
                 by_day[day].append((visit, reason))
                 if is_stuck(visit):
-                    stuck.append((day, (visit[0]["at"], table_id, visit[0]["seat"], visit[-1]["at"], len(visit))))
+                    stuck.append((day, (visit[0]["at"], table_id, visit[0]["seat"], visit.ended_at(), len(visit))))
                 if reason:
                     left_out[reason].append(day)
                 else:
                     facts.append(facts_of(gallery, visit, layouts[table_id]))
-            assert sum(check_visits(table_id, by_day[day], day) for day in days) == tap_counts[table_id]
+            assert sum(check_visits(table_id, by_day[day], day) for day in days) == len(sent[table_id])
         print(f"  {len(facts)} visits count, and these are left out:", {reason: len(left_out[reason]) for reason in REASONS})
         with ThreadPoolExecutor(3) as pool:
             reports = [pool.submit(check_report, gallery_id, facts, stuck, left_out, first, last, kind)
@@ -395,6 +421,12 @@ def check_gallery(seed, gallery):
         return [verdict for report in reports for verdict in report.result()]
 
     verdicts = check(runs, {}, [])
+
+    first_table = min(tables)
+    resets = random_resets(rng, gallery, sent[first_table], tables[first_table])
+    upload(rng, tokens[first_table], resets)
+    tables[first_table] = visits_of(sent[first_table] + resets, gallery.idle_seconds * SECOND)
+
     schedules = random_schedules(rng, gallery, days, [visit for visits in tables.values() for visit in visits])
     exclusions = random_exclusions(rng, gallery, tables)
     for starts_on, periods in schedules.items():
