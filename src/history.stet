@@ -16,7 +16,7 @@ import ./readings
 import ./scans { Scan }
 import ./taps
 import ./touch_tables { TouchTable }
-import ./visits { AnyVisit, Seat, StuckVisit, Visit }
+import ./visits { AnyVisit, Seat, StuckVisit, Tap, Visit }
 
 pub fn add_routes(edit router: http.Router<Bearer>) {
   // A list follows its day's visits to their ends, and a stuck one may have millions of taps.
@@ -122,8 +122,17 @@ fn build_list(edit tx: Tx, employee: Employee, id: Int, day: Day) -> VisitList {
   VisitList { visits: found }
 }
 
+// A visit ends at its reset, which isn't counted as a tap, or else at its last tap.
+spec fn shows_end(shown: VisitView, own: [Tap], reset_at: Moment?) -> Bool {
+  shown.taps == own.size and match reset_at {
+    some(at) => shown.reset and shown.ended_at == at
+    none => not shown.reset and own.last() is some(tap) and shown.ended_at == tap.at
+  }
+}
+
 fn view(visit: Visit, rules: Rules) -> VisitView {
   claim result.left_out == rules.reason_for(visit)
+  claim shows_end(result, visit.taps, visit.reset_at)
 
   VisitView {
     seat: visit.seat().number,
@@ -140,6 +149,8 @@ fn view(visit: Visit, rules: Rules) -> VisitView {
 }
 
 fn stuck_view(visit: StuckVisit) -> VisitView {
+  claim shows_end(result, visits.taps_of(:stuck(visit)), visit.reset_at)
+
   VisitView {
     seat: visit.seat.number,
     started_at: visit.started_at,

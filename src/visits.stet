@@ -1,4 +1,5 @@
 // Splits taps into visits. A visit is one seat's run of taps with no idle gap or reset in it.
+part proofs/visits
 
 pub type Percent = Int where 0 <= it <= 100
 

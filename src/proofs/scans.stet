@@ -77,7 +77,7 @@ proof fn one_more_event(span: Span, events: [Event], event: Event) {
 // or none of it.
 spec fn is_seen_as(span: Span, whole: Run, own: Run) -> Bool {
   if whole == own { return true }
-  latest = whole.taps.last() else return false
+  latest = whole.taps.last() else return own.taps.size == 0
   whole.taps[0].at < span.from
     and if own.taps.size > 0 {
       own.taps[0].at < span.from and own.taps.last() == latest and own.reset_at == whole.reset_at
