@@ -46,7 +46,6 @@ proof fn later_events_add_nothing(span: Span, events: [Event], later: [Event]) {
     rest = later[..later.size - 1]
     later_events_add_nothing(span, events, rest)
     one_more_event(span, events + rest, later[later.size - 1])
-    prove events + later == events + rest + [later[later.size - 1]]
   }
 }
 
@@ -115,8 +114,5 @@ proof fn none_began_in(span: Span, events: [Event]) {
   require are_before(events, span.from)
   claim visits_in(span, events) == []
 
-  if events.size > 0 {
-    none_began_in(span, events[..events.size - 1])
-    one_more_event(span, events[..events.size - 1], events[events.size - 1])
-  }
+  if events.size > 0 { none_began_in(span, events[..events.size - 1]) }
 }

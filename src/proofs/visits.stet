@@ -48,15 +48,11 @@ proof fn sides_stay_apart(before: [Event], reset: Reset, after: [Event], idle_ga
 
   if after.last() is some(event) {
     rest = after[..after.size - 1]
-    prove taps_in(after) == taps_in(rest) + taps_in([event])
     sides_stay_apart(before, reset, rest, idle_gap)
     (whole, own) = (split([], first + rest, idle_gap), split([], rest, idle_gap))
-    prove split([], first + after, idle_gap) == with_event(whole, event, idle_gap)
     stays_after(whole, over, own, reset.at, event, idle_gap)
   } else {
     ends_with_last_tap(before, idle_gap)
-    prove split([], first, idle_gap)
-      == with_event(split([], before, idle_gap), :reset(reset), idle_gap)
   }
 }
 
