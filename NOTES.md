@@ -41,6 +41,7 @@ None.
   visits that count.
 - Resets are checked, numbered and saved as taps are. Taps and resets at the same moment are taken in the order
   of their numbers.
+- A faulty seat that keeps sending resets among its taps is never stuck, so its visits count until it's excluded.
 - A visit's tiles are those on display from its first tap to its last. One that first appears between its last tap
   and its reset isn't judged on it.
 - Progress in a story that the visit didn't open, such as one left open by the last visitor, isn't a reading.

@@ -49,14 +49,25 @@ A tap's `action` is `open` with a `story_id`, `progress` with a `story_id` and t
 `close`, or `touch` for anything else. A table gives each of its taps a different `number`, so it can
 send taps late, in any order, and again if it's unsure that they arrived.
 
+When a seat goes back to its welcome page, because a visitor pressed Finish or the screen timed out, its table sends
+the action `reset`, with no `story_id` or `percent`. That's numbered and sent as a tap is. A timeout shouldn't also
+send a `close`, which would count as the visitor's own tap. Upgrade every copy of the service before tables
+send resets, since an older build can't read them.
+
 Each copy of the service works on up to 4 reports and 6 visit lists at once, which leaves the rest of its 16
 database connections for uploads. A list that has waited 30 seconds for its turn gets 503, and can be asked
 for again.
 
 ## Reading the report
-A **visit** is one seat's taps with no pause of `idle_seconds` or more. It belongs to the gallery's local
-day on which it began. A **reading** lasts from an opening until the story is closed or another is tapped,
-or else until the visit's last tap. Percentages are rounded down, and a figure that's unknown is null.
+A **visit** is one seat's taps with no reset between them, and no pause of `idle_seconds` or more. It belongs to the
+gallery's local day on which it began. A **reading** lasts from an opening until the story is closed or another is
+tapped, or else until the visit's last tap. Percentages are rounded down, and a figure that's unknown is null.
+
+A **reset** ends its seat's visit, so the next tap begins a new one however soon it comes. It changes nothing if the seat
+has had no tap, or its visit has already ended at an idle gap or another reset. It never makes a visit, and doesn't count
+in `taps` or toward being stuck. If a reset ended a visit, a list shows it with `reset` true, and its `ended_at` is
+the reset's time, in `stuck_visits` too. Otherwise `reset` is false, and it ends at its last tap. Readings, tiles on
+display, hours and exclusions all go by taps alone. A list is in order of start, then seat, then as the visits happened.
 
 | A story's figure | What it is |
 |-|-|
@@ -123,6 +134,7 @@ A report's `left_out` counts these for the days from `from` to `to`, of the kind
 has every visit, with its reason or null in `left_out`.
 
 **A visitor who takes a seat within the idle gap after staff is left out with them,** since their taps make one visit.
+A reset after staff keeps the next visitor from being left out with them, so staff should press Finish as they leave.
 
 ## What's proved, and what's tested
 Each step from taps to ranks is proved by itself, for whatever it's given. No proof sees what a SQL
@@ -131,8 +143,8 @@ statement does, or how the routes pass one step's answer to the next.
 | Step | What's proved | Where the proof stops |
 |-|-|-|
 | Uploading | Only one handler calls the function that saves taps. It passes just the taps that were sent, as its caller's own, and in seats that the table has | Storing them, spotting repeats, and the other refusals |
-| Splitting | Each tap goes in exactly one visit, and visits are split only at an idle gap, a change of seat or a tap that's out of order. No visit has two seats or two tables in it, or an idle gap. A visit is stuck just if it has over 100,000 taps, and then has its true seat, times and count | Which stuck visits a report or a list shows, and their order |
-| Paging | Reading a seat's taps in pages of any size gives just the visits that began in the span of time asked for, each whole and once, stuck or not, as if all of its taps had been split together | That the database is asked for the right pages and returns them in order, and where a local day begins |
+| Splitting | Each tap goes in exactly one visit, and visits are split only at an idle gap, a reset, a change of seat or a tap that's out of order. No visit has two seats or two tables in it, or an idle gap. Two taps with a reset of their seat between them are never in one visit. A reset ends only a visit that's still going on, joins none, and changes no other seat's or table's. A list's entry has its visit's `taps`, `reset` and `ended_at`. A visit is stuck just if it has over 100,000 taps, and then has its true seat, times and count | Which stuck visits a report or a list shows, the fields in `stuck_visits`, and the order of visits |
+| Paging | Reading a seat's taps and resets in pages of any size gives just the visits that began in the span of time asked for, each whole and once, stuck or not, with any reset that ended it, as if they had all been split together | That the database is asked for the right pages and returns them in order, and where a local day begins |
 | Leaving out | A visit that isn't stuck is excluded, out of hours or kept just as the rules above say. None is kept if it has a tap during an exclusion of its seat, and none is lost to another seat's exclusions or to hours that hadn't begun. A list gives it that reason. A report keeps just those with no reason, and counts each of its others once, under its reason | Reading, saving and finding the gallery's hours and exclusions. A visit's local day and time. Which left-out visits are the report's own, and its count of stuck ones |
 | Readings | Each opening has one reading. It ends at the first close, opening or progress in another story, or else at the visit's last tap, and has the furthest progress made in it. No two overlap | |
 | Displays | A visit is matched with just the tiles that its table displayed during it. It's a story's reader just if it opened the story while that was on display, with the total time and furthest point of those readings. Every other opening counts as off display. A tile that moved counts where it was first opened, or else where it first was. The stories together never get more time than the visit took | Finding the layouts. The parts about readers, openings and tiles that moved take them to be in order, with no overlap |
@@ -150,7 +162,7 @@ It's proved that only visit lists, and long snapshots such as a report's, read a
 leave connections for uploads, and that a list gets 503 in a crowd, is only tested.
 
 test/model.py compares the built program with a plain model on random taps, to the microsecond. It has
-several galleries, idle gaps, clock changes, stuck seats, hours and exclusions, and more days than a baseline.
+several galleries, idle gaps, clock changes, stuck seats, resets, hours and exclusions, and more days than a baseline.
 slow/model_seeds.sh runs it on more seeds. test/stuck.py has a seat that's stuck for a month, and
 slow/shapes.sh tries long visits and tiles that often move. Uploads are also tested under races, crashes
 and lost replies.
@@ -164,7 +176,8 @@ takes over five minutes gets 504. That includes all the taps of a stuck visit th
 In a trial, one of 40 million taps took 16 seconds, with the whole service in 20 MB.
 
 A request gets 507 if it needs more than 256 MiB, which no stuck visit can cause. A list holds
-all of its day's readings: 3.2 million fit, and 6.4 million don't. A report holds all the layouts shown during
+all of its day's readings: 3.2 million fit, and 6.4 million don't. It holds the visits too, of which a faulty seat
+that keeps resetting can make many: 864,000 fit, and twice that don't. A report holds all the layouts shown during
 one visit: 20,000 of 100 tiles each fit.
 
 Ten thousand exclusions add under 0.1 seconds to a year's report, and 100,000 add about 0.4. A report or a list
