@@ -137,29 +137,34 @@ has every visit, with its reason or null in `left_out`.
 A reset after staff keeps the next visitor from being left out with them, so staff should press Finish as they leave.
 
 ## What's proved, and what's tested
-Each step from taps to ranks is proved by itself, for whatever it's given. No proof sees what a SQL
-statement does, or how the routes pass one step's answer to the next.
+Each step from taps to ranks is proved by itself. No proof sees what a SQL statement does, how the routes
+pass one step's answer to the next, or how a reply is written as JSON. Some proofs take it that a seat's taps and
+resets come together and in order of time, and that a table's layouts come in order, with no overlap.
+All of that is only tested, as is the last column here.
 
-| Step | What's proved | Where the proof stops |
+| Step | What's proved | What's only tested |
 |-|-|-|
-| Uploading | Only one handler calls the function that saves taps. It passes just the taps that were sent, as its caller's own, and in seats that the table has | Storing them, spotting repeats, and the other refusals |
-| Splitting | Each tap goes in exactly one visit, and visits are split only at an idle gap, a reset, a change of seat or a tap that's out of order. No visit has two seats or two tables in it, or an idle gap. Two taps with a reset of their seat between them are never in one visit. A reset ends only a visit that's still going on, joins none, and changes no other seat's or table's. A list's entry has its visit's `taps`, `reset` and `ended_at`. A visit is stuck just if it has over 100,000 taps, and then has its true seat, times and count | Which stuck visits a report or a list shows, the fields in `stuck_visits`, and the order of visits |
-| Paging | Reading a seat's taps and resets in pages of any size gives just the visits that began in the span of time asked for, each whole and once, stuck or not, with any reset that ended it, as if they had all been split together | That the database is asked for the right pages and returns them in order, and where a local day begins |
-| Leaving out | A visit that isn't stuck is excluded, out of hours or kept just as the rules above say. None is kept if it has a tap during an exclusion of its seat, and none is lost to another seat's exclusions or to hours that hadn't begun. A list gives it that reason. A report keeps just those with no reason, and counts each of its others once, under its reason | Reading, saving and finding the gallery's hours and exclusions. A visit's local day and time. Which left-out visits are the report's own, and its count of stuck ones |
-| Readings | Each opening has one reading. It ends at the first close, opening or progress in another story, or else at the visit's last tap, and has the furthest progress made in it. No two overlap | |
-| Displays | A visit is matched with just the tiles that its table displayed during it. It's a story's reader just if it opened the story while that was on display, with the total time and furthest point of those readings. Every other opening counts as off display. A tile that moved counts where it was first opened, or else where it first was. The stories together never get more time than the visit took | Finding the layouts. The parts about readers, openings and tiles that moved take them to be in order, with no overlap |
-| Counting | Adding a visit counts it once for each of those stories, in that position and kind of day, and changes no other story. Only a reported visit adds a reader | Which visits are added and which are reported, and their kinds of day |
-| Pull | It's a story's openings over those expected at the other stories' rates, leaving out its own visits. A story gets 100 if it matched their rate in each position, and at least 100 if it never fell short or less than one opening was expected. One that never beat their rate gets at most 100 | The figures shown in `tiles` |
-| Ranking | Each story with a reported visit is listed once. Its completion, stay and mean progress come from its own readers and length. Its hold, attention and verdict follow from its other figures as the tables above say, and so do the order and the ranks. None is ranked or singled out if both the openings and the expected openings behind its pull are under 10 | `mean_seconds`, the lists of titles, and the JSON |
+| Uploading | Only an upload saves taps. It hands the database just the taps that were sent, as its own table's, and in seats that the table has | Spotting repeats, and which uploads are refused for other reasons |
+| Splitting | Each tap goes in exactly one visit. No visit has two seats, two tables or an idle gap in it. A seat's taps are split only at an idle gap or a reset | The order of visits in a list |
+| Resets | Two taps with a reset of their seat between them are never in one visit. A reset ends only a visit that's still going on. It joins no visits, and changes no other seat's or table's | |
+| Stuck seats | A visit is stuck just if it has over 100,000 taps. It keeps its true seat, times and count | Which stuck visits a report or a list shows, a report's count of them, and the fields in `stuck_visits` |
+| Finding a day's visits | Taps and resets are read a page at a time. That finds just the visits that began in the time asked for, each whole and once, with any reset that ended it | Asking the database for the right pages, and where a local day begins |
+| Leaving out | A visit that isn't stuck is excluded, out of hours or kept just as the rules above say. None is kept if it has a tap during an exclusion of its seat. None is lost to another seat's exclusions, or to hours that hadn't begun. A report keeps just the visits with no reason to be left out, and counts each of its others once, under its reason | Finding the hours, holidays and exclusions. A visit's local day and time. Which left-out visits fall on the report's days |
+| Listing | A listed visit has the right `taps`, `reset` and `ended_at`. If it isn't stuck, it has the right `left_out` | Its other fields, including the readings as they're shown |
+| Readings | Each opening has one reading, with the furthest progress made in it. It ends at the next close, the next opening or progress in another story, or else at the visit's last tap. No two in a visit overlap | |
+| Displays | A visit is matched with just the tiles that its table displayed from its first tap to its last. It's a story's reader just if it opened the story while that was on display, with the total time and furthest point of those readings. Every other opening counts as off display. A tile that moved counts where it was first opened, or else where it first was. The stories together never get more time than the visit took | Finding the layouts |
+| Counting | A visit counts once for each story on display during it, in that position and kind of day, and changes no other story. One that's only in the baseline adds no reader | Which visits belong to the report or its baseline, and their kinds of day |
+| Pull | It's a story's openings over its expected openings, in the tiles that have an expectation. Only other stories' rates set that expectation. Pull is 100 if the story matched their rate in each of those tiles, and at most 100 if it never beat it. It's at least 100 if the story never fell short, or if less than one opening was expected | The figures shown in `tiles` |
+| Ranking | Each story that was on display in one of the report's visits is listed once. Its completion, stay and mean progress come from its own readers and length. Verdicts, ranks and the order follow the tables above, as do a ranked story's hold and attention. No story is ranked or singled out if both the openings and the expected openings behind its pull are under 10 | The hold of a story with no rank, `mean_seconds`, titles, and the lists `overlooked` and `loses_readers` |
 
-All that's in the last column is only tested. So is who may call what: each route that the server has
-is tried with each kind of caller, and a test checks that an upload's reply doesn't depend on another
-table's taps. A route that's open to anyone doesn't build, apart from a health check. Each route
-that writes is also tested with a token that ends while its request is arriving.
+Who may call what is only tested. Each route that the server has is tried with each kind of caller, and a test checks
+that an upload's reply doesn't depend on another table's taps. Each route that writes is also tested with a token that
+ends while its request is arriving. A route that's open to anyone doesn't build, apart from a health check.
 
-A stuck visit has a type of its own, with no taps in it, so code that took readings from one wouldn't build.
-It's proved that only visit lists, and long snapshots such as a report's, read a seat's taps back. That those
-leave connections for uploads, and that a list gets 503 in a crowd, is only tested.
+Code that took readings from a stuck visit wouldn't build, since its taps aren't kept in memory.
+
+It's proved that taps are read back for visits only by a list, or by the kind of long database read that a report uses.
+That those leave connections for uploads, and that a list gets 503 in a crowd, is only tested.
 
 test/model.py compares the built program with a plain model on random taps, to the microsecond. It has
 several galleries, idle gaps, clock changes, stuck seats, resets, hours and exclusions, and more days than a baseline.
