@@ -51,3 +51,59 @@ Each of these follows the written rules, and could still mislead a curator. The 
 7. **Tiles that move often make reports much slower than README.md's million taps a second.** With 20 tiles moving
    each minute, 7 hours a day for 90 days, 86,400 taps and resets took 5 seconds on 8 seats and 16 on 64. With
    one layout a day, 8 seats took 0.2. Is that fast enough?
+
+## 8 January 2027, at 16438c7
+A second review of the same code, which looked where the first didn't. I ran the built program, and these were right:
+- Exclusions and layouts in the years 0 and 10000, at a leap second, and at times finer than a microsecond.
+- Up to 32 callers at once writing the same layout, schedule, holiday, exclusion or story, and deleting an
+  account while it writes on 64 connections.
+- Upgrading from 2c8959c with 7 million taps, while the old copy took uploads and ran reports. The figures
+  stayed the same, every upload was listed, and none waited over 1.5 seconds.
+- Clock changes in 598 time zones, where each day's list and report had the same number of visits.
+- Two million taps from a frozen clock, abandoned reports and lists, and overlapping uploads during long ones.
+
+The first review's bug is still open.
+
+### Bug: a table's token can't be replaced while its holder keeps uploading
+**Input.** With one table's token, 16 connections each send `POST /taps` again as soon as it's answered, with 2,000
+newly numbered touches each time. A second later, an admin sends `POST /tables/:id/token`.
+
+**Right answer.** A prompt 201, and then 401 for the old token. README.md says that this route ends the last token.
+It's the only way to shut out a stolen token or a runaway table, since a table can't be deleted.
+
+**What it did.** It waited 30 seconds and got 503 ("it can't be done now"), and the old token went on working. That
+happened in all 8 tries with 16 or 32 connections, four of them in a row. Over 3 million taps were saved during
+each wait that I counted, and a saved tap can never be deleted. With 8 connections, 1 try of 3 failed, and with
+4 it took half a second.
+
+It can also fail other tables' uploads. When the 16 connections kept repeating one upload, the replacement took
+7 seconds, and 9 of 289 small uploads from another gallery's table got 503. So did 1,290 of the repeats.
+With no replacement, none of either did.
+
+### Bug: a year's report on a large collection gets 500
+**Input.** There are 3,000 stories. A gallery in UTC has a table of one seat, which shows 100 of them at random in
+the same 100 positions. It draws again every 10 minutes from 10:00 to 17:00, on every day of 2025. Five seconds
+after each draw, a visitor opens one story. That's 15,330 taps. Ask for
+`GET /galleries/:id/report?from=2025-01-01&to=2025-12-31`, with nothing else going on.
+
+**Right answer.** The report. This is within all of README.md's limits on size, and none of those is on stories.
+
+**What it did.** Six of 8 requests got 500 after 3 seconds, with "this needs more CPU time than a request's limit of
+250 ms: ask for less at a time". The other two had 522,255 entries in `tiles`. With a draw every 5 minutes, 3 of 3
+failed on the year, and 1 of 3 on 90 days. I didn't see it in reports with under 300,000 entries.
+
+### For the owner to decide
+These follow the written rules too. The worst is first.
+
+1. **A faulty seat can hide all of its visitors, with no sign in the report.** A seat sends a touch each minute from
+   1 January 2025, and no resets, and has 20 real readers a day. After 45 days, the last 30 days' report has
+   `visits` 0, nothing left out and no `stuck_visits`, since it's all one visit that began earlier. Once it's stuck
+   it's named, but only until its start leaves the baseline. The report to 31 March has it, and those to 1 and 30 April
+   don't, though it's still stuck. Should a report name a long visit that's still going on during its days?
+2. **A schedule can't say "closed on holidays".** With no `holiday` periods, Christmas Day took Wednesday's hours, and
+   its 20 visits counted. A period from 00:00 to 00:00 gets 400. A curator has to exclude each holiday, or make up
+   a minute of opening. Should there be a way to say it?
+3. **A table whose clock has lost the date isn't noticed.** Its taps for 1 January 1970 were accepted, so they're
+   in no report that a curator would ask for, and can't be corrected. Should taps that old be refused, or pointed out?
+4. **Uploads can hold up a lone visit list.** While 12 tables each sent a backlog as fast as they could, a list of one
+   visit took 23 seconds. With 24 tables it got 503. A report took under 0.3. Is that acceptable after an outage?
