@@ -16,18 +16,23 @@ class Refused(AssertionError):
         self.status = status
 
 
-def call(method, path, body=None, token=ADMIN_TOKEN):
+def send(method, path, body=None, token=ADMIN_TOKEN):
+    """Takes and returns bytes."""
     request = urllib.request.Request(
         os.environ["URL"] + path,
-        data=None if body is None else json.dumps(body).encode(),
+        data=body,
         method=method,
         headers={"Authorization": f"Bearer {token}", "Content-Type": "application/json"},
     )
     try:
         with urllib.request.urlopen(request, timeout=300) as reply:
-            return json.loads(reply.read() or "null")
+            return reply.read()
     except urllib.error.HTTPError as error:
         raise Refused(f"{method} {path}", error.code, error.read()) from None
+
+
+def call(method, path, body=None, token=ADMIN_TOKEN):
+    return json.loads(send(method, path, None if body is None else json.dumps(body).encode(), token) or "null")
 
 
 def add_table(gallery_id, name, seats):

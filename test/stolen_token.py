@@ -1,0 +1,69 @@
+#!/usr/bin/env python3
+"""Replaces a table's token while its holder uploads as fast as it can, on many connections."""
+import itertools
+import json
+import sys
+import threading
+import time
+from concurrent.futures import ThreadPoolExecutor
+
+sys.dont_write_bytecode = True
+from service import Refused, add_table, call, running, send
+
+TOUCH = dict(seat=1, at="2025-06-02T10:00:00Z", action="touch")
+FULL_UPLOAD = json.dumps({"taps": [dict(TOUCH, number=10_000 + i) for i in range(2000)]}).encode()
+
+
+def new_table(gallery):
+    return add_table(call("POST", "/galleries", {"name": gallery, "time_zone": "UTC"})["id"], "North", 2)
+
+
+def saved_taps(table_id):
+    return sum(visit["taps"] for visit in call("GET", f"/tables/{table_id}/visits?day=2025-06-02")["visits"])
+
+
+def flood(token, prefixes, stop):
+    """Puts the next prefix on each upload's numbers. Returns the taps added, and the status that ended it."""
+    added = 0
+    while not stop.is_set():
+        body = FULL_UPLOAD.replace(b'"number": ', b'"number": %d' % next(prefixes))
+        try:
+            added += json.loads(send("POST", "/taps", body, token))["added"]
+        except Refused as refused:
+            if refused.status != 503:  # A flood may be told to try again.
+                return added, refused.status
+    return added, None
+
+
+def send_single_taps(token, stop):
+    for number in itertools.takewhile(lambda _: not stop.is_set(), itertools.count()):
+        assert call("POST", "/taps", {"taps": [dict(TOUCH, number=number)]}, token)["added"] == 1
+
+
+def check(connections, repeats):
+    name = f"{connections} connections with {'one upload' if repeats else 'new taps'}"
+    (north, stolen), (_, other) = new_table(name), new_table(f"Beside {name}")
+    prefixes, stop = itertools.repeat(1) if repeats else itertools.count(1), threading.Event()
+    with ThreadPoolExecutor(connections + 1) as pool:
+        try:
+            bystander = pool.submit(send_single_taps, other, stop)
+            floods = [pool.submit(flood, stolen, prefixes, stop) for _ in range(connections)]
+            time.sleep(1)
+            began = time.monotonic()
+            token = call("POST", f"/tables/{north}/token")["token"]
+            seconds = time.monotonic() - began
+            saved = saved_taps(north)
+            added, statuses = zip(*(each.result(timeout=60) for each in floods))
+        finally:
+            stop.set()
+
+    print(f"{name}: replaced in {seconds:.2f} s, after {saved} taps")
+    bystander.result()
+    assert seconds < 5 and set(statuses) == {401}, set(statuses)
+    assert sum(added) == saved == saved_taps(north) and saved % 2000 == 0
+    assert call("POST", "/taps", {"taps": [dict(TOUCH, number=0)]}, token)["added"] == 1
+
+
+with running():
+    for connections, repeats in itertools.product([16, 32], [False, True]):
+        check(connections, repeats)
