@@ -1,4 +1,6 @@
+import tasks
 import server/scenarios { anonymous, served_routes }
+import server/test_db
 import server/two_worlds
 import ./scenes { add_gallery, add_person, add_table, touch, with_server }
 
@@ -103,6 +105,55 @@ test "every write refuses a token that ended while its request was arriving" {
     }
 
     expect let_in == []
+  })
+}
+
+fn save_something(client: scenarios.TestClient, role: Str) -> scenarios.Reply {
+  match role {
+    "table" => client.post("/taps", `{"taps":[` + touch(1, 0) + "]}")
+    "designer" => client.post("/stories", `{"title":"Whales","length_seconds":60}`)
+    else => client.put("/holidays/2027-02-01", "")
+  }
+}
+
+// If any write could go ahead of the ending, enough of them could put it off for ever.
+test "however a token is ended, that waits for its write in progress and for no later one" {
+  set_time_limit(120s)
+  (role, deletes) = (each("table", "curator", "designer", "admin"), each(false, true))
+  if role == "table" and deletes { return }  // A table can't be deleted.
+
+  with_server(() => {
+    _ = add_gallery("Oceans")
+    (client, token_path) = new_caller("thief", role)
+    writes = routes.filter(((method, _, allowed)) => method != "GET" and allowed.has(role))
+    _ = tasks.all(
+      () => scenes.hold_locks("lock table tap, story, holiday", 1s),
+      () => {
+        scenarios.wait(200ms)
+        expect save_something(client, role).status() < 300
+      },
+      () => {
+        scenarios.wait(400ms)
+        if deletes {
+          expect scenes.admin().delete(token_path.trim_suffix("/token")).status() == 204
+        } else {
+          expect scenes.admin().post(token_path, "").status() == 201
+        }
+
+        saved = test_db.rows(
+          "select 1 from tap union all select 1 from story union all select 1 from holiday"
+        )
+        expect saved.size == 1
+      },
+      () => {
+        scenarios.wait(600ms)
+        statuses = tasks.map(writes, ((method, pattern, _)) => {
+          client.call(method, path_for(method, pattern), `{ }`).status()
+        })
+
+        expect statuses == List.filled(writes.size, 401)
+      },
+    )
   })
 }
 

@@ -1,7 +1,6 @@
 import keys
 import tasks
 import server/scenarios { Reply }
-import server/test_db
 import ./scenes { add_gallery, add_story, add_table, admin, open, progress, touch, with_server }
 
 with scenarios
@@ -84,17 +83,7 @@ test "a visit isn't cut where a page of taps ends, even among taps at one moment
 }
 
 // Lists and reports read their gallery first, and uploads never do. So this makes just those slow.
-fn lock_galleries(duration: Duration) {
-  var database = test_db.of_scene()
-  database.idle_transaction_timeout = none
-  with db.Pool = db.new_pool(), db.Db = database {
-    db.bulk_transaction(tx => {
-      tx.execute("lock table gallery")
-      _ = tx.one<Int>("select 1")
-      _ = tasks.sleep(duration)
-    })
-  }
-}
+fn lock_galleries(duration: Duration) { scenes.hold_locks("lock table gallery", duration) }
 
 fn statuses_of_crowd(delay: Duration, size: Int, path: Str) -> List<Int> {
   scenarios.wait(delay)

@@ -1,6 +1,7 @@
 // Steps for the tests that run the real server beside an empty database.
 import json
 import keys { FakeKeys }
+import sql
 import tasks
 import server/db { Schema }
 import server/scenarios { Reply, TestClient, as_user }
@@ -51,6 +52,19 @@ pub fn call_slowly(
   )
 
   reply
+}
+
+// Keeps the requests that need these locks waiting in the database.
+pub fn hold_locks(locking: sql.Statement, duration: Duration) {
+  var connected = test_db.of_scene()
+  connected.idle_transaction_timeout = none
+  with db.Pool = db.new_pool(), db.Db = connected {
+    db.bulk_transaction(tx => {
+      tx.execute(locking)
+      _ = tx.one<Int>("select 1")
+      _ = tasks.sleep(duration)
+    })
+  }
 }
 
 pub data TestTable { id: Int, client: TestClient }

@@ -1,5 +1,5 @@
 #!/usr/bin/env python3
-"""Replaces a table's token while its holder uploads as fast as it can, on many connections."""
+"""Replaces a token while its holder uses it as fast as it can, on many connections."""
 import itertools
 import json
 import sys
@@ -40,7 +40,7 @@ def send_single_taps(token, stop):
         assert call("POST", "/taps", {"taps": [dict(TOUCH, number=number)]}, token)["added"] == 1
 
 
-def check(connections, repeats):
+def check_a_table(connections, repeats):
     name = f"{connections} connections with {'one upload' if repeats else 'new taps'}"
     (north, stolen), (_, other) = new_table(name), new_table(f"Beside {name}")
     prefixes, stop = itertools.repeat(1) if repeats else itertools.count(1), threading.Event()
@@ -64,6 +64,40 @@ def check(connections, repeats):
     assert call("POST", "/taps", {"taps": [dict(TOUCH, number=0)]}, token)["added"] == 1
 
 
+def check_an_admin(connections):
+    """The thief keeps renewing the token, so each of its requests both holds the token and ends it."""
+    account = call("POST", "/accounts", {"name": f"Robbed by {connections}", "role": "admin"})
+    path, stop = f"/accounts/{account['id']}/token", threading.Event()
+    stolen = [call("POST", path)["token"]]
+
+    def renew():
+        try:
+            stolen.append(call("POST", path, token=stolen[-1])["token"])
+            return 201
+        except Refused as refused:
+            return refused.status
+
+    def keep_renewing():
+        while not stop.is_set():
+            assert renew() in (201, 401)
+
+    with ThreadPoolExecutor(connections) as pool:
+        try:
+            floods = [pool.submit(keep_renewing) for _ in range(connections)]
+            time.sleep(1)
+            began = time.monotonic()
+            token = call("POST", path)["token"]
+            assert time.monotonic() - began < 5
+        finally:
+            stop.set()
+
+    for each in floods:
+        each.result()
+    assert renew() == 401 and call("GET", "/accounts", token=token)
+
+
 with running():
     for connections, repeats in itertools.product([16, 32], [False, True]):
-        check(connections, repeats)
+        check_a_table(connections, repeats)
+    for connections in (1, 16):
+        check_an_admin(connections)
