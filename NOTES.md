@@ -14,7 +14,8 @@ None.
    limit that the owner has accepted, for tiles that move the same way in every visit.
 6. A table can add only its own taps and resets, and can read nothing.
 7. A saved tap or reset is never changed or deleted.
-8. Once a token has been replaced or its account deleted, nothing more is saved on its authority.
+8. Nobody can keep a token alive by using it. Once it has been replaced or its account deleted, nothing more is
+   saved on its authority.
 9. No story is ranked or singled out when both the openings and the expected openings behind its pull
    are under 10.
 10. Apart from `left_out` and `stuck_visits`, a report is just what it would be had the left-out visits'

@@ -54,6 +54,10 @@ the action `reset`, with no `story_id` or `percent`. That's numbered and sent as
 send a `close`, which would count as the visitor's own tap. Upgrade every copy of the service before tables
 send resets, since an older build can't read them.
 
+Replacing a token or deleting an account takes under 5 seconds, however busy the token is. Each write in progress is
+saved whole before the reply, or refused. Other callers' writes wait for that moment, as they do when a table or an
+account is added, and don't fail. That needs every copy of the service to be upgraded.
+
 Each copy of the service works on up to 4 reports and 6 visit lists at once, which leaves the rest of its 16
 database connections for uploads. A list that has waited 30 seconds for its turn gets 503, and can be asked
 for again.

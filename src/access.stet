@@ -32,9 +32,18 @@ fn Bearer.unique_name(self) -> Text {
   }
 }
 
+// Every write takes this lock before any other, and all but a Keyholder share it. Postgres grants
+// it in order of arrival, whereas new sharers of a row's lock go ahead of whoever waits to change
+// it. One lock for each token would let Keyholders deadlock, since they hold one token and end
+// another.
+const tokens_lock: Sql = "hashtextextended(current_schema() || '.tokens', 0)"
+
 // Fails with 401 if the token has ended since `sign_in` found it. Otherwise it can't be ended until
 // this transaction is over.
 fn Bearer.hold_token(self, edit tx: Tx) {
+  _ = tx.one<Text>("select pg_advisory_xact_lock_shared({tokens_lock})::text")
+
+  // The snapshot is from before that wait, so only locking the row shows whether it has changed.
   holder = match self {
     :first_admin => return
     :account(_, hash) =>
@@ -61,6 +70,18 @@ pub Admin is verbs.Caller<Bearer> {
   fn admit(take by: Staff<Bearer>, _given: (), edit tx: Tx) -> Admin {
     by.id.hold_token(edit tx)
     Admin {}
+  }
+}
+
+// An admin who may end tokens. The writes that were in progress have finished, and later ones wait.
+pub check Keyholder {}
+
+pub Keyholder is verbs.Caller<Bearer> {
+  checks = ["admin"]
+  fn admit(take by: Staff<Bearer>, _given: (), edit tx: Tx) -> Keyholder {
+    _ = tx.one<Text>("select pg_advisory_xact_lock({tokens_lock})::text")
+    by.id.hold_token(edit tx)
+    Keyholder {}
   }
 }
 
@@ -134,7 +155,7 @@ pub type Accounts {}
 Accounts is tables.Shared { name = "account" }
 
 pub fn accounts(_: Staff<Bearer>) -> sql.Rows<Accounts> { Accounts.rows().read_only() }
-pub fn accounts_to_edit(_: Admin) -> sql.Writable<Accounts, sql.Everyone> { Accounts.rows() }
+pub fn accounts_to_edit(_: Keyholder) -> sql.Writable<Accounts, sql.Everyone> { Accounts.rows() }
 
 pub type Galleries {}
 Galleries is tables.Shared { name = "gallery" }
@@ -157,7 +178,7 @@ TouchTables is tables.Shared {
 
 pub fn touch_tables() -> sql.Rows<TouchTables> { TouchTables.rows().read_only() }
 
-pub fn touch_tables_to_edit(_: Admin) -> sql.Writable<TouchTables, sql.Everyone> {
+pub fn touch_tables_to_edit(_: Keyholder) -> sql.Writable<TouchTables, sql.Everyone> {
   TouchTables.rows()
 }
 

@@ -6,7 +6,7 @@ import server/db { Page, Tx }
 import server/http { Created, Staff }
 import server/row
 import server/verbs { Verbs }
-import ./access { Admin, Bearer, Role }
+import ./access { Bearer, Keyholder, Role }
 import ./api { Name, Paging }
 
 pub fn add_routes(edit router: http.Router<Bearer>) {
@@ -25,14 +25,14 @@ fn list_accounts(admin: Staff<Bearer>, paging: Paging) -> Page<Account> {
   db.page<Account>(access.accounts(admin), "id", paging.page())
 }
 
-fn create_account(admin: Admin, edit tx: Tx, new: NewAccount) -> Created<Account> {
+fn create_account(admin: Keyholder, edit tx: Tx, new: NewAccount) -> Created<Account> {
   Created(row.required(tx.execute_one<Account>("""
     insert into {access.accounts_to_edit(admin)} (name, role) values ({new.name}, {new.role}) returning *
     """)))
 }
 
 // The account's last token stops working.
-fn replace_token(admin: Admin, edit tx: Tx, id: Int) -> http.Response {
+fn replace_token(admin: Keyholder, edit tx: Tx, id: Int) -> http.Response {
   token = auth.new_token()
   tx.must_change(
     "update {access.accounts_to_edit(admin)} set token_hash = {token.hash} where id = {id}"
@@ -40,6 +40,6 @@ fn replace_token(admin: Admin, edit tx: Tx, id: Int) -> http.Response {
   http.json_with_token(201, "token", token)
 }
 
-fn delete_account(admin: Admin, edit tx: Tx, id: Int) {
+fn delete_account(admin: Keyholder, edit tx: Tx, id: Int) {
   tx.must_change("delete from {access.accounts_to_edit(admin)} where id = {id}")
 }

@@ -7,7 +7,7 @@ import server/db { Page, Tx }
 import server/http { Created }
 import server/row
 import server/verbs { Verbs }
-import ./access { Admin, Bearer, Employee }
+import ./access { Bearer, Employee, Keyholder }
 import ./api { Name, Paging }
 import ./galleries
 
@@ -38,7 +38,7 @@ fn list_tables(_: Employee, edit tx: Tx, id: Int, paging: Paging) -> Page<TouchT
   tx.page<TouchTable>(access.touch_tables().where("gallery_id = {gallery.id}"), "id", paging.page())
 }
 
-fn create_table(admin: Admin, edit tx: Tx, id: Int, new: NewTable) -> Created<TouchTable> {
+fn create_table(admin: Keyholder, edit tx: Tx, id: Int, new: NewTable) -> Created<TouchTable> {
   gallery = galleries.find(edit tx, id)
   Created(row.required(tx.execute_one<TouchTable>("""
     insert into {access.touch_tables_to_edit(admin)} (gallery_id, name, seats)
@@ -47,7 +47,7 @@ fn create_table(admin: Admin, edit tx: Tx, id: Int, new: NewTable) -> Created<To
 }
 
 // The table's last token stops working.
-fn replace_token(admin: Admin, edit tx: Tx, id: Int) -> http.Response {
+fn replace_token(admin: Keyholder, edit tx: Tx, id: Int) -> http.Response {
   token = auth.new_token()
   tx.must_change(
     "update {access.touch_tables_to_edit(admin)} set token_hash = {token.hash} where id = {id}"
