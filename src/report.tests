@@ -2,7 +2,7 @@ import keys
 import tasks
 import server/scenarios { Reply }
 import ./scenes {
-  TestTable, add_gallery, add_story, add_table, admin, open, progress, touch, with_server,
+  TestTable, add_gallery, add_story, add_table, admin, open, progress, reset, touch, with_server,
 }
 
 with scenarios
@@ -18,10 +18,11 @@ fn TestTable.crowd(
   readers: Int,
   seconds: Int = 60,
   percent: Int = 100,
+  hour: Int = 0,
 ) {
   var sent = List<Text>()
   for i in 0..40 {
-    (number, second) = (date * 1000 + i * 2, (date - 1) * day + i * 600)
+    (number, second) = (date * 1000 + i * 2, (date - 1) * day + hour * 3600 + i * 600)
     if i < readers {
       sent.extend([
         open(number, second, story_id),
@@ -72,6 +73,53 @@ test "a short report takes its baseline from the last 90 days, and its figures f
     expect found.int_at("stories.0.pull_percent") == 33
     expect report("from=2027-02-02&to=2027-05-01").text_at("stories.0.verdict") == "overlooked"
     expect report("from=2027-02-02&to=2027-05-02").text_at("stories.0.verdict") == "no_baseline"
+  })
+}
+
+// These are the first week's weekdays.
+type DayOfMonth = Int where 1 <= it <= 5
+type Hour = Int where 0 <= it < 24
+data DrawnReset { is_south: Bool, date: DayOfMonth, hour: Hour }
+
+test "no visit from before the day of a table's first reset sets a later report's expectations" (
+  resets: [DrawnReset?; 4],
+  dates: (DayOfMonth, DayOfMonth),
+) {
+  set_time_limit(120s)
+  with_server(() => {
+    // The gallery's clock is five hours behind UTC.
+    gallery = add_gallery("Oceans", "America/New_York")
+    (north, south) = (add_table(gallery, "North"), add_table(gallery, "South"))
+    _ = add_table(add_gallery("Space"), "North").upload([reset(0, 3 * day)])
+    sent = resets.filter_map(each => each)
+    for i, each in sent {
+      upload = [reset(i, (each.date - 1) * day + (each.hour + 5) * 3600, seat: 2 + i % 2)]
+      expect (if each.is_south { south } else { north }).upload(upload).status() == 200
+    }
+
+    // Both stories have the center. Kelp has one more reader each day, so what's expected of Whales
+    // shows which days were used.
+    (whales, kelp) = (add_story("Whales"), add_story("Kelp"))
+    _ = north.show(0, [("center", whales)])
+    _ = south.show(0, [("center", kelp)])
+    for date in 1..=5 { south.crowd(date, kelp, date, hour: 12) }
+    (from, to) = (min(dates.0, dates.1), max(dates.0, dates.1))
+    north.crowd(to, whales, 40, hour: 12)
+
+    latest_first = [false, true]
+      .filter_map(
+        is_south => sent.filter(each => each.is_south == is_south).map(each => each.date).min()
+      )
+      .filter(date => date <= to)
+      .max()
+    (first, baseline_from) = match latest_first {
+      some(date) => (min(date, from), "2027-02-0{min(date, from)}")
+      none => (1, "2026-11-0{to + 3}")
+    }
+
+    found = report("from=2027-02-0{from}&to=2027-02-0{to}")
+    expect found.json_at("stories.0.tiles.0.expected_openings").to_float() == F64(first + to) / 2.0
+    expect found.text_at("baseline_from") == baseline_from
   })
 }
 

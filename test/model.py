@@ -319,9 +319,9 @@ def story_figures(story, own, baseline):
                 pull_percent=pull, visits=len(own), openings=len(readers), reading=reading, tiles=tiles)
 
 
-def check_report(gallery_id, facts, stuck, left_out, first, last, kind):
+def check_report(gallery_id, facts, stuck, left_out, first_reset_days, first, last, kind):
     """Returns the verdicts."""
-    baseline_from = min(first, last - timedelta(days=89))
+    baseline_from = min(first, max([last - timedelta(days=89)] + [day for day in first_reset_days if day <= last]))
 
     def is_wanted(day):
         return baseline_from <= day <= last and kind in ("", kind_of(day))
@@ -399,7 +399,7 @@ def check_gallery(seed, gallery):
     step = 4 if gallery.sticks else 1  # Each report on stuck seats reads 300,000 taps.
     runs += [(day, day) for day in days[-13::step]]
 
-    def check(runs, schedules, exclusions):
+    def check(runs, schedules, exclusions, first_reset_days):
         facts, stuck, left_out = [], [], defaultdict(list)
         for table_id, visits in tables.items():
             by_day = defaultdict(list)
@@ -416,11 +416,11 @@ def check_gallery(seed, gallery):
             assert sum(check_visits(table_id, by_day[day], day) for day in days) == len(sent[table_id])
         print(f"  {len(facts)} visits count, and these are left out:", {reason: len(left_out[reason]) for reason in REASONS})
         with ThreadPoolExecutor(3) as pool:
-            reports = [pool.submit(check_report, gallery_id, facts, stuck, left_out, first, last, kind)
+            reports = [pool.submit(check_report, gallery_id, facts, stuck, left_out, first_reset_days, first, last, kind)
                        for first, last in runs for kind in [""] + KINDS]
         return [verdict for report in reports for verdict in report.result()]
 
-    verdicts = check(runs, {}, [])
+    verdicts = check(runs, {}, [], [])
 
     first_table = min(tables)
     resets = random_resets(rng, gallery, sent[first_table], tables[first_table])
@@ -433,7 +433,7 @@ def check_gallery(seed, gallery):
         put_hours(gallery_id, starts_on, periods)
     for start, until, table_id, seat in exclusions:
         exclude(gallery_id, moment(start), moment(until), table_id, seat)
-    return verdicts + check(runs[::4], schedules, exclusions)
+    return verdicts + check(runs[::4], schedules, exclusions, [gallery.day_of(min(reset["at"] for reset in resets))])
 
 
 with running():
