@@ -28,6 +28,8 @@ None.
 14. Opening hours and exclusions never change how taps are split into visits, and never affect another gallery.
 15. Two taps with a reset of their seat between them are never in the same visit.
 16. A reset never joins two visits, and never changes another seat's or table's.
+17. No visit from before the day of a table's first reset sets expectations for a report on its gallery that begins
+    on or after that day. A gallery with no resets has a baseline of at least 90 days.
 
 ## Other rules
 - A read that began before its token ended may still be answered.
@@ -42,6 +44,8 @@ None.
   visits that count.
 - Resets are checked, numbered and saved as taps are. Taps and resets at the same moment are taken in the order
   of their numbers.
+- A table's first reset is its earliest by time, so a late upload can move a baseline. It counts even if it was
+  out of hours or excluded.
 - A faulty seat that keeps sending resets among its taps is never stuck, so its visits count until it's excluded.
 - A visit's tiles are those on display from its first tap to its last. One that first appears between its last tap
   and its reset isn't judged on it.

@@ -127,5 +127,11 @@ pub Migrations is db.Schema {
         """,
     ),
     db.step("validate_tap_action", "alter table tap validate constraint tap_action_check"),
+
+    // Without this, finding a table's first reset would read all of its taps.
+    db.step(
+      "index_resets",
+      "create index concurrently if not exists reset_by_table on tap (table_id, at) where action = 'reset'",
+    ),
   ]
 }

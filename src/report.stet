@@ -73,7 +73,8 @@ fn show_report(employee: Employee, id: Int, wanted: Wanted) -> Report {
 
 fn build(edit tx: Tx, employee: Employee, id: Int, wanted: Wanted) -> Report {
   gallery = galleries.find(edit tx, id)
-  scope = scope_of(wanted, calendar.day_of(Clock.now(), gallery.zone()))
+  today = calendar.day_of(Clock.now(), gallery.zone())
+  scope = scope_of(wanted, today, first_reset_days(edit tx, employee, gallery))
   known = stories.all(edit tx)
   (counted, left_out, stuck) = count_visits(edit tx, employee, gallery, scope, known)
   ranked = ranking.rank(counted, known)
@@ -94,19 +95,39 @@ fn build(edit tx: Tx, employee: Employee, id: Int, wanted: Wanted) -> Report {
   }
 }
 
-fn scope_of(wanted: Wanted, today: Date) -> Scope {
+// Returns a local day for each of the gallery's tables that has sent a reset.
+fn first_reset_days(edit tx: Tx, employee: Employee, gallery: Gallery) -> List<Date> {
+  zone = gallery.zone()
+  touch_tables.in_gallery(edit tx, gallery.id)
+    .filter_map(touch_table => taps.first_reset(edit tx, employee, touch_table.id))
+    .map(at => calendar.day_of(at, zone))
+}
+
+// Before a table sent resets, one visit could be several people's, and so opened more stories.
+fn scope_of(wanted: Wanted, today: Date, first_resets: [Date]) -> Scope {
+  claim if succeeds { result.baseline_from <= result.from <= result.to }
+
+  // Only the report's own days take its baseline back before a table's first reset.
+  claim if succeeds {
+    every day in first_resets {
+      if day <= result.to {
+        day <= result.baseline_from or result.baseline_from == result.from
+      }
+    }
+  }
+
   to: Date = wanted.to else today
   from: Date = wanted.from else first_of_days(default_days, to)
   if from > to {
     fail error.bad_request("`from` is after `to`.", code: "bad_dates")
   }
 
-  Scope {
-    baseline_from: min(from, first_of_days(baseline_days, to)),
-    from,
-    to,
-    day_kind: wanted.day_kind,
+  var earliest = first_of_days(baseline_days, to)
+  for day in first_resets {
+    if earliest < day <= to { earliest = day }
   }
+
+  Scope { baseline_from: min(from, earliest), from, to, day_kind: wanted.day_kind }
 }
 
 fn first_of_days(count: Int, last: Date) -> Date {

@@ -125,6 +125,14 @@ fn check_repeats(edit tx: Tx, uploader: Uploader, taps: [TapRecord]) {
 
 // ## Reading taps back
 
+// This goes by when they happened, and counts one that ended no visit.
+pub fn first_reset(edit tx: Tx, employee: Employee, table_id: Int) -> Moment? {
+  tx.one<Moment>("""
+    select at from {access.taps(employee)}
+    where table_id = {table_id} and action = 'reset' order by at limit 1
+    """)
+}
+
 pub const page_size = 2000
 
 // Call this before reading pages. Otherwise Postgres may sort all of a table's taps for each page,
