@@ -182,3 +182,16 @@ test "a visit is in one day's report, even if the clocks went back over midnight
     }
   })
 }
+
+test "a seat that never goes an hour without a tap is named, and a reset isn't a tap" {
+  reset_at: Int? = each(none, 1, 24, 47)
+  with_server(() => {
+    north = add_table(add_gallery("Oceans"), "North", seats: 2)
+    _ = north.upload(List.filled_by(47, i => {
+      if reset_at == i + 1 { reset(i, (i + 1) * 1800) } else { touch(i, (i + 1) * 1800) }
+    }))
+
+    expect report("from=2027-02-01&to=2027-02-01").json_at("seats_to_check")
+      == if reset_at is none { `[{"table_id":1,"seat":1,"days":1}]` } else { "[]" }
+  })
+}

@@ -71,8 +71,24 @@ def check_turning_resets_on():
         rotation.check("03-05", "03-09", "2025-03-02", 200)
 
 
+def check_a_fault_among_resets():
+    """Its resets keep seat 2 from being stuck, so its visits count."""
+    rotation, start = Rotation("Faulty seat", resets_from=at(1, 1)), at(3, 20, 10)
+    openings = [event(2, start, n / 10, "open", story_id=1) for n in range(100_001)]
+    resets = [event(2, start, n / 10 + 0.05, "reset") for n in range(99, 100_001, 100)]
+    for events, first_number, visits, seats in [
+        (openings[:-1] + resets, 100_000, 2200, []),
+        (openings[-1:], -1, 2201, [dict(table_id=rotation.north, seat=2, days=1)]),
+    ]:
+        upload(rotation.token, events, first_number)
+        report = rotation.report("03-02", "03-31")
+        assert (report["visits"], report["left_out"]) == (visits, dict(stuck=0, excluded=0, out_of_hours=0))
+        assert report["seats_to_check"] == seats
+
+
 with running():
     for story in STORIES:
         call("POST", "/stories", {"title": f"story {story}", "length_seconds": 60})
 
     check_turning_resets_on()
+    check_a_fault_among_resets()

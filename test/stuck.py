@@ -136,6 +136,27 @@ def check_resets_at_the_limit():
     assert (report["visits"], report["left_out"]) == (2, dict(NONE_LEFT_OUT, stuck=1))
 
 
+def check_a_slow_fault():
+    """A touch each minute from January to April is one visit, which began before April's baseline."""
+    gallery_id = call("POST", "/galleries", {"name": "Stuck for months", "time_zone": "UTC"})["id"]
+    table_id, token = add_table(gallery_id, "North", 2)
+    january, april, may = (datetime(2025, month, 1, tzinfo=timezone.utc) for month in (1, 4, 5))
+    for day in range(120):
+        taps = [dict(number=n, seat=1, at=(january + timedelta(minutes=n)).isoformat(), action="touch")
+                for n in range(day * 1440, (day + 1) * 1440)]
+        call("POST", "/taps", {"taps": taps}, token)
+
+    def check_april():
+        for day_kind, days in [("", 30), ("weekend", 8)]:
+            report = call("GET", f"/galleries/{gallery_id}/report?from=2025-04-01&to=2025-04-30&day_kind={day_kind}")
+            assert (report["visits"], report["stuck_visits"]) == (0, [])
+            assert report["seats_to_check"] == [dict(table_id=table_id, seat=1, days=days)]
+
+    check_april()
+    exclude(gallery_id, april, may, table_id, 1)
+    check_april()
+
+
 def check_a_crowd(table):
     """Asks for 32 lists at once, and uploads a tap meanwhile."""
     expected = table.visits()
@@ -170,3 +191,4 @@ with running():
     check_the_first_reason()
     check_the_order_at_one_moment()
     check_resets_at_the_limit()
+    check_a_slow_fault()
