@@ -77,6 +77,9 @@ GALLERIES = [
     # Each seat is stuck once, for a moment or for weeks.
     Gallery("Europe/Rome", "2025-03-30T01:00Z", (1, 2), "2024-12-25T00:00Z", 100, 90,
             [SECOND, 20 * SECOND, 9 * HOUR], [2, 1], sticks=True),
+    # On many days a seat only just fails to rest for an hour. The clocks go back over midnight.
+    Gallery("America/Goose_Bay", "2010-11-07T03:01Z", (-3, -4), "2010-10-26T00:00Z", 16, 3600,
+            [HOUR // 2] * 15 + [HOUR - 1] * 25, [2, 2]),
 ]
 
 
@@ -205,6 +208,18 @@ def is_stuck(visit):
     return len(visit) > MAX_TAPS
 
 
+def days_to_check(gallery, table_id, taps):
+    """Yields a table, a seat and a day for each day on which that seat looks faulty."""
+    times = defaultdict(list)
+    for tap in sorted(taps, key=lambda tap: tap["at"]):
+        times[tap["seat"], gallery.day_of(tap["at"])].append(tap["at"])
+    for (seat, day), own in times.items():
+        rested = (gallery.day_of(own[0] - HOUR) == day or gallery.day_of(own[-1] + HOUR - 1) == day
+                  or any(after - before >= HOUR for before, after in zip(own, own[1:])))
+        if len(own) > MAX_TAPS or not rested:
+            yield table_id, seat, day
+
+
 def is_excluded(table_id, visit, exclusions):
     return any(table in (None, table_id) and seat in (None, visit[0]["seat"])
                and visit[0]["at"] < until and visit[-1]["at"] >= start
@@ -319,7 +334,7 @@ def story_figures(story, own, baseline):
                 pull_percent=pull, visits=len(own), openings=len(readers), reading=reading, tiles=tiles)
 
 
-def check_report(gallery_id, facts, stuck, left_out, first_reset_days, first, last, kind):
+def check_report(gallery_id, facts, stuck, left_out, faulty, first_reset_days, first, last, kind):
     """Returns the verdicts."""
     baseline_from = min(first, max([last - timedelta(days=89)] + [day for day in first_reset_days if day <= last]))
 
@@ -345,6 +360,9 @@ def check_report(gallery_id, facts, stuck, left_out, first_reset_days, first, la
     assert report["off_display_openings"] == sum(count for day, count, _ in facts if day >= first)
     assert [(micros(visit["started_at"]), visit["table_id"], visit["seat"], micros(visit["ended_at"]), visit["taps"])
             for visit in report["stuck_visits"]] == sorted(visit for day, visit in stuck if is_wanted(day))
+    to_check = Counter((table_id, seat) for table_id, seat, day in faulty if is_wanted(day) and day >= first)
+    assert report["seats_to_check"] == [dict(table_id=table_id, seat=seat, days=days)
+                                        for (table_id, seat), days in sorted(to_check.items())]
     for verdict in ("overlooked", "loses_readers"):
         assert report[verdict] == [story["title"] for story in stories if story["verdict"] == verdict]
     return [story["verdict"] for story in stories]
@@ -394,6 +412,9 @@ def check_gallery(seed, gallery):
             show(table_id, moment(at), tiles)
         tables[table_id], tokens[table_id], sent[table_id] = visits_of(taps, gallery.idle_seconds * SECOND), token, taps
 
+    faulty = [found for table_id, taps in sent.items() for found in days_to_check(gallery, table_id, taps)]
+    print(f"  Seats look faulty on {len(faulty)} days in all")
+
     # The last days include the clock change. In a long gallery, their baselines leave out the first.
     runs = [(days[0], days[-1])] + [sorted(rng.sample(days, 2)) for _ in range(3)]
     step = 4 if gallery.sticks else 1  # Each report on stuck seats reads 300,000 taps.
@@ -416,7 +437,7 @@ def check_gallery(seed, gallery):
             assert sum(check_visits(table_id, by_day[day], day) for day in days) == len(sent[table_id])
         print(f"  {len(facts)} visits count, and these are left out:", {reason: len(left_out[reason]) for reason in REASONS})
         with ThreadPoolExecutor(3) as pool:
-            reports = [pool.submit(check_report, gallery_id, facts, stuck, left_out, first_reset_days, first, last, kind)
+            reports = [pool.submit(check_report, gallery_id, facts, stuck, left_out, faulty, first_reset_days, first, last, kind)
                        for first, last in runs for kind in [""] + KINDS]
         return [verdict for report in reports for verdict in report.result()]
 
