@@ -18,9 +18,9 @@ None.
    saved on its authority.
 9. No story is ranked or singled out when both the openings and the expected openings behind its pull
    are under 10.
-10. Apart from `left_out` and `stuck_visits`, a report is just what it would be had the left-out visits'
-    taps never been sent. A visit is left out whole, for the first that applies of `stuck`, `excluded`
-    and `out_of_hours`.
+10. Apart from `left_out`, `stuck_visits` and `seats_to_check`, a report is just what it would be had the
+    left-out visits' taps never been sent. A visit is left out whole, for the first that applies of `stuck`,
+    `excluded` and `out_of_hours`.
 11. No report or visit list runs out of memory on a stuck visit, however long it is.
 12. An upload doesn't wait for reports or visit lists to finish. In a crowd, each list is answered or gets 503.
 13. A report's `visits` and its three `left_out` counts add up to the visits that its tables' lists show
@@ -47,6 +47,7 @@ None.
 - A table's first reset is its earliest by time, so a late upload can move a baseline. It counts even if it was
   out of hours or excluded.
 - A faulty seat that keeps sending resets among its taps is never stuck, so its visits count until it's excluded.
+- For `seats_to_check`, a pause of exactly an hour is an hour without a tap, at either end of the day too.
 - A visit's tiles are those on display from its first tap to its last. One that first appears between its last tap
   and its reset isn't judged on it.
 - Progress in a story that the visit didn't open, such as one left open by the last visitor, isn't a reading.

@@ -108,6 +108,12 @@ that began from `baseline_from` to `to`, on the kind of day asked for, with its 
 `ended_at` and `taps`. The order is by start, then table, then seat. A table's visit list has it on the day
 that it began, with `stuck` true and no readings.
 
+`seats_to_check` names the seats that look faulty, so that curators can exclude them. On one of the days from `from` to
+`to`, of the kind asked for, each had over 100,000 taps, or never went an hour without one from that local day's start to
+its end. Every tap counts, on the day that it happened, whenever its visit began and even if that's left out. Resets don't
+count. An entry has the `table_id`, the `seat` and how many such `days` it had, in order of table and then seat.
+It changes no figure. Milder faults aren't noticed.
+
 Curators should know of two limits:
 - **Tiles that move the same way in every visit aren't compared fairly.** A tile that moves in mid-visit counts
   where it was first opened, or else where it first was. That flatters a story that always moves to a better position.
@@ -157,6 +163,7 @@ All of that is only tested, as is the last column here.
 | Splitting | Each tap goes in exactly one visit. No visit has two seats, two tables or an idle gap in it. A seat's taps are split only at an idle gap or a reset | The order of visits in a list |
 | Resets | Two taps with a reset of their seat between them are never in one visit. A reset ends only a visit that's still going on. It joins no visits, and changes no other seat's or table's | |
 | Stuck seats | A visit is stuck just if it has over 100,000 taps. It keeps its true seat, times and count | Which stuck visits a report or a list shows, a report's count of them, and the fields in `stuck_visits` |
+| Seats to check | Given a seat's taps on a day, it looks faulty just if they're over 100,000, or no pause between the day's start, those taps and its end lasts an hour | Sorting taps into seats and local days, leaving out resets, and counting and listing the report's days |
 | Finding a day's visits | Taps and resets are read a page at a time. That finds just the visits that began in the time asked for, each whole and once, with any reset that ended it | Asking the database for the right pages, and where a local day begins |
 | Leaving out | A visit that isn't stuck is excluded, out of hours or kept just as the rules above say. None is kept if it has a tap during an exclusion of its seat. None is lost to another seat's exclusions, or to hours that hadn't begun. A report keeps just the visits with no reason to be left out, and counts each of its others once, under its reason | Finding the hours, holidays and exclusions. A visit's local day and time. Which left-out visits fall on the report's days |
 | Listing | A listed visit has the right `taps`, `reset` and `ended_at`. If it isn't stuck, it has the right `left_out` | Its other fields, including the readings as they're shown |

@@ -28,6 +28,10 @@ pub fn day_of(at: Moment, zone: Zone) -> Date {
   if at < zone.start_of_day(next) { date } else { next }
 }
 
+pub fn end_of_day(day: Date, zone: Zone) -> Moment {
+  zone.start_of_day(day.plus_days(1) else panic("a Day has a next day"))
+}
+
 pub type DayKind = weekday | weekend | holiday
 pub DayKind is Json
 

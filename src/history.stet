@@ -16,7 +16,7 @@ import ./readings
 import ./scans { Scan }
 import ./taps
 import ./touch_tables { TouchTable }
-import ./visits { AnyVisit, Seat, StuckVisit, Tap, Visit }
+import ./visits { AnyVisit, Event, Seat, StuckVisit, Tap, Visit }
 
 pub fn add_routes(edit router: http.Router<Bearer>) {
   // A list follows its day's visits to their ends, and a stuck one may have millions of taps.
@@ -38,6 +38,7 @@ pub fn database_for_lists(database: db.Database) -> db.Database {
 
 // Calls `f` with batches of the table's visits that began from the day `first` to the day `last`,
 // in the gallery's time zone. A batch has one seat's visits, in the order that they happened.
+// `f` also gets each page that's read, and together those have every tap and reset of those days.
 pub fn each_batch(
   edit tx: Tx,
   employee: Employee,
@@ -45,11 +46,11 @@ pub fn each_batch(
   touch_table: TouchTable,
   first: Date,
   last: Date,
-  f: fn(edit Tx, take List<AnyVisit>) fails error.Error,
+  f: fn(edit Tx, [Event], take List<AnyVisit>) fails error.Error,
 ) {
   zone = gallery.zone()
   from = zone.start_of_day(first)
-  until = zone.start_of_day(last.plus_days(1) else panic("a Day has a next day"))
+  until = calendar.end_of_day(last, zone)
   idle_gap = Duration.from_seconds(gallery.idle_seconds)
 
   taps.prefer_index_order(edit tx)
@@ -57,8 +58,8 @@ pub fn each_batch(
     var scan = Scan.new(from, until, idle_gap)
     var cursor = taps.Cursor.new(Seat { table_id: touch_table.id, number }, scan.start())
     while not scan.is_done {
-      batch = scan.add_page(cursor.next_page(edit tx, employee, scan.horizon()))
-      f(edit tx, batch)
+      page = cursor.next_page(edit tx, employee, scan.horizon())
+      f(edit tx, page, scan.add_page(page))
     }
   }
 }
@@ -110,7 +111,7 @@ fn build_list(edit tx: Tx, employee: Employee, id: Int, day: Day) -> VisitList {
   rules = rules_for(edit tx, employee, gallery, day, day)
 
   var found = List<VisitView>()
-  each_batch(edit tx, employee, gallery, touch_table, day, day, (_, batch) => {
+  each_batch(edit tx, employee, gallery, touch_table, day, day, (_, _, batch) => {
     found.append(batch.map(each => match each {
       :ordinary(visit) => view(visit, rules)
       :stuck(visit) => stuck_view(visit)

@@ -16,11 +16,12 @@ import ./layouts
 import ./left_out { Reason, ReasonCounts, Rules, count_for }
 import ./ranking { StoryFigures }
 import ./scores { Verdict }
+import ./seat_days
 import ./stories { Story }
 import ./tally { Tally }
 import ./taps
 import ./touch_tables
-import ./visits { AnyVisit, StuckVisit, Visit }
+import ./visits { AnyVisit, Seat, StuckVisit, Visit }
 
 pub fn add_routes(edit router: http.Router<Bearer>) {
   // A report reads every tap of its days, which may be millions.
@@ -40,13 +41,17 @@ data Scope { baseline_from: Date, from: Date, to: Date, day_kind: DayKind? }
 
 fn Scope.includes(self, day_kind: DayKind) -> Bool { @day_kind is none or @day_kind == day_kind }
 
+fn Scope.has_day(self, day: Date, holidays: Set<Date>) -> Bool {
+  @from <= day <= @to and @includes(calendar.kind_of(day, holidays))
+}
+
 // True if a visit that began then is one that the report is about, and not just in its baseline.
 fn Scope.reports_on(self, started_at: Moment, rules: Rules) -> Bool {
-  day = calendar.day_of(started_at, rules.zone)
-  @from <= day <= @to and @includes(calendar.kind_of(day, rules.holidays))
+  @has_day(calendar.day_of(started_at, rules.zone), rules.holidays)
 }
 
 data StuckView is Json { table_id: Int, seat: Int, started_at: Moment, ended_at: Moment, taps: Int }
+data SeatToCheck is Json { table_id: Int, seat: Int, days: Int }
 
 data Report {
   gallery: Text,
@@ -58,6 +63,7 @@ data Report {
   left_out: ReasonCounts,
   off_display_openings: Int,
   stuck_visits: List<StuckView>,
+  seats_to_check: List<SeatToCheck>,
   overlooked: List<Text>,
   loses_readers: List<Text>,
   stories: List<StoryFigures>,
@@ -76,7 +82,8 @@ fn build(edit tx: Tx, employee: Employee, id: Int, wanted: Wanted) -> Report {
   today = calendar.day_of(Clock.now(), gallery.zone())
   scope = scope_of(wanted, today, first_reset_days(edit tx, employee, gallery))
   known = stories.all(edit tx)
-  (counted, left_out, stuck) = count_visits(edit tx, employee, gallery, scope, known)
+  Findings { counted, left_out, stuck, faulty_days } =
+    count_visits(edit tx, employee, gallery, scope, known)
   ranked = ranking.rank(counted, known)
   Report {
     gallery: gallery.name,
@@ -89,6 +96,9 @@ fn build(edit tx: Tx, employee: Employee, id: Int, wanted: Wanted) -> Report {
     off_display_openings: counted.off_display_openings,
     stuck_visits: stuck.map(stuck_view)
       .sorted_by(visit => (visit.started_at, visit.table_id, visit.seat)),
+    seats_to_check: faulty_days
+      .map((seat, days) => SeatToCheck { table_id: seat.table_id, seat: seat.number, days })
+      .sorted_by(each => (each.table_id, each.seat)),
     overlooked: titles(ranked, :overlooked),
     loses_readers: titles(ranked, :loses_readers),
     stories: ranked,
@@ -134,21 +144,32 @@ fn first_of_days(count: Int, last: Date) -> Date {
   last.plus_days(1 - count) else panic("a Day has years before it")
 }
 
-// Also returns how many visits it left out, and those that were stuck.
+data Findings {
+  counted: Tally,
+  left_out: ReasonCounts,
+  stuck: List<StuckVisit>,
+  faulty_days: Map<Seat, Int>,
+}
+
 fn count_visits(
   edit tx: Tx,
   employee: Employee,
   gallery: Gallery,
   scope: Scope,
   known: Map<Int, Story>,
-) -> (Tally, ReasonCounts, List<StuckVisit>) {
+) -> Findings {
   (first, last) = (scope.baseline_from, scope.to)
   rules = history.rules_for(edit tx, employee, gallery, first, last)
   Rules { zone, holidays, .. } = rules
 
   var counted = Tally {}, left_out = ReasonCounts {}, stuck = List<StuckVisit>()
+  var watch = seat_days.Watch.new(), faulty_days = Map<Seat, Int>()
   for touch_table in touch_tables.in_gallery(edit tx, gallery.id) {
-    each_batch(edit tx, employee, gallery, touch_table, first, last, (same, batch) => {
+    each_batch(edit tx, employee, gallery, touch_table, first, last, (same, page, batch) => {
+      for (seat, day) in watch.add_page(page, zone) {
+        if scope.has_day(day, holidays) { faulty_days.increment(seat) }
+      }
+
       kept = keep_visitors(set_aside_stuck(batch, edit stuck), rules, scope, edit left_out)
       each_exposed(edit same, employee, kept, (visit, seen) => {
         day = calendar.day_of(visit.started_at(), zone)
@@ -163,7 +184,7 @@ fn count_visits(
   })
 
   left_out.stuck = stuck.count(visit => scope.reports_on(visit.started_at, rules))
-  (counted, left_out, stuck)
+  Findings { counted, left_out, stuck, faulty_days }
 }
 
 // Moves the stuck visits to `stuck`, and returns the others.
