@@ -3,11 +3,9 @@
 slow/shapes.sh runs it. The rows go in by psql, since there are millions.
 """
 import itertools
-import os
-import subprocess
 import time
 
-from service import add_table, call, running
+from service import add_table, call, psql, running
 
 DAYS = 14
 SECONDS = DAYS * 86_400
@@ -17,10 +15,6 @@ START = "timestamptz '2025-01-02T00:00Z'"
 SECONDS_BETWEEN_TAPS = [1, 13, 80, 90, 3600]
 SECONDS_BETWEEN_LAYOUTS = [60, 3600, SECONDS]
 TILES = [2, 100]
-
-
-def psql(statements):
-    subprocess.run(["psql", os.environ["DATABASE_URL"], "-qc", statements], check=True)
 
 
 def fill(table_id, tap_step, layout_step, tiles):

@@ -57,6 +57,10 @@ def exclude(gallery_id, start, end, table_id=None, seat=None):
     call("POST", f"/galleries/{gallery_id}/exclusions", sent)
 
 
+def psql(statements):
+    subprocess.run(["psql", os.environ["DATABASE_URL"], "-qc", statements], check=True)
+
+
 @contextlib.contextmanager
 def running():
     with open("server.log", "w") as log:

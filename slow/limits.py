@@ -1,0 +1,97 @@
+"""Asks for the largest lists and reports that README.md allows.
+
+slow/limits.sh runs it. The rows go in by psql, since there are millions.
+"""
+import json
+import time
+import zlib
+from collections import Counter
+from concurrent.futures import ThreadPoolExecutor
+
+from service import Refused, add_table, call, psql, running, send
+
+MONDAY = "timestamptz '2025-06-02T00:00Z'"
+
+
+def new_table(gallery, seats):
+    """Returns the ids of a new gallery and of its table."""
+    gallery_id = call("POST", "/galleries", {"name": gallery, "time_zone": "UTC"})["id"]
+    return gallery_id, add_table(gallery_id, "North", seats)[0]
+
+
+def ask(path, crowd):
+    """Asks several times alone, and then in a crowd. Returns the answer, which has to be the same each time."""
+    psql("analyze tap, layout, tile")
+    began = time.monotonic()
+    body = send("GET", path)
+    print(f"{path}: {len(body) // 1_000_000} MB in {time.monotonic() - began:.1f} s")
+    expected = zlib.crc32(body)
+
+    def status(_):
+        try:
+            assert zlib.crc32(send("GET", path)) == expected
+            return 200
+        except Refused as refused:
+            return refused.status
+
+    alone = Counter(map(status, range(4)))
+    with ThreadPoolExecutor(crowd) as pool:
+        together = Counter(pool.map(status, range(crowd)))
+    print(f"  alone: {dict(alone)}, together: {dict(together)}")
+    assert set(alone) == {200} and set(together) - ({503} if "/visits" in path else set()) == {200}
+    return json.loads(body)
+
+
+def check_most_readings():
+    _, table_id = new_table("Most readings", 32)
+    psql(f"""
+        insert into tap (table_id, number, seat, at, action, story_id)
+          select {table_id}, seat * 100000 + n, seat, {MONDAY} + n * interval '100ms', 'open', 1
+          from generate_series(1, 32) seat, generate_series(0, 99999) n
+        """)
+    visits = ask(f"/tables/{table_id}/visits?day=2025-06-02", crowd=32)["visits"]
+    assert [len(visit["readings"]) for visit in visits] == [100_000] * 32
+
+
+def check_most_visits():
+    _, table_id = new_table("Most visits", 10)
+    psql(f"""
+        insert into tap (table_id, number, seat, at, action, story_id)
+          select {table_id}, n, n / 2 % 10 + 1, {MONDAY} + n * interval '50ms',
+            case when n % 2 = 0 then 'open' else 'reset' end, case when n % 2 = 0 then 1 end
+          from generate_series(0, 2 * 864000 - 1) n
+        """)
+    visits = ask(f"/tables/{table_id}/visits?day=2025-06-02", crowd=32)["visits"]
+    assert [visit["seat"] for visit in visits] == list(range(1, 11)) * 86_400
+
+
+def check_most_stories():
+    """It draws 100 of the stories every 5 minutes from 10:00 to 16:55, and one of them is then opened."""
+    gallery_id, table_id = new_table("Most stories", 2)
+    psql(f"""
+        insert into layout (table_id, starts_at)
+          select {table_id}, timestamptz '2025-01-01T10:00Z' + day * interval '24h' + draw * interval '5m'
+          from generate_series(0, 364) day, generate_series(0, 83) draw;
+        insert into tile (layout_id, position, story_id)
+          select layout.id, 'position ' || place, story_id
+          from layout, unnest(array(select id from story order by hashint8(layout.id * 3000 + story.id) limit 100))
+            with ordinality drawn (story_id, place)
+          where table_id = {table_id};
+        insert into tap (table_id, number, seat, at, action, story_id)
+          select {table_id}, id, 1, starts_at + interval '5s', 'open', story_id
+          from layout join tile on layout_id = id and position = 'position ' || id % 100 + 1 where table_id = {table_id}
+        """)
+    report = ask(f"/galleries/{gallery_id}/report?from=2025-01-01&to=2025-12-31", crowd=12)
+    assert (report["visits"], len(report["stories"])) == (30_660, 3000)
+
+
+with running():
+    psql("insert into story (title, length_seconds) select 'story ' || n, 60 from generate_series(1, 3000) n")
+    failures = 0
+    for check in [check_most_readings, check_most_visits, check_most_stories]:
+        try:
+            check()
+        except AssertionError as error:
+            print(f"{check.__name__}: FAILED {error}")
+            failures += 1
+    assert failures == 0
