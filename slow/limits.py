@@ -1,7 +1,8 @@
-"""Asks for the largest lists and reports that README.md allows.
+"""Asks for the largest lists and reports that README.md allows, while a table uploads.
 
 slow/limits.sh runs it. The rows go in by psql, since there are millions.
 """
+import itertools
 import json
 import time
 import zlib
@@ -19,6 +20,18 @@ def new_table(gallery, seats):
     return gallery_id, add_table(gallery_id, "North", seats)[0]
 
 
+def longest_upload(is_over):
+    """Has another gallery's table send single taps, none of which may fail."""
+    _, token = add_table(call("POST", "/galleries", {"name": str(time.time()), "time_zone": "UTC"})["id"], "North", 1)
+    longest = 0
+    for number in itertools.takewhile(lambda _: not is_over(), itertools.count()):
+        began = time.monotonic()
+        call("POST", "/taps", {"taps": [dict(number=number, seat=1, at="2025-06-02T10:00:00Z", action="touch")]}, token)
+        longest = max(longest, time.monotonic() - began)
+        time.sleep(0.05)
+    return longest
+
+
 def ask(path, crowd):
     """Asks several times alone, and then in a crowd. Returns the answer, which has to be the same each time."""
     psql("analyze tap, layout, tile")
@@ -27,18 +40,21 @@ def ask(path, crowd):
     print(f"{path}: {len(body) // 1_000_000} MB in {time.monotonic() - began:.1f} s")
     expected = zlib.crc32(body)
 
-    def status(_):
+    def status():
         try:
             assert zlib.crc32(send("GET", path)) == expected
             return 200
         except Refused as refused:
             return refused.status
 
-    alone = Counter(map(status, range(4)))
+    alone = Counter(status() for _ in range(4))
     with ThreadPoolExecutor(crowd) as pool:
-        together = Counter(pool.map(status, range(crowd)))
-    print(f"  alone: {dict(alone)}, together: {dict(together)}")
+        asked = [pool.submit(status) for _ in range(crowd)]
+        waited = longest_upload(lambda: all(each.done() for each in asked))
+    together = Counter(each.result() for each in asked)
+    print(f"  alone: {dict(alone)}, together: {dict(together)}, longest upload: {waited:.2f} s")
     assert set(alone) == {200} and set(together) - ({503} if "/visits" in path else set()) == {200}
+    assert waited < 3
     return json.loads(body)
 
 
@@ -85,10 +101,33 @@ def check_most_stories():
     assert (report["visits"], len(report["stories"])) == (30_660, 3000)
 
 
+def check_most_of_the_rest():
+    """One report has the longest visit, the most layouts in it, the most rules, and a very large collection."""
+    gallery_id, table_id = new_table("Most of the rest", 64)
+    periods = json.dumps([dict(on="monday", opens="00:00", closes="24:00")] * 50)
+    psql(f"""
+        insert into tap (table_id, number, seat, at, action, story_id)
+          select {table_id}, n, 1, {MONDAY} + n * interval '1s', 'open', n % 100 + 1 from generate_series(0, 99999) n;
+        insert into layout (table_id, starts_at)
+          select {table_id}, {MONDAY} + n * interval '5s' from generate_series(0, 19999) n;
+        insert into tile (layout_id, position, story_id)
+          select id, 'position ' || place, (id + place) % 100 + 1
+          from layout, generate_series(1, 100) place where table_id = {table_id} order by id;
+        insert into exclusion (gallery_id, starts_at, ends_at, reason, table_id, seat)
+          select {gallery_id}, {MONDAY} + n * interval '1s', {MONDAY} + (n + 1) * interval '1s', 'Cleaning', {table_id}, 2
+          from generate_series(1, 100000) n;
+        insert into schedule select {gallery_id}, date '2025-12-31' - n, '{periods}' from generate_series(0, 3659) n;
+        insert into holiday select date '2025-12-31' - n from generate_series(0, 3659) n;
+        insert into story (title, length_seconds) select 'in store ' || n, 60 from generate_series(1, 500000) n
+        """)
+    report = ask(f"/galleries/{gallery_id}/report?from=2015-01-01&to=2025-12-31", crowd=12)
+    assert [(story["visits"], story["openings"]) for story in report["stories"]] == [(1, 1)] * 100
+
+
 with running():
     psql("insert into story (title, length_seconds) select 'story ' || n, 60 from generate_series(1, 3000) n")
     failures = 0
-    for check in [check_most_readings, check_most_visits, check_most_stories]:
+    for check in [check_most_readings, check_most_visits, check_most_stories, check_most_of_the_rest]:
         try:
             check()
         except AssertionError as error:
