@@ -186,7 +186,9 @@ That those leave connections for uploads, and that a list gets 503 in a crowd, i
 test/model.py compares the built program with a plain model on random taps, to the microsecond. It has
 several galleries, idle gaps, clock changes, stuck seats, resets, hours and exclusions, and more days than a baseline.
 slow/model_seeds.sh runs it on more seeds. test/stuck.py has a seat that's stuck for a month, and
-slow/shapes.sh tries long visits and tiles that often move. Uploads are also tested under races, crashes
+slow/shapes.sh tries long visits and tiles that often move. slow/limits.sh asks for the largest lists and reports,
+alone and in crowds. test/rotation.py turns resets on in mid-season, and test/stolen_token.py replaces tokens
+while they're in heavy use. Uploads are also tested under races, crashes
 and lost replies.
 
 Checked at run time: the database refuses an `update`, a `delete` or a `truncate` of taps, whoever
@@ -200,8 +202,11 @@ In a trial, one of 40 million taps took 16 seconds, with the whole service in 20
 A request gets 507 if it needs more than 256 MiB, which no stuck visit can cause. A list holds
 all of its day's readings: 3.2 million fit, and 6.4 million don't. It holds the visits too, of which a faulty seat
 that keeps resetting can make many: 864,000 fit, and twice that don't. A report holds all the layouts shown during
-one visit: 20,000 of 100 tiles each fit.
+one visit: 20,000 of 100 tiles each fit. It holds every entry in its stories' `tiles` too: 600,000 fit, if positions
+have short names.
 
 Ten thousand exclusions add under 0.1 seconds to a year's report, and 100,000 add about 0.4. A report or a list
-loads all of its gallery's that end after its first day or baseline begins, and gets 500 if those are as many as
-a million. A report also loads its days' schedules: 3,660 of 50 periods each work, and 36,600 get 500.
+loads all of its gallery's that end after its first day or baseline begins: a million fit, and three million don't.
+A report also loads its days' schedules: 36,600 of 50 periods each fit.
+
+A list or a report within these limits is always answered, apart from a list's 503 in a crowd.

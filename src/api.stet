@@ -1,4 +1,5 @@
-// What the routes' inputs have in common.
+// What the routes have in common.
+import server/http
 import server/owned
 
 pub type Name = Text
@@ -7,3 +8,7 @@ pub type Name = Text
 
 // Reads a list's `after` and `limit` from the query string.
 pub type Paging = owned.Wanted<100>
+
+// For a route that reads taps back. Its work grows with what's saved, and a caller can't always ask
+// for less, so it's bounded by time and memory. It should still share its core during long steps.
+pub fn long_read() -> http.Options { http.Options { time_limit: 5m, cpu: 60s } }

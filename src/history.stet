@@ -7,6 +7,7 @@ import server/db { Db, Tx }
 import server/http
 import server/verbs { Verbs }
 import ./access { Bearer, Employee }
+import ./api
 import ./calendar { Day }
 import ./exclusions
 import ./galleries { Gallery }
@@ -20,10 +21,7 @@ import ./visits { AnyVisit, Event, Seat, StuckVisit, Tap, Visit }
 
 pub fn add_routes(edit router: http.Router<Bearer>) {
   // A list follows its day's visits to their ends, and a stuck one may have millions of taps.
-  router.with(
-    http.Options { time_limit: 5m },
-    group => group.read("GET /tables/:id/visits", list_visits),
-  )
+  router.with(api.long_read(), group => group.read("GET /tables/:id/visits", list_visits))
 }
 
 // Lists take a connection only while fewer than half are in use, so they can't hold up uploads.
@@ -99,10 +97,12 @@ VisitView is Json { writes_null = true }
 
 data VisitList is Json { visits: List<VisitView> }
 
-fn list_visits(employee: Employee, id: Int, on: OnDay) -> VisitList {
-  with Db = settings.Given<db.Database>.get() {
+fn list_visits(employee: Employee, id: Int, on: OnDay, request: http.Request) -> http.Response {
+  list = with Db = settings.Given<db.Database>.get() {
     db.snapshot(tx => build_list(edit tx, employee, id, on.day))
   }
+
+  request.run_time_sliced(() => http.json(200, json.encode(list)))
 }
 
 fn build_list(edit tx: Tx, employee: Employee, id: Int, day: Day) -> VisitList {

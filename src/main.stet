@@ -29,9 +29,7 @@ claim never uses access.add_own_taps except [taps.upload]
 claim before access.taps(_) inside db.long_snapshot, history.list_visits { true }
 
 // A route that's given longer to answer has the CPU time to match, which is the most that it can.
-claim before http.Router.with(_, options, _) {
-  options.time_limit is none or options.cpu == 60s
-}
+claim before http.Router.with(_, options, _) { options.time_limit is none or options.cpu == 60s }
 
 fn add_routes(edit router: http.Router<Bearer>) {
   router.require_sign_in()

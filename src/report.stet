@@ -8,6 +8,7 @@ import server/db { Tx }
 import server/http
 import server/verbs { Verbs }
 import ./access { Bearer, Employee }
+import ./api
 import ./calendar { Day, DayKind }
 import ./exposures { Display, Exposures }
 import ./galleries { Gallery }
@@ -25,10 +26,7 @@ import ./visits { AnyVisit, Seat, StuckVisit, Visit }
 
 pub fn add_routes(edit router: http.Router<Bearer>) {
   // A report reads every tap of its days, which may be millions.
-  router.with(
-    http.Options { time_limit: 5m },
-    group => group.read("GET /galleries/:id/report", show_report),
-  )
+  router.with(api.long_read(), group => group.read("GET /galleries/:id/report", show_report))
 }
 
 const default_days = 30
@@ -72,18 +70,27 @@ data Report {
 Report is Json { writes_null = true }
 
 // Long snapshots get only some of the database's connections, so reports can't hold up uploads.
-fn show_report(employee: Employee, id: Int, wanted: Wanted) -> Report {
+fn show_report(
+  employee: Employee,
+  id: Int,
+  wanted: Wanted,
+  request: http.Request,
+) -> http.Response {
   var no_output = ()
-  db.long_snapshot(edit no_output, (tx, _) => build(edit tx, employee, id, wanted))
+  db.long_snapshot(edit no_output, (tx, _) => {
+    gallery = galleries.find(edit tx, id)
+    today = calendar.day_of(Clock.now(), gallery.zone())
+    scope = scope_of(wanted, today, first_reset_days(edit tx, employee, gallery))
+    known = stories.all(edit tx)
+    findings = count_visits(edit tx, employee, gallery, scope, known)
+    request.run_time_sliced(
+      () => http.json(200, json.encode(build(gallery, scope, known, findings)))
+    )
+  })
 }
 
-fn build(edit tx: Tx, employee: Employee, id: Int, wanted: Wanted) -> Report {
-  gallery = galleries.find(edit tx, id)
-  today = calendar.day_of(Clock.now(), gallery.zone())
-  scope = scope_of(wanted, today, first_reset_days(edit tx, employee, gallery))
-  known = stories.all(edit tx)
-  Findings { counted, left_out, stuck, faulty_days } =
-    count_visits(edit tx, employee, gallery, scope, known)
+fn build(gallery: Gallery, scope: Scope, known: Map<Int, Story>, findings: Findings) -> Report {
+  Findings { counted, left_out, stuck, faulty_days } = findings
   ranked = ranking.rank(counted, known)
   Report {
     gallery: gallery.name,
