@@ -9,7 +9,7 @@ import zlib
 from collections import Counter
 from concurrent.futures import ThreadPoolExecutor
 
-from service import Refused, add_table, call, psql, running, send
+from service import Refused, add_table, call, psql, put_hours, running, send
 
 MONDAY = "timestamptz '2025-06-02T00:00Z'"
 
@@ -81,6 +81,20 @@ def check_most_visits():
     assert [visit["seat"] for visit in visits] == list(range(1, 11)) * 86_400
 
 
+def check_most_visits_and_readings():
+    """The visits have three or four readings each, and the longest times and reason that a list can show."""
+    gallery_id, table_id = new_table("Most visits and readings", 10)
+    put_hours(gallery_id, "2025-01-01", [])
+    psql(f"""
+        insert into tap (table_id, number, seat, at, action, story_id)
+          select {table_id}, n, n / 5 % 10 + 1, {MONDAY} + n * interval '19999 microseconds',
+            case when n % 5 < 4 then 'open' else 'reset' end, case when n % 5 < 4 then 3000 end
+          from generate_series(0, 5 * 864000 - 1) n where n % 5 > 0 or n / 5 < 3200000 - 3 * 864000
+        """)
+    visits = ask(f"/tables/{table_id}/visits?day=2025-06-02", crowd=8)["visits"]
+    assert (len(visits), sum(len(visit["readings"]) for visit in visits)) == (864_000, 3_200_000)
+
+
 def check_most_stories():
     """It draws 100 of the stories every 5 minutes from 10:00 to 16:55, and one of them is then opened."""
     gallery_id, table_id = new_table("Most stories", 2)
@@ -115,19 +129,20 @@ def check_most_of_the_rest():
           from layout, generate_series(1, 100) place where table_id = {table_id} order by id;
         insert into exclusion (gallery_id, starts_at, ends_at, reason, table_id, seat)
           select {gallery_id}, {MONDAY} + n * interval '1s', {MONDAY} + (n + 1) * interval '1s', 'Cleaning', {table_id}, 2
-          from generate_series(1, 100000) n;
-        insert into schedule select {gallery_id}, date '2025-12-31' - n, '{periods}' from generate_series(0, 3659) n;
+          from generate_series(1, 1000000) n;
+        insert into schedule select {gallery_id}, date '2025-12-31' - n, '{periods}' from generate_series(0, 36599) n;
         insert into holiday select date '2025-12-31' - n from generate_series(0, 3659) n;
         insert into story (title, length_seconds) select 'in store ' || n, 60 from generate_series(1, 500000) n
         """)
-    report = ask(f"/galleries/{gallery_id}/report?from=2015-01-01&to=2025-12-31", crowd=12)
+    report = ask(f"/galleries/{gallery_id}/report?from=1925-01-01&to=2025-12-31", crowd=12)
     assert [(story["visits"], story["openings"]) for story in report["stories"]] == [(1, 1)] * 100
 
 
 with running():
     psql("insert into story (title, length_seconds) select 'story ' || n, 60 from generate_series(1, 3000) n")
     failures = 0
-    for check in [check_most_readings, check_most_visits, check_most_stories, check_most_of_the_rest]:
+    for check in [check_most_readings, check_most_visits, check_most_visits_and_readings, check_most_stories,
+                  check_most_of_the_rest]:
         try:
             check()
         except AssertionError as error:
