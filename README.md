@@ -199,9 +199,9 @@ Reports and visit lists are worked out from the taps each time, at about a milli
 takes over five minutes gets 504. That includes all the taps of a stuck visit that began in its days or baseline.
 In a trial, one of 40 million taps took 16 seconds, with the whole service in 20 MB.
 
-A request gets 507 if it needs more than 256 MiB, which no stuck visit can cause. A list holds
-all of its day's readings: 3.2 million fit, and 6.4 million don't. It holds the visits too, of which a faulty seat
-that keeps resetting can make many: 864,000 fit, and twice that don't. A report holds all the layouts shown during
+A report gets 507 if it needs more than 256 MiB, and a list if it needs more than 512, which no stuck visit can cause.
+A list holds all of its day's readings and visits, of which a faulty seat that keeps resetting can make many:
+3.2 million readings in 864,000 visits fit. A report holds all the layouts shown during
 one visit: 20,000 of 100 tiles each fit. It holds every entry in its stories' `tiles` too: 600,000 fit, if positions
 have short names.
 

@@ -21,7 +21,11 @@ import ./visits { AnyVisit, Event, Seat, StuckVisit, Tap, Visit }
 
 pub fn add_routes(edit router: http.Router<Bearer>) {
   // A list follows its day's visits to their ends, and a stuck one may have millions of taps.
-  router.with(api.long_read(), group => group.read("GET /tables/:id/visits", list_visits))
+  // It holds all of its visits and readings, and then their JSON too.
+  router.with(
+    http.Options { ..api.long_read(), memory: 512 << 20 },
+    group => group.read("GET /tables/:id/visits", list_visits),
+  )
 }
 
 // Lists take a connection only while fewer than half are in use, so they can't hold up uploads.
