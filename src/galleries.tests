@@ -1,6 +1,6 @@
 import keys
 import server/scenarios { anonymous, kill, start }
-import ./scenes { add_gallery, admin, with_server }
+import ./scenes { add_gallery, add_story, add_table, admin, open, progress, with_server }
 
 with scenarios
 with Keys, keys.KeyChecks = scenes.test_keys()
@@ -34,5 +34,27 @@ test "a gallery needs a new name, a real time zone and an idle gap" {
     ] {
       expect admin().post("/galleries", body).status() == status
     }
+  })
+}
+
+test "renaming a gallery keeps its idle gap, and so its past reports" {
+  with_server(() => {
+    _ = admin().post("/galleries", `{"name":"Oceans","time_zone":"UTC","idle_seconds":300}`)
+    (north, whales) = (add_table(1, "North", seats: 2), add_story("Whales"))
+    _ = north.show(0, [("center", whales)])
+    _ = north.upload([open(1, 0, whales), progress(2, 120, whales, 100)])
+
+    for (body, idle_seconds, visits, hold) in [
+      (`{"name":"Seas","time_zone":"UTC"}`, 300, 1, 100),
+      (`{"name":"Seas","time_zone":"UTC","idle_seconds":90}`, 90, 2, 0),
+    ] {
+      expect admin().put("/galleries/1", body).int_at("idle_seconds") == idle_seconds
+      report = admin().get("/galleries/1/report")
+      expect report.int_at("visits") == visits
+      expect report.int_at("stories.0.reading.hold_percent") == hold
+    }
+
+    expect admin().post("/galleries", `{"name":"Space","time_zone":"UTC"}`).int_at("idle_seconds")
+      == 90
   })
 }
