@@ -33,7 +33,7 @@ Each takes a bearer token, apart from `GET /healthz`. An admin may do all that a
 |-|-|-|
 | `GET`, `POST /accounts`, `DELETE /accounts/:id` | admin | `name`, `role` (curator, designer or admin) |
 | `POST /accounts/:id/token`, `POST /tables/:id/token` | admin | None. It shows a new token once, and ends the last one |
-| `POST /galleries`, `PUT /galleries/:id` | admin | `name`, `time_zone`, `idle_seconds` (1 to 3600, or 90 if left out) |
+| `POST /galleries`, `PUT /galleries/:id` | admin | `name`, `time_zone`, `idle_seconds` (1 to 3600). If that's left out, a new gallery gets 90, and a `PUT` keeps the saved gap |
 | `POST /galleries/:id/tables` | admin | `name`, `seats` (1 to 64) |
 | `POST /stories`, `PUT /stories/:id` | designer | `title`, `length_seconds` (the time to read all of it) |
 | `PUT`, `DELETE /tables/:id/layouts/:starts_at` | designer | `tiles`: up to 100 of `position` and `story_id`. A layout lasts until the table's next |

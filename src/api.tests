@@ -1,4 +1,3 @@
-import json
 import keys
 import server/scenarios { served_routes }
 import ./scenes { add_gallery, add_story, add_table, admin, with_server }

@@ -25,6 +25,10 @@ pub type IdleSeconds = Int where 1 <= it <= max_idle_seconds
 pub data Gallery is Json, Row { id: Int, name: Text, time_zone: Text, idle_seconds: IdleSeconds }
 data NewGallery is Json { name: Name, time_zone: ZoneName, idle_seconds: IdleSeconds = 90 }
 
+// With no `idle_seconds`, the gallery keeps the gap that it has.
+data ChangedGallery { name: Name, time_zone: ZoneName, idle_seconds: IdleSeconds? = none }
+ChangedGallery is Json { null_is_none = false }
+
 pub fn Gallery.zone(self) -> Zone {
   tzdata.load(@time_zone) else panic("a gallery's zone is checked before it's saved")
 }
@@ -45,10 +49,11 @@ fn create_gallery(admin: Admin, edit tx: Tx, new: NewGallery) -> Created<Gallery
     """)))
 }
 
-fn replace_gallery(admin: Admin, edit tx: Tx, id: Int, new: NewGallery) -> Gallery {
+fn replace_gallery(admin: Admin, edit tx: Tx, id: Int, new: ChangedGallery) -> Gallery {
   error.found(tx.execute_one<Gallery>("""
     update {access.galleries_to_edit(admin)}
-    set name = {new.name}, time_zone = {new.time_zone}, idle_seconds = {new.idle_seconds}
+    set name = {new.name}, time_zone = {new.time_zone},
+      idle_seconds = coalesce({new.idle_seconds}, idle_seconds)
     where id = {id} returning *
     """))
 }

@@ -13,6 +13,7 @@ test "a gallery is saved, and can be changed" {
     changed = `{"name":"Seas","time_zone":"Europe/Paris","idle_seconds":45}`
     expect admin().put("/galleries/{id}", changed).status() == 200
     expect admin().put("/galleries/99", changed).status() == 404
+    expect admin().put("/galleries/{id}", changed.replace("45", "null")).status() == 400
 
     kill()
     start([])
