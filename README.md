@@ -50,9 +50,10 @@ A tap's `action` is `open` with a `story_id`, `progress` with a `story_id` and t
 send taps late, in any order, and again if it's unsure that they arrived.
 
 When a seat goes back to its welcome page, because a visitor pressed Finish or the screen timed out, its table sends
-the action `reset`, with no `story_id` or `percent`. That's numbered and sent as a tap is. A timeout shouldn't also
-send a `close`, which would count as the visitor's own tap. Upgrade every copy of the service before tables
-send resets, since an older build can't read them.
+the action `reset`, with no `story_id` or `percent`. That's numbered and sent as a tap is. When a visitor presses
+Finish, send a `close` before the reset, so that their reading lasts until then. A timeout shouldn't send a `close`,
+which would count as the visitor's own tap. Upgrade every copy of the service before tables send resets, since an
+older build can't read them.
 
 Replacing a token or deleting an account takes under 5 seconds, however busy the token is. Each write in progress is
 saved whole before the reply, or refused. Other callers' writes wait for that moment, as they do when a table or an
@@ -60,7 +61,7 @@ account is added, and don't fail. That needs every copy of the service to be upg
 
 Each copy of the service works on up to 4 reports and 6 visit lists at once, which leaves the rest of its 16
 database connections for uploads. A list that has waited 30 seconds for its turn gets 503, and can be asked
-for again.
+for again. A flood of uploads can hold up lists, even a lone one.
 
 ## Reading the report
 A **visit** is one seat's taps with no reset between them, and no pause of `idle_seconds` or more. It belongs to the
@@ -114,11 +115,15 @@ its end. Every tap counts, on the day that it happened, whenever its visit began
 count. An entry has the `table_id`, the `seat` and how many such `days` it had, in order of table and then seat.
 It changes no figure. Milder faults aren't noticed.
 
-Curators should know of two limits:
+Curators should know of these limits:
 - **Tiles that move the same way in every visit aren't compared fairly.** A tile that moves in mid-visit counts
   where it was first opened, or else where it first was. That flatters a story that always moves to a better position.
 - **Reading without a touch for a whole idle gap isn't seen.** The reader is taken to have left at their last tap,
   so a long story that needs no touches seems to lose its readers. Give its gallery a longer `idle_seconds`.
+- **Pull is inflated where other stories were never opened.** Less than one expected opening counts as one, so a
+  story's pull there grows with the crowd.
+- **A table's wrong date isn't noticed.** Its taps count on the days that it gives, and can't be corrected. Only those
+  before 2 January 1900, or over an hour in the future, are refused.
 
 ## Counting only visitors
 A table can't tell staff from visitors, so curators give a gallery opening hours and exclusions, beforehand or
@@ -131,7 +136,7 @@ afterward. Those change past reports too, but never which taps are saved or how 
 A **schedule** lasts from its local day until the gallery's next, and before the first the gallery is always open.
 A period is `on` a day of the week or `holiday`, with times as HH:MM from 00:00 to 24:00. It includes `opens` but
 not `closes`, and may overlap others. A holiday uses just the schedule's `holiday` periods if it has any, and
-otherwise those for its day of the week. A day with no periods is closed.
+otherwise those for its day of the week. A day with no periods is closed. So closing for a holiday takes an exclusion.
 
 An **exclusion** covers the whole gallery, one of its tables, or one of that table's seats. One with the same
 moments, table and seat as another in its gallery gets 409.
@@ -197,13 +202,14 @@ sends it. Arithmetic that overflows fails its request, and the proofs are about 
 ## Limits on size
 Reports and visit lists are worked out from the taps each time, at about a million taps a second, and one that
 takes over five minutes gets 504. That includes all the taps of a stuck visit that began in its days or baseline.
-In a trial, one of 40 million taps took 16 seconds, with the whole service in 20 MB.
+In a trial, one of 40 million taps took 16 seconds, with the whole service in 20 MB. Tiles that often move slow a
+report: with 20 that moved each minute, 86,400 taps and resets took up to 16 seconds.
 
 A report gets 507 if it needs more than 256 MiB, and a list if it needs more than 512, which no stuck visit can cause.
 A list holds all of its day's readings and visits, of which a faulty seat that keeps resetting can make many:
 3.2 million readings in 864,000 visits fit. A report holds all the layouts shown during
-one visit: 20,000 of 100 tiles each fit. It holds every entry in its stories' `tiles` too: 600,000 fit, if positions
-have short names.
+one visit: 20,000 of 100 tiles each fit, and over 20,000 may get 507. It holds every entry in its stories' `tiles`
+too: those of 3,000 stories in 100 positions for a year fit, if the positions have short names.
 
 Ten thousand exclusions add under 0.1 seconds to a year's report, and 100,000 add about 0.4. A report or a list
 loads all of its gallery's that end after its first day or baseline begins: a million fit, and three million don't.
