@@ -175,7 +175,7 @@ All of that is only tested, as is the last column here.
 | Readings | Each opening has one reading, with the furthest progress made in it. It ends at the next close, the next opening or progress in another story, or else at the visit's last tap. No two in a visit overlap | |
 | Displays | A visit is matched with just the tiles that its table displayed from its first tap to its last. It's a story's reader just if it opened the story while that was on display, with the total time and furthest point of those readings. Every other opening counts as off display. A tile that moved counts where it was first opened, or else where it first was. The stories together never get more time than the visit took | Finding the layouts |
 | Counting | A visit counts once for each story on display during it, in that position and kind of day, and changes no other story. One that's only in the baseline adds no reader | Which visits belong to the report or its baseline, and their kinds of day |
-| Baseline | It includes the report's own days, and only those take it back before the day of a table's first reset | Finding first resets and their local days, and that it otherwise has 90 days |
+| Baseline | It includes the report's own days, and only those take it back before the day of a table's first reset, unless that's after `to` | Finding first resets and their local days, and that it otherwise has 90 days |
 | Pull | It's a story's openings over its expected openings, in the tiles that have an expectation. Only other stories' rates set that expectation. Pull is 100 if the story matched their rate in each of those tiles, and at most 100 if it never beat it. It's at least 100 if the story never fell short, or if less than one opening was expected | The figures shown in `tiles` |
 | Ranking | Each story that was on display in one of the report's visits is listed once. Its completion, stay and mean progress come from its own readers and length. Verdicts, ranks and the order follow the tables above, as do a ranked story's hold and attention. No story is ranked or singled out if both the openings and the expected openings behind its pull are under 10 | The hold of a story with no rank, `mean_seconds`, titles, and the lists `overlooked` and `loses_readers` |
 
