@@ -7,7 +7,8 @@ import server/test_db
 import ./database
 import ./main
 import ./oceans {
-  at, completion_and_stay, counts, monday, report, second_of, set_up, table_showing, whales,
+  at, completion_and_stay, counts, monday, report, second_of, set_up, table_showing, tuesday, utc,
+  whales,
 }
 import ./scenes {
   TestTable, add_gallery, add_story, add_table, admin, exclude, period, put_hours, with_server,
@@ -134,6 +135,22 @@ test "a schedule with no periods closes its gallery every day, and no other gall
   })
 }
 
+test "a seat is named on the kind of day asked for, even if all of its visits are left out" {
+  with_server(() => {
+    north = set_up("UTC")
+    _ = put_hours("2025-06-01", [])
+    _ = admin().put("/holidays/{tuesday}", "")
+    _ = north.upload(List.filled_by(95, i => scenes.touch(i, utc("00:30:00") + i * 1800)))
+
+    for (day_kind, out_of_hours, days) in [("", 95, 2), ("weekday", 47, 1), ("holiday", 48, 1)] {
+      found = admin().get("/galleries/1/report?from={monday}&to={tuesday}&day_kind={day_kind}")
+      expect counts(found) == (0, ReasonCounts { out_of_hours })
+      seat = json.object().put("table_id", north.id).put("seat", 1).put("days", days).finish()
+      expect found.json_at("seats_to_check") == "[{seat}]"
+    }
+  })
+}
+
 test "exclusions leave out the visits that they touch, in their own seats and gallery" {
   with_server(() => {
     north = set_up()
@@ -158,16 +175,6 @@ test "exclusions leave out the visits that they touch, in their own seats and ga
   })
 }
 
-// Uploads 30 visits of one tap each, over an hour. The first `openings` of them open the story.
-fn TestTable.crowd(self, start: Int, story_id: Int, openings: Int) {
-  sent = List.filled_by(30, i => {
-    second = start + i * 120
-    if i < openings { scenes.open(second, second, story_id) } else { scenes.touch(second, second) }
-  })
-
-  expect @upload(sent).status() == 200
-}
-
 fn expected_openings_and_pull(found: Reply) -> (F64, Int) {
   expected = json.decode<F64>(found.json_at("stories.0.tiles.0.expected_openings"))
   (expected, found.int_at("stories.0.pull_percent"))
@@ -176,11 +183,11 @@ fn expected_openings_and_pull(found: Reply) -> (F64, Int) {
 test "a visit that's left out isn't in the baseline, or in the counts of a later day's report" {
   is_excluded = each(true, false)
   with_server(() => {
-    set_up().crowd(at("11:00:00"), whales, 15)
+    set_up().crowd(at("11:00:00"), whales, 15, visits: 30, seconds_apart: 120)
     (squid, may) = (add_story("Squid"), "2025-05-19")
     south = table_showing(squid, 1, "South")
-    south.crowd(at("09:00:00", may), squid, 30)
-    south.crowd(at("14:00:00", may), squid, 10)
+    south.crowd(at("09:00:00", may), squid, 30, visits: 30, seconds_apart: 120)
+    south.crowd(at("14:00:00", may), squid, 10, visits: 30, seconds_apart: 120)
     expect expected_openings_and_pull(report()) == (20.0, 75)
 
     if is_excluded {

@@ -2,48 +2,26 @@ import keys
 import tasks
 import server/scenarios { Reply }
 import ./scenes {
-  TestTable, add_gallery, add_story, add_table, admin, open, progress, reset, touch, with_server,
+  Progress, TestTable, add_gallery, add_story, add_table, admin, open, progress, reset, touch,
+  with_server,
 }
 
 with scenarios
 with Keys, KeyChecks = scenes.test_keys()
 
-const day = 86_400
+const finishes = Progress { seconds: 60, percent: 100 }
+const gives_up = Progress { seconds: 6, percent: 10 }
 
-// Uploads 40 visits on a day of February. The first `readers` of them open the story.
-fn TestTable.crowd(
-  self,
-  date: Int,
-  story_id: Int,
-  readers: Int,
-  seconds: Int = 60,
-  percent: Int = 100,
-  hour: Int = 0,
-) {
-  var sent = List<Text>()
-  for i in 0..40 {
-    (number, second) = (date * 1000 + i * 2, (date - 1) * day + hour * 3600 + i * 600)
-    if i < readers {
-      sent.extend([
-        open(number, second, story_id),
-        progress(number + 1, second + seconds, story_id, percent),
-      ])
-    } else {
-      sent.push(touch(number, second))
-    }
-  }
-
-  expect @upload(sent).status() == 200
-}
+fn february(date: Int, hour: Int = 0) -> Int { (date - 1) * 86_400 + hour * 3600 }
 
 // Whales has the center on Monday the 1st, and Kelp from Tuesday the 2nd.
 fn set_up() -> TestTable {
   north = add_table(add_gallery("Oceans"), "North")
   (whales, kelp) = (add_story("Whales"), add_story("Kelp"))
-  north.crowd(1, whales, 30, seconds: 6, percent: 10)
-  north.crowd(2, kelp, 10)
-  _ = north.show(0, [("center", whales)])
-  _ = north.show(day, [("center", kelp)])
+  north.crowd(february(1), whales, 30, gives_up)
+  north.crowd(february(2), kelp, 10, finishes)
+  _ = north.show(february(1), [("center", whales)])
+  _ = north.show(february(2), [("center", kelp)])
   north
 }
 
@@ -90,10 +68,10 @@ test "no visit from before the day of a table's first reset sets a later report'
     // The gallery's clock is five hours behind UTC.
     gallery = add_gallery("Oceans", "America/New_York")
     (north, south) = (add_table(gallery, "North"), add_table(gallery, "South"))
-    _ = add_table(add_gallery("Space"), "North").upload([reset(0, 3 * day)])
+    _ = add_table(add_gallery("Space"), "North").upload([reset(0, february(4))])
     sent = resets.filter_map(each => each)
     for i, each in sent {
-      upload = [reset(i, (each.date - 1) * day + (each.hour + 5) * 3600, seat: 2 + i % 2)]
+      upload = [reset(i, february(each.date, each.hour + 5), seat: 2 + i % 2)]
       expect (if each.is_south { south } else { north }).upload(upload).status() == 200
     }
 
@@ -102,9 +80,9 @@ test "no visit from before the day of a table's first reset sets a later report'
     (whales, kelp) = (add_story("Whales"), add_story("Kelp"))
     _ = north.show(0, [("center", whales)])
     _ = south.show(0, [("center", kelp)])
-    for date in 1..=5 { south.crowd(date, kelp, date, hour: 12) }
+    for date in 1..=5 { south.crowd(february(date, hour: 12), kelp, date, finishes) }
     (from, to) = (min(dates.0, dates.1), max(dates.0, dates.1))
-    north.crowd(to, whales, 40, hour: 12)
+    north.crowd(february(to, hour: 12), whales, 40, finishes)
 
     latest_first = [false, true]
       .filter_map(
@@ -125,7 +103,7 @@ test "no visit from before the day of a table's first reset sets a later report'
 
 test "a report can be for one kind of day" {
   with_server(() => {
-    set_up().crowd(6, 2, 15)
+    set_up().crowd(february(6), 2, 15, finishes)
     _ = admin().put("/holidays/2027-02-01", "")
     for (kind, openings) in [("holiday", 30), ("weekday", 10), ("weekend", 15)] {
       found = report("day_kind={kind}")
@@ -136,7 +114,7 @@ test "a report can be for one kind of day" {
 
 test "a corrected layout changes the report, and openings of a missing tile are pointed out" {
   with_server(() => {
-    _ = set_up().show(day, [])
+    _ = set_up().show(february(2), [])
     found = report()
     expect found.int_at("stories.size") == 1 and found.int_at("stories.0.visits") == 40
     expect found.int_at("visits") == 80 and found.int_at("off_display_openings") == 10

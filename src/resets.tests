@@ -9,13 +9,13 @@ import server/test_db
 import ./database
 import ./left_out { ReasonCounts }
 import ./main
-import ./oceans { at, completion_and_stay, counts, monday, report, set_up, table_showing, whales }
+import ./oceans {
+  at, completion_and_stay, counts, monday, report, set_up, table_showing, tuesday, whales,
+}
 import ./scenes { admin, close, open, progress, reset, touch, with_server }
 
 with scenarios
 with Keys, KeyChecks = scenes.test_keys()
-
-const tuesday: Str = "2025-06-03"
 
 fn reader(second: Int) -> List<Text> {
   [open(11, second, whales), progress(12, second + 44, whales, 100), close(13, second + 45)]

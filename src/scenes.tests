@@ -117,6 +117,32 @@ pub fn TestTable.upload(self, taps: [Text]) -> Reply {
   @client.post("/taps", `{"taps":[` + taps.join(",") + "]}")
 }
 
+// How long after opening a story a visitor last taps it, and how far they've got by then.
+pub data Progress { seconds: Int, percent: Int }
+
+// Uploads a run of visits to seat 1. The first `openings` of them open the story, and the others
+// are one touch each. A tap's number is its second.
+pub fn TestTable.crowd(
+  self,
+  start: Int,
+  story_id: Int,
+  openings: Int,
+  then: Progress? = none,
+  visits: Int = 40,
+  seconds_apart: Int = 600,
+) {
+  var sent = List<Text>()
+  for i in 0..visits {
+    second = start + i * seconds_apart
+    sent.push(if i < openings { open(second, second, story_id) } else { touch(second, second) })
+    if i < openings and then is some(Progress { seconds, percent }) {
+      sent.push(progress(second + seconds, second + seconds, story_id, percent))
+    }
+  }
+
+  expect @upload(sent).status() == 200
+}
+
 // Records a layout of (position, story) pairs.
 pub fn TestTable.show(self, second: Int, tiles: [(Str, Int)]) -> Reply {
   items = tiles.map(

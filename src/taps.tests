@@ -4,6 +4,7 @@ import time
 import server/db
 import server/scenarios
 import server/test_db
+import ./oceans
 import ./scenes {
   TestTable, add_gallery, add_story, add_table, admin, open, reset, touch, with_server,
 }
@@ -56,6 +57,26 @@ test "one bad tap refuses its whole upload" {
     }
 
     expect saved_taps() == 0
+  })
+}
+
+test "an upload can have 2,000 taps, and no more" {
+  set_time_limit(120s)
+  with_server(() => {
+    north = oceans.set_up("UTC")
+    sent = List.filled_by(2001, i => touch(i, oceans.utc("10:00:00")))
+    expect north.upload(sent).status() == 400
+    expect admin().get("/tables/1/visits?day={oceans.monday}").json_at("visits") == "[]"
+    expect north.upload(sent[..2000]).int_at("added") == 2000
+  })
+}
+
+test "a table's clock may be up to an hour ahead of the server's" {
+  with_server(() => {
+    north = oceans.set_up("UTC")
+    now = (Clock.now() - scenes.moment(0)).seconds()
+    expect north.upload([touch(1, now + 61 * 60)]).status() == 400
+    expect north.upload([touch(1, now + 59 * 60)]).status() == 200
   })
 }
 

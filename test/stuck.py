@@ -157,6 +157,33 @@ def check_a_slow_fault():
     check_april()
 
 
+def check_a_shorter_baseline():
+    """A first reset takes an earlier stuck visit out of a report, even if that reset was excluded."""
+    gallery_id = call("POST", "/galleries", {"name": "Stuck before resets", "time_zone": "UTC"})["id"]
+    table_id, token = add_table(gallery_id, "North", 2)
+    show(table_id, datetime(2025, 1, 1, tzinfo=timezone.utc), {"center": WHALES})
+    taps = [dict(number=n, seat=1, at=(MONDAY + timedelta(seconds=n / 10)).isoformat(), action="touch")
+            for n in range(100_001)]
+    for first in range(0, len(taps), 2000):
+        call("POST", "/taps", {"taps": taps[first:first + 2000]}, token)
+
+    def reset_at_noon(day):
+        at = MONDAY.replace(day=day, hour=12).isoformat()
+        call("POST", "/taps", {"taps": [dict(number=-day, seat=2, at=at, action="reset")]}, token)
+
+    def check(baseline_from, stuck_taps):
+        report = call("GET", f"/galleries/{gallery_id}/report?from=2025-06-10&to=2025-06-10")
+        assert (report["baseline_from"], report["left_out"]) == (baseline_from, NONE_LEFT_OUT)
+        assert [visit["taps"] for visit in report["stuck_visits"]] == stuck_taps
+
+    check("2025-03-13", [100_001])
+    exclude(gallery_id, MONDAY.replace(day=5), MONDAY.replace(day=6))
+    reset_at_noon(5)
+    check("2025-06-05", [])
+    reset_at_noon(1)
+    check("2025-06-01", [100_001])
+
+
 def check_a_crowd(table):
     """Asks for 32 lists at once, and uploads a tap meanwhile."""
     expected = table.visits()
@@ -192,3 +219,4 @@ with running():
     check_the_order_at_one_moment()
     check_resets_at_the_limit()
     check_a_slow_fault()
+    check_a_shorter_baseline()
