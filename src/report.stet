@@ -9,13 +9,14 @@ import server/http
 import server/verbs { Verbs }
 import ./access { Bearer, Employee }
 import ./api
-import ./calendar { Day, DayKind }
+import ./calendar { DayKind }
 import ./exposures { Display, Exposures }
 import ./galleries { Gallery }
 import ./history { each_batch }
 import ./layouts
 import ./left_out { Reason, ReasonCounts, Rules, count_for }
 import ./ranking { StoryFigures }
+import ./scopes { DayUse, Scope, Wanted }
 import ./scores { Verdict }
 import ./seat_days
 import ./stories { Story }
@@ -27,25 +28,6 @@ import ./visits { AnyVisit, Seat, StuckVisit, Visit }
 pub fn add_routes(edit router: http.Router<Bearer>) {
   // A report reads every tap of its days, which may be millions.
   router.with(api.long_read(), group => group.read("GET /galleries/:id/report", show_report))
-}
-
-const default_days = 30
-
-// A short report looks back this far to learn what positions usually get, since tiles seldom move.
-const baseline_days = 90
-
-data Wanted is http.Query { from: Day? = none, to: Day? = none, day_kind: DayKind? = none }
-data Scope { baseline_from: Date, from: Date, to: Date, day_kind: DayKind? }
-
-fn Scope.includes(self, day_kind: DayKind) -> Bool { @day_kind is none or @day_kind == day_kind }
-
-fn Scope.has_day(self, day: Date, holidays: Set<Date>) -> Bool {
-  @from <= day <= @to and @includes(calendar.kind_of(day, holidays))
-}
-
-// True if a visit that began then is one that the report is about, and not just in its baseline.
-fn Scope.reports_on(self, started_at: Moment, rules: Rules) -> Bool {
-  @has_day(calendar.day_of(started_at, rules.zone), rules.holidays)
 }
 
 data StuckView is Json { table_id: Int, seat: Int, started_at: Moment, ended_at: Moment, taps: Int }
@@ -79,8 +61,7 @@ fn show_report(
   var no_output = ()
   db.long_snapshot(edit no_output, (tx, _) => {
     gallery = galleries.find(edit tx, id)
-    today = calendar.day_of(Clock.now(), gallery.zone())
-    scope = scope_of(wanted, today, first_reset_days(edit tx, employee, gallery))
+    scope = scopes.choose(edit tx, employee, gallery, wanted)
     known = stories.all(edit tx)
     findings = count_visits(edit tx, employee, gallery, scope, known)
     request.run_time_sliced(
@@ -112,45 +93,6 @@ fn build(gallery: Gallery, scope: Scope, known: Map<Int, Story>, findings: Findi
   }
 }
 
-// Returns a local day for each of the gallery's tables that has sent a reset.
-fn first_reset_days(edit tx: Tx, employee: Employee, gallery: Gallery) -> List<Date> {
-  zone = gallery.zone()
-  touch_tables.in_gallery(edit tx, gallery.id)
-    .filter_map(touch_table => taps.first_reset(edit tx, employee, touch_table.id))
-    .map(at => calendar.day_of(at, zone))
-}
-
-// Before a table sent resets, one visit could be several people's, and so opened more stories.
-fn scope_of(wanted: Wanted, today: Date, first_resets: [Date]) -> Scope {
-  claim if succeeds { result.baseline_from <= result.from <= result.to }
-
-  // Only the report's own days take its baseline back before a table's first reset.
-  claim if succeeds {
-    every day in first_resets {
-      if day <= result.to {
-        day <= result.baseline_from or result.baseline_from == result.from
-      }
-    }
-  }
-
-  to: Date = wanted.to else today
-  from: Date = wanted.from else first_of_days(default_days, to)
-  if from > to {
-    fail error.bad_request("`from` is after `to`.", code: "bad_dates")
-  }
-
-  var earliest = first_of_days(baseline_days, to)
-  for day in first_resets {
-    if earliest < day <= to { earliest = day }
-  }
-
-  Scope { baseline_from: min(from, earliest), from, to, day_kind: wanted.day_kind }
-}
-
-fn first_of_days(count: Int, last: Date) -> Date {
-  last.plus_days(1 - count) else panic("a Day has years before it")
-}
-
 data Findings {
   counted: Tally,
   left_out: ReasonCounts,
@@ -174,24 +116,26 @@ fn count_visits(
   for touch_table in touch_tables.in_gallery(edit tx, gallery.id) {
     each_batch(edit tx, employee, gallery, touch_table, first, last, (same, page, batch) => {
       for (seat, day) in watch.add_page(page, zone) {
-        if scope.has_day(day, holidays) { faulty_days.increment(seat) }
+        if scope.use_of(day, holidays) is :reported { faulty_days.increment(seat) }
       }
 
       kept = keep_visitors(set_aside_stuck(batch, edit stuck), rules, scope, edit left_out)
       each_exposed(edit same, employee, kept, (visit, seen) => {
         day = calendar.day_of(visit.started_at(), zone)
-        day_kind = calendar.kind_of(day, holidays)
-        if scope.includes(day_kind) { counted.add(seen, day_kind, day >= scope.from, known) }
+        day_use = scope.use_of(day, holidays)
+        if day_use is :unused { return }
+        counted.add(seen, calendar.kind_of(day, holidays), day_use is :reported, known)
       })
     })
   }
 
-  stuck.retain(visit => {
-    scope.includes(calendar.kind_of(calendar.day_of(visit.started_at, zone), holidays))
-  })
-
-  left_out.stuck = stuck.count(visit => scope.reports_on(visit.started_at, rules))
+  stuck.retain(visit => use_at(visit.started_at, scope, rules) is not :unused)
+  left_out.stuck = stuck.count(visit => use_at(visit.started_at, scope, rules) is :reported)
   Findings { counted, left_out, stuck, faulty_days }
+}
+
+fn use_at(started_at: Moment, scope: Scope, rules: Rules) -> DayUse {
+  scope.use_of(calendar.day_of(started_at, rules.zone), rules.holidays)
 }
 
 // Moves the stuck visits to `stuck`, and returns the others.
@@ -218,7 +162,7 @@ fn keep_visitors(
   claim every reason: Reason {
     count_for(left_out, reason)
       == count_for(old left_out, reason) + batch.count(visit => {
-        rules.reason_for(visit) == reason and scope.reports_on(visit.started_at(), rules)
+        rules.reason_for(visit) == reason and use_at(visit.started_at(), scope, rules) is :reported
       })
   }
 
@@ -226,7 +170,9 @@ fn keep_visitors(
   for visit in batch {
     match rules.reason_for(visit) {
       none => kept.push(visit)
-      some(reason) => if scope.reports_on(visit.started_at(), rules) { left_out.add(reason) }
+      some(reason) => if use_at(visit.started_at(), scope, rules) is :reported {
+        left_out.add(reason)
+      }
     }
   }
 
