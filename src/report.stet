@@ -1,8 +1,5 @@
 // A gallery's attention report, for a run of days and optionally one kind of day.
-import cores
-import error
 import json { Json }
-import tasks
 import time { Date }
 import server/db { Tx }
 import server/http
@@ -10,18 +7,16 @@ import server/verbs { Verbs }
 import ./access { Bearer, Employee }
 import ./api
 import ./calendar { DayKind }
-import ./exposures { Display, Exposures }
 import ./galleries { Gallery }
 import ./history { each_batch }
-import ./layouts
 import ./left_out { Reason, ReasonCounts, Rules, count_for }
+import ./on_display
 import ./ranking { StoryFigures }
 import ./scopes { DayUse, Scope, Wanted }
 import ./scores { Verdict }
 import ./seat_days
 import ./stories { Story }
 import ./tally { Tally }
-import ./taps
 import ./touch_tables
 import ./visits { AnyVisit, Seat, StuckVisit, Visit }
 
@@ -120,7 +115,7 @@ fn count_visits(
       }
 
       kept = keep_visitors(set_aside_stuck(batch, edit stuck), rules, scope, edit left_out)
-      each_exposed(edit same, employee, kept, (visit, seen) => {
+      on_display.each_visit(edit same, employee, kept, (visit, seen) => {
         day = calendar.day_of(visit.started_at(), zone)
         day_use = scope.use_of(day, holidays)
         if day_use is :unused { return }
@@ -177,37 +172,6 @@ fn keep_visitors(
   }
 
   kept
-}
-
-// Calls `f` with each of one seat's visits, and the stories that were on display during it.
-fn each_exposed(edit tx: Tx, employee: Employee, batch: [Visit], f: fn(Visit, Exposures)) {
-  // Layouts are loaded a page at a time, since a quiet seat's batch can span years, and a table may
-  // shuffle its tiles every minute. A visit that outlasts a page gets all of its own at once.
-  var rest = batch
-  while rest.first() is some(first) {
-    (table_id, from) = (first.seat().table_id, first.started_at())
-    page_end = layouts.page_end(edit tx, employee, table_id, from)
-    count = if page_end is some(end) {
-      max(1, rest.partition_point(visit => visit.last_tap_at() < end))
-    } else {
-      rest.size
-    }
-
-    displays =
-      layouts.displays_between(edit tx, employee, table_id, from, rest[count - 1].last_tap_at())
-    for visit in rest[..count] { f(visit, exposures_of(visit, displays)) }
-    rest = rest[count..]
-  }
-}
-
-// A request is stopped if it holds its core for long, so a very long visit goes to a helper thread.
-fn exposures_of(visit: Visit, displays: [Display]) -> Exposures {
-  if visit.taps.size > taps.page_size or displays.size > layouts.page_size {
-    return cores.compute(() => exposures.of(visit, displays)) else fail error.unavailable()
-  }
-
-  if not tasks.yield_now() { fail error.unavailable() }
-  exposures.of(visit, displays)
 }
 
 fn titles(ranked: [StoryFigures], verdict: Verdict) -> List<Text> {
