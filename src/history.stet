@@ -1,5 +1,4 @@
 // Rebuilds a table's visits from its stored taps, and lists them by day.
-import error
 import json { Json }
 import settings
 import time { Date }
@@ -38,33 +37,54 @@ pub fn database_for_lists(database: db.Database) -> db.Database {
   for_lists
 }
 
-// Calls `f` with batches of the table's visits that began from the day `first` to the day `last`,
-// in the gallery's time zone. A batch has one seat's visits, in the order that they happened.
-// `f` also gets each page that's read, and together those have every tap and reset of those days.
-pub fn each_batch(
+data UnreadSeat { cursor: taps.Cursor, scan: Scan }
+
+// The visits that are still to be read. They come seat by seat, in the order that they happened.
+pub type History { unread: Deque<UnreadSeat> }
+
+// Starts reading the tables' visits that began from the day `first` to the day `last`, in their
+// gallery's time zone.
+pub fn between(
   edit tx: Tx,
-  employee: Employee,
   gallery: Gallery,
-  touch_table: TouchTable,
+  tables: [TouchTable],
   first: Date,
   last: Date,
-  f: fn(edit Tx, [Event], take List<AnyVisit>) fails error.Error,
-) {
+) -> History {
   zone = gallery.zone()
-  from = zone.start_of_day(first)
-  until = calendar.end_of_day(last, zone)
   idle_gap = Duration.from_seconds(gallery.idle_seconds)
+  scan = Scan.new(zone.start_of_day(first), calendar.end_of_day(last, zone), idle_gap)
 
-  taps.prefer_index_order(edit tx)
-  for number in 1..=touch_table.seats {
-    var scan = Scan.new(from, until, idle_gap)
-    var cursor = taps.Cursor.new(Seat { table_id: touch_table.id, number }, scan.start())
-    while not scan.is_done {
-      page = cursor.next_page(edit tx, employee, scan.horizon())
-      f(edit tx, page, scan.add_page(page))
+  var unread = Deque<UnreadSeat>()
+  for touch_table in tables {
+    for number in 1..=touch_table.seats {
+      cursor = taps.Cursor.new(Seat { table_id: touch_table.id, number }, scan.start())
+      unread.push_back(UnreadSeat { cursor, scan })
     }
   }
+
+  taps.prefer_index_order(edit tx)
+  History { unread }
 }
+
+// Reads a page of one seat's taps and resets, and returns any visits that are now known to be over.
+// Returns none once every seat has been read. The pages that `on_page` sees have, between them,
+// every tap and reset of the history's days.
+pub fn History.next_batch(
+  edit self,
+  edit tx: Tx,
+  employee: Employee,
+  on_page: fn([Event]) = ignore_page,
+) -> List<AnyVisit>? {
+  edit seat = @unread.first() else return none
+  page = seat.cursor.next_page(edit tx, employee, seat.scan.horizon())
+  on_page(page)
+  batch = seat.scan.add_page(page)
+  if seat.scan.is_done { _ = @unread.pop_front() }
+  batch
+}
+
+pub fn ignore_page(_: [Event]) {}
 
 // Returns the rules for the gallery's visits that began from the day `first` to the day `last`.
 pub fn rules_for(
@@ -115,12 +135,13 @@ fn build_list(edit tx: Tx, employee: Employee, id: Int, day: Day) -> VisitList {
   rules = rules_for(edit tx, employee, gallery, day, day)
 
   var found = List<VisitView>()
-  each_batch(edit tx, employee, gallery, touch_table, day, day, (_, _, batch) => {
+  var unread = between(edit tx, gallery, [touch_table], day, day)
+  while unread.next_batch(edit tx, employee) is some(batch) {
     found.append(batch.map(each => match each {
       :ordinary(visit) => view(visit, rules)
       :stuck(visit) => stuck_view(visit)
     }))
-  })
+  }
 
   // The sort is stable, so a seat's visits that began at one moment stay in order.
   found.sort_by(visit => (visit.started_at, visit.seat))

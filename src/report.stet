@@ -8,7 +8,7 @@ import ./access { Bearer, Employee }
 import ./api
 import ./calendar { DayKind }
 import ./galleries { Gallery }
-import ./history { each_batch }
+import ./history
 import ./left_out { Reason, ReasonCounts, Rules, count_for }
 import ./on_display
 import ./ranking { StoryFigures }
@@ -108,19 +108,19 @@ fn count_visits(
 
   var counted = Tally {}, left_out = ReasonCounts {}, stuck = List<StuckVisit>()
   var watch = seat_days.Watch.new(), faulty_days = Map<Seat, Int>()
-  for touch_table in touch_tables.in_gallery(edit tx, gallery.id) {
-    each_batch(edit tx, employee, gallery, touch_table, first, last, (same, page, batch) => {
-      for (seat, day) in watch.add_page(page, zone) {
-        if scope.use_of(day, holidays) is :reported { faulty_days.increment(seat) }
-      }
+  tables = touch_tables.in_gallery(edit tx, gallery.id)
+  var unread = history.between(edit tx, gallery, tables, first, last)
+  while unread.next_batch(edit tx, employee, page => watch.add_page(page, zone)) is some(batch) {
+    for (seat, day) in watch.take_faulty_days() {
+      if scope.use_of(day, holidays) is :reported { faulty_days.increment(seat) }
+    }
 
-      kept = keep_visitors(set_aside_stuck(batch, edit stuck), rules, scope, edit left_out)
-      on_display.each_visit(edit same, employee, kept, (visit, seen) => {
-        day = calendar.day_of(visit.started_at(), zone)
-        day_use = scope.use_of(day, holidays)
-        if day_use is :unused { return }
-        counted.add(seen, calendar.kind_of(day, holidays), day_use is :reported, known)
-      })
+    kept = keep_visitors(set_aside_stuck(batch, edit stuck), rules, scope, edit left_out)
+    on_display.each_visit(edit tx, employee, kept, (visit, seen) => {
+      day = calendar.day_of(visit.started_at(), zone)
+      day_use = scope.use_of(day, holidays)
+      if day_use is :unused { return }
+      counted.add(seen, calendar.kind_of(day, holidays), day_use is :reported, known)
     })
   }
 

@@ -33,7 +33,7 @@ fn events_of(found: AnyVisit) -> List<Event> {
   events
 }
 
-// Reads `stored` in pages, as history.each_batch reads the database. Also returns how many it read.
+// Reads `stored` in pages, as a History reads the database. Also returns how many it read.
 fn scanned(stored: [Event], span: Span, page_size: PageSize) -> (List<List<Event>>, Int) {
   var scan = Scan.new(span.from, span.until, span.idle_gap), found = List<List<Event>>()
   first = stored.count(event => moment_of(event) < scan.start())

@@ -48,15 +48,13 @@ fn SeatDay.looks_faulty(self) -> Bool {
   @tap_count > max_taps or (not @has_rested and @until - @quiet_since < shortest_rest)
 }
 
-// It keeps only the day of the latest tap, however many days it's given.
-pub type Watch { latest: SeatDay? = none }
+// It keeps only the day of the latest tap, and the faulty days that haven't been taken yet.
+pub type Watch { latest: SeatDay? = none, found: List<(Seat, Date)> = [] }
 
 pub fn Watch.new() -> Watch { Watch {} }
 
-// Returns each seat and day that these events show to look faulty, and that earlier ones didn't.
 // Give it each seat's events together and in order of time, in as many calls as you like.
-pub fn Watch.add_page(edit self, page: [Event], zone: Zone) -> List<(Seat, Date)> {
-  var found = List<(Seat, Date)>()
+pub fn Watch.add_page(edit self, page: [Event], zone: Zone) {
   for event in page {
     :tap(tap) = event else continue
     if not (@latest is some(known) and known.seat == tap.seat and tap.at < known.until) {
@@ -66,8 +64,9 @@ pub fn Watch.add_page(edit self, page: [Event], zone: Zone) -> List<(Seat, Date)
     edit latest = @latest else never
     was_found = latest.looks_faulty()
     latest.add(tap.at)
-    if latest.looks_faulty() and not was_found { found.push((latest.seat, latest.day)) }
+    if latest.looks_faulty() and not was_found { @found.push((latest.seat, latest.day)) }
   }
-
-  found
 }
+
+// Returns each seat and day that has come to look faulty since the last call.
+pub fn Watch.take_faulty_days(edit self) -> List<(Seat, Date)> { replace(edit @found, []) }

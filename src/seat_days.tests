@@ -8,7 +8,8 @@ fn faulty_days(zone_name: Str, first: Str, count: Int, step: Duration) -> List<T
   seat = Seat { table_id: 1, number: 1 }
   taps = List.filled_by(count, i => Event.tap(Tap { seat, at: start + step * i, action: :touch }))
   var watch = Watch.new()
-  watch.add_page(taps, clock).map(((_, day)) => "{day}")
+  watch.add_page(taps, clock)
+  watch.take_faulty_days().map(((_, day)) => "{day}")
 }
 
 test "a day's taps are counted up to its own midnight, and it's pointed out once" {
