@@ -12,11 +12,11 @@ import ./exclusions
 import ./galleries { Gallery }
 import ./hours
 import ./left_out { Reason, Rules }
-import ./readings
+import ./readings { Reading }
 import ./scans { Scan }
 import ./taps
 import ./touch_tables { TouchTable }
-import ./visits { AnyVisit, Event, Seat, StuckVisit, Tap, Visit }
+import ./visits { AnyVisit, Event, Seat, Tap }
 
 pub fn add_routes(edit router: http.Router<Bearer>) {
   // A list follows its day's visits to their ends, and a stuck one may have millions of taps.
@@ -137,10 +137,7 @@ fn build_list(edit tx: Tx, employee: Employee, id: Int, day: Day) -> VisitList {
   var found = List<VisitView>()
   var unread = between(edit tx, gallery, [touch_table], day, day)
   while unread.next_batch(edit tx, employee) is some(batch) {
-    found.append(batch.map(each => match each {
-      :ordinary(visit) => view(visit, rules)
-      :stuck(visit) => stuck_view(visit)
-    }))
+    found.append(batch.map(visit => view(visit, rules)))
   }
 
   // The sort is stable, so a seat's visits that began at one moment stay in order.
@@ -156,35 +153,26 @@ spec fn shows_end(shown: VisitView, own: [Tap], reset_at: Moment?) -> Bool {
   }
 }
 
-fn view(visit: Visit, rules: Rules) -> VisitView {
+fn view(visit: AnyVisit, rules: Rules) -> VisitView {
   claim result.left_out == rules.reason_for(visit)
-  claim shows_end(result, visit.taps, visit.reset_at)
+  claim shows_end(result, visits.taps_of(visit), visit.reset_at())
 
   VisitView {
     seat: visit.seat().number,
     started_at: visit.started_at(),
     ended_at: visit.ended_at(),
-    reset: visit.reset_at is not none,
-    taps: visit.taps.size,
-    stuck: false,
+    reset: visit.reset_at() is not none,
+    taps: visit.tap_count(),
+    stuck: visit is :stuck(_),
     left_out: rules.reason_for(visit),
-    readings: readings.of(visit).map(each => {
-      ReadingView { story_id: each.story_id, seconds: each.to - each.from, percent: each.percent }
-    }),
+    readings: match visit {
+      :ordinary(ordinary) => readings.of(ordinary).map(reading_view)
+      :stuck(_) => []
+    },
   }
 }
 
-fn stuck_view(visit: StuckVisit) -> VisitView {
-  claim shows_end(result, visits.taps_of(:stuck(visit)), visit.reset_at)
-
-  VisitView {
-    seat: visit.seat.number,
-    started_at: visit.started_at,
-    ended_at: visit.ended_at(),
-    reset: visit.reset_at is not none,
-    taps: visit.tap_count,
-    stuck: true,
-    left_out: :stuck,
-    readings: [],
-  }
+fn reading_view(reading: Reading) -> ReadingView {
+  Reading { story_id, from, to, percent } = reading
+  ReadingView { story_id, seconds: to - from, percent }
 }

@@ -5,7 +5,7 @@ import zone { Zone }
 import ./calendar
 import ./excluded_times { ExcludedTimes }
 import ./schedules { OpeningHours }
-import ./visits { Visit }
+import ./visits { AnyVisit, taps_of }
 
 // A visit is left out for the first of these that applies.
 pub type Reason = stuck | excluded | out_of_hours
@@ -14,12 +14,15 @@ pub Reason is Json
 // What one gallery's visits are judged by.
 pub data Rules { zone: Zone, holidays: Set<Date>, hours: OpeningHours, excluded: ExcludedTimes }
 
-// Returns none if the visit counts. A Visit is never stuck.
-pub fn Rules.reason_for(self, visit: Visit) -> Reason? {
-  spec first = visit.taps[0]
-  spec last = visit.taps[visit.taps.size - 1]
+// Returns none if the visit counts.
+pub fn Rules.reason_for(self, visit: AnyVisit) -> Reason? {
+  spec taps = taps_of(visit)
+  spec first = taps[0]
+  spec last = taps[taps.size - 1]
   spec day = calendar.day_of(first.at, @zone)
-  claim if any each in @excluded.all {
+  claim if taps.size > 100_000 {
+    result == :stuck
+  } else if any each in @excluded.all {
     excluded_times.applies(each, first.seat, first.at, last.at)
   } {
     result == :excluded
@@ -30,12 +33,13 @@ pub fn Rules.reason_for(self, visit: Visit) -> Reason? {
   }
 
   // No tap that was made while staff had its seat is counted as a visitor's.
-  claim every tap in visit.taps, each in @excluded.all {
+  claim every tap in taps, each in @excluded.all {
     if excluded_times.applies(each, tap.seat, tap.at, tap.at) { result is not none }
   }
 
   // No visitor is lost to another table's or seat's exclusions, or to hours that hadn't begun.
-  claim if (every schedule in @hours.schedules { schedule.starts_on > day })
+  claim if taps.size <= 100_000
+      and (every schedule in @hours.schedules { schedule.starts_on > day })
       and (every each in @excluded.all {
         (each.table_id is some(id) and id != first.seat.table_id)
           or (each.seat is some(number) and number != first.seat.number)
@@ -43,6 +47,7 @@ pub fn Rules.reason_for(self, visit: Visit) -> Reason? {
     result is none
   }
 
+  if visit is :stuck(_) { return :stuck }
   if @excluded.covers(visit.seat(), visit.started_at(), visit.last_tap_at()) { return :excluded }
   if @is_open_at(visit.started_at()) { none } else { :out_of_hours }
 }

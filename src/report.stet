@@ -18,14 +18,21 @@ import ./seat_days
 import ./stories { Story }
 import ./tally { Tally }
 import ./touch_tables
-import ./visits { AnyVisit, Seat, StuckVisit, Visit }
+import ./visits { AnyVisit, Seat, Visit }
 
 pub fn add_routes(edit router: http.Router<Bearer>) {
   // A report reads every tap of its days, which may be millions.
   router.with(api.long_read(), group => group.read("GET /galleries/:id/report", show_report))
 }
 
-data StuckView is Json { table_id: Int, seat: Int, started_at: Moment, ended_at: Moment, taps: Int }
+data StuckEntry is Json {
+  table_id: Int,
+  seat: Int,
+  started_at: Moment,
+  ended_at: Moment,
+  taps: Int,
+}
+
 data SeatToCheck is Json { table_id: Int, seat: Int, days: Int }
 
 data Report {
@@ -37,7 +44,7 @@ data Report {
   visits: Int,
   left_out: ReasonCounts,
   off_display_openings: Int,
-  stuck_visits: List<StuckView>,
+  stuck_visits: List<StuckEntry>,
   seats_to_check: List<SeatToCheck>,
   overlooked: List<Text>,
   loses_readers: List<Text>,
@@ -77,7 +84,7 @@ fn build(gallery: Gallery, scope: Scope, known: Map<Int, Story>, findings: Findi
     visits: counted.visits,
     left_out,
     off_display_openings: counted.off_display_openings,
-    stuck_visits: stuck.map(stuck_view)
+    stuck_visits: stuck.map(stuck_entry)
       .sorted_by(visit => (visit.started_at, visit.table_id, visit.seat)),
     seats_to_check: faulty_days
       .map((seat, days) => SeatToCheck { table_id: seat.table_id, seat: seat.number, days })
@@ -91,7 +98,7 @@ fn build(gallery: Gallery, scope: Scope, known: Map<Int, Story>, findings: Findi
 data Findings {
   counted: Tally,
   left_out: ReasonCounts,
-  stuck: List<StuckVisit>,
+  stuck: List<AnyVisit>,
   faulty_days: Map<Seat, Int>,
 }
 
@@ -106,7 +113,7 @@ fn count_visits(
   rules = history.rules_for(edit tx, employee, gallery, first, last)
   Rules { zone, holidays, .. } = rules
 
-  var counted = Tally {}, left_out = ReasonCounts {}, stuck = List<StuckVisit>()
+  var counted = Tally {}, left_out = ReasonCounts {}, stuck = List<AnyVisit>()
   var watch = seat_days.Watch.new(), faulty_days = Map<Seat, Int>()
   tables = touch_tables.in_gallery(edit tx, gallery.id)
   var unread = history.between(edit tx, gallery, tables, first, last)
@@ -115,7 +122,7 @@ fn count_visits(
       if scope.use_of(day, holidays) is :reported { faulty_days.increment(seat) }
     }
 
-    kept = keep_visitors(set_aside_stuck(batch, edit stuck), rules, scope, edit left_out)
+    kept = keep_visitors(batch, rules, scope, edit left_out, edit stuck)
     on_display.each_visit(edit tx, employee, kept, (visit, seen) => {
       day = calendar.day_of(visit.started_at(), zone)
       day_use = scope.use_of(day, holidays)
@@ -124,8 +131,6 @@ fn count_visits(
     })
   }
 
-  stuck.retain(visit => use_at(visit.started_at, scope, rules) is not :unused)
-  left_out.stuck = stuck.count(visit => use_at(visit.started_at, scope, rules) is :reported)
   Findings { counted, left_out, stuck, faulty_days }
 }
 
@@ -133,41 +138,33 @@ fn use_at(started_at: Moment, scope: Scope, rules: Rules) -> DayUse {
   scope.use_of(calendar.day_of(started_at, rules.zone), rules.holidays)
 }
 
-// Moves the stuck visits to `stuck`, and returns the others.
-fn set_aside_stuck(take batch: List<AnyVisit>, edit stuck: List<StuckVisit>) -> List<Visit> {
-  var ordinary = List<Visit>()
-  for found in take batch {
-    match take found {
-      :ordinary(visit) => ordinary.push(visit)
-      :stuck(visit) => stuck.push(visit)
-    }
-  }
-
-  ordinary
-}
-
 // Returns the visits that count, and adds the others to `left_out` if the report is about them.
+// A stuck one is also pointed out, even if it's only in the baseline.
 fn keep_visitors(
-  batch: [Visit],
+  take batch: List<AnyVisit>,
   rules: Rules,
   scope: Scope,
   edit left_out: ReasonCounts,
+  edit stuck: List<AnyVisit>,
 ) -> List<Visit> {
-  claim result == batch.filter(visit => rules.reason_for(visit) is none)
+  claim result.map(visit => AnyVisit.ordinary(visit))
+    == (old batch).filter(visit => rules.reason_for(visit) is none)
   claim every reason: Reason {
     count_for(left_out, reason)
-      == count_for(old left_out, reason) + batch.count(visit => {
+      == count_for(old left_out, reason) + (old batch).count(visit => {
         rules.reason_for(visit) == reason and use_at(visit.started_at(), scope, rules) is :reported
       })
   }
 
   var kept = List<Visit>()
-  for visit in batch {
-    match rules.reason_for(visit) {
-      none => kept.push(visit)
-      some(reason) => if use_at(visit.started_at(), scope, rules) is :reported {
-        left_out.add(reason)
-      }
+  for visit in take batch {
+    if rules.reason_for(visit) is some(reason) {
+      day_use = use_at(visit.started_at(), scope, rules)
+      if day_use is :reported { left_out.add(reason) }
+      if reason is :stuck and day_use is not :unused { stuck.push(visit) }
+    } else {
+      :ordinary(ordinary) = take visit else never
+      kept.push(ordinary)
     }
   }
 
@@ -178,12 +175,12 @@ fn titles(ranked: [StoryFigures], verdict: Verdict) -> List<Text> {
   ranked.filter(story => story.verdict == verdict).map(story => copy story.title)
 }
 
-fn stuck_view(visit: StuckVisit) -> StuckView {
-  StuckView {
-    table_id: visit.seat.table_id,
-    seat: visit.seat.number,
-    started_at: visit.started_at,
+fn stuck_entry(visit: AnyVisit) -> StuckEntry {
+  StuckEntry {
+    table_id: visit.seat().table_id,
+    seat: visit.seat().number,
+    started_at: visit.started_at(),
     ended_at: visit.ended_at(),
-    taps: visit.tap_count,
+    taps: visit.tap_count(),
   }
 }

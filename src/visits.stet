@@ -40,9 +40,6 @@ pub fn Visit.last_tap_at(self) -> Moment {
   @taps[@taps.size - 1].at
 }
 
-// Without a reset a visit ends at its last tap, and not when the idle gap has passed.
-pub fn Visit.ended_at(self) -> Moment { @reset_at else @last_tap_at() }
-
 // All that's kept of a visit with too many taps to be a person's.
 pub type StuckVisit {
   pub readonly seat: Seat,
@@ -56,8 +53,6 @@ pub type StuckVisit {
   claim @started_at == @taps[0].at and @last_tap_at == @taps[@taps.size - 1].at
   claim every tap in @taps { tap.seat == @seat and @started_at <= tap.at <= @last_tap_at }
 
-pub fn StuckVisit.ended_at(self) -> Moment { @reset_at else @last_tap_at }
-
 pub type AnyVisit = ordinary(Visit) | stuck(StuckVisit)
 
 pub spec fn taps_of(visit: AnyVisit) -> [Tap] {
@@ -67,7 +62,7 @@ pub spec fn taps_of(visit: AnyVisit) -> [Tap] {
   }
 }
 
-fn AnyVisit.seat(self) -> Seat {
+pub fn AnyVisit.seat(self) -> Seat {
   match self {
     :ordinary(visit) => visit.seat()
     :stuck(visit) => visit.seat
@@ -88,14 +83,17 @@ pub fn AnyVisit.last_tap_at(self) -> Moment {
   }
 }
 
-fn AnyVisit.reset_at(self) -> Moment? {
+pub fn AnyVisit.reset_at(self) -> Moment? {
   match self {
     :ordinary(visit) => visit.reset_at
     :stuck(visit) => visit.reset_at
   }
 }
 
-fn AnyVisit.tap_count(self) -> Int {
+// Without a reset a visit ends at its last tap, and not when the idle gap has passed.
+pub fn AnyVisit.ended_at(self) -> Moment { @reset_at() else @last_tap_at() }
+
+pub fn AnyVisit.tap_count(self) -> Int {
   match self {
     :ordinary(visit) => visit.taps.size
     :stuck(visit) => visit.tap_count

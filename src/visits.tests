@@ -78,6 +78,6 @@ test "a reset doesn't count toward being stuck, and ends a visit that is" {
   var visits = List<AnyVisit>()
   add_events(edit visits, taps + [touch(1), reset(2), reset(3), touch(3)], 90s)
   [:stuck(stuck), next] = visits else panic("the first of two visits should be stuck")
-  expect (stuck.last_tap_at.seconds(), stuck.ended_at().seconds()) == (1, 2)
+  expect (stuck.last_tap_at.seconds(), visits[0].ended_at().seconds()) == (1, 2)
   expect stuck.tap_count == 100_001 and kept_taps(next) == [touch(3)]
 }
