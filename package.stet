@@ -10,7 +10,7 @@ limits src/main.stet
   nobody may use db.unchecked
 
   // Only visit lists swap main's provider of the database, for one with a share of its connections.
-  only src/main, src/history may use Db.implement
+  only src/main, src/visit_lists may use Db.implement
 
   // A route that took one of these callers would let a touch table in.
   nobody may use http.SignedIn.admit, http.MaybeStaff.admit

@@ -14,19 +14,19 @@ import ./calendar
 import ./database
 import ./exclusions
 import ./galleries
-import ./history
 import ./hours
 import ./layouts
 import ./report
 import ./stories
 import ./taps
 import ./touch_tables
+import ./visit_lists
 
 // Every tap is saved by the one handler that checks it.
 claim never uses access.add_own_taps except [taps.upload]
 
 // Reading taps back can take minutes, so it's only done where that leaves connections for uploads.
-claim before access.taps(_) inside db.long_snapshot, history.list_visits { true }
+claim before access.taps(_) inside db.long_snapshot, visit_lists.list_visits { true }
 
 // A route that's given longer to answer has the CPU time to match, which is the most that it can.
 claim before http.Router.with(_, options, _) { options.time_limit is none or options.cpu == 60s }
@@ -46,7 +46,7 @@ fn add_routes(edit router: http.Router<Bearer>) {
   calendar.add_routes(edit router)
   hours.add_routes(edit router)
   exclusions.add_routes(edit router)
-  history.add_routes(edit router)
+  visit_lists.add_routes(edit router)
   report.add_routes(edit router)
   router.health("/healthz", () => true)
 }
@@ -74,7 +74,7 @@ pub fn main() {
   // Up to four cores serve requests. They share what's created above, and the database's
   // connections. Each has its own copy of anything that's created inside this call.
   cores.each(config.core_count(port), _ => {
-    with Db = opened, settings.Given = settings.give(history.database_for_lists(opened)) {
+    with Db = opened, settings.Given = settings.give(visit_lists.database_for_lists(opened)) {
       http.serve(
         host,
         port,

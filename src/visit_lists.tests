@@ -2,6 +2,7 @@ import keys
 import tasks
 import server/scenarios { Reply }
 import ./scenes { add_gallery, add_story, add_table, admin, open, progress, touch, with_server }
+import ./taps
 
 with scenarios
 with Keys, KeyChecks = scenes.test_keys()
