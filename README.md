@@ -190,8 +190,8 @@ That those leave connections for uploads, and that a list gets 503 in a crowd, i
 
 test/model.py compares the built program with a plain model on random taps, to the microsecond. It has
 several galleries, idle gaps, clock changes, stuck seats, resets, hours and exclusions, and more days than a baseline.
-slow/model_seeds.sh runs it on more seeds. test/stuck.py has a seat that's stuck for a month, and
-slow/shapes.sh tries long visits and tiles that often move. slow/limits.sh asks for the largest lists and reports,
+slow/model_seeds.py runs it on more seeds. test/stuck.py has a seat that's stuck for a month, and
+slow/shapes.py tries long visits and tiles that often move. slow/limits.sh asks for the largest lists and reports,
 alone and in crowds. test/rotation.py turns resets on in mid-season, and test/stolen_token.py replaces tokens
 while they're in heavy use. Uploads are also tested under races, crashes
 and lost replies.

@@ -1,6 +1,6 @@
 """Asks for the largest lists and reports that README.md allows, while a table uploads.
 
-slow/limits.sh runs it. The rows go in by psql, since there are millions.
+slow/run.sh runs it. The rows go in by psql, since there are millions.
 """
 import itertools
 import json

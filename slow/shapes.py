@@ -1,6 +1,6 @@
 """Reports on tables with every mix of how often they're tapped and how often their tiles move.
 
-slow/shapes.sh runs it. The rows go in by psql, since there are millions.
+slow/run.sh runs it. The rows go in by psql, since there are millions.
 """
 import itertools
 import time
