@@ -5,7 +5,7 @@ slow/run.sh runs it. The rows go in by psql, since there are millions.
 import itertools
 import time
 
-from service import add_table, call, psql, running
+from service import add_gallery, add_story, psql, running
 
 DAYS = 14
 SECONDS = DAYS * 86_400
@@ -33,11 +33,11 @@ def fill(table_id, tap_step, layout_step, tiles):
 
 
 def check(name, tap_step, layout_step, tiles):
-    gallery_id = call("POST", "/galleries", {"name": name, "time_zone": "UTC"})["id"]
-    fill(add_table(gallery_id, "table", 1)[0], tap_step, layout_step, tiles)
+    gallery = add_gallery(name)
+    fill(gallery.add_table(seats=1).id, tap_step, layout_step, tiles)
 
     began = time.monotonic()
-    report = call("GET", f"/galleries/{gallery_id}/report?from=2025-01-01")
+    report = gallery.report("2025-01-01")
     print(f"{name}: {time.monotonic() - began:.1f} s")
 
     if tap_step == 1:
@@ -54,17 +54,17 @@ def check(name, tap_step, layout_step, tiles):
 def check_a_new_table():
     """A report is about as fast before Postgres has analyzed a table's taps as it is afterward."""
     def add_touches(name, count):
-        gallery_id = call("POST", "/galleries", {"name": name, "time_zone": "UTC"})["id"]
+        gallery = add_gallery(name)
         psql(f"""
             insert into tap (table_id, number, seat, at, action)
-              select {add_table(gallery_id, "table", 1)[0]}, s, 1, {START} + s * interval '1s', 'touch'
+              select {gallery.add_table(seats=1).id}, s, 1, {START} + s * interval '1s', 'touch'
               from generate_series(1, {count}) s
             """)
-        return gallery_id
+        return gallery
 
-    def seconds_for_report(gallery_id):
+    def seconds_for_report(gallery):
         began = time.monotonic()
-        assert len(call("GET", f"/galleries/{gallery_id}/report?from=2025-01-01")["stuck_visits"]) == 1
+        assert len(gallery.report("2025-01-01")["stuck_visits"]) == 1
         return time.monotonic() - began
 
     # At this size the index by seat is a level deeper than the primary key's, and so seems to cost more.
@@ -82,7 +82,7 @@ def check_a_new_table():
 with running():
     check_a_new_table()
     for story in range(max(TILES)):
-        call("POST", "/stories", {"title": f"story {story}", "length_seconds": 30})
+        add_story(f"story {story}", 30)
 
     failures = 0
     for shape in itertools.product(SECONDS_BETWEEN_TAPS, SECONDS_BETWEEN_LAYOUTS, TILES):

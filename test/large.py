@@ -10,7 +10,7 @@ from concurrent.futures import ThreadPoolExecutor
 from datetime import datetime, timedelta, timezone
 
 sys.dont_write_bytecode = True
-from service import add_table, call, exclude, put_hours, running, show
+from service import add_gallery, add_story, call, event, running
 
 START = datetime(2024, 1, 1, tzinfo=timezone.utc)
 DAYS = int(os.environ.get("DAYS", 45))
@@ -30,94 +30,86 @@ def visit(number, seat, at, story):
 
 def run_table(table, seats, tiles, days):
     """The tiles move along by one each day, and each day's 500 visits fill one upload."""
-    table_id, token = table
     for day in range(days):
         midnight = START + timedelta(days=day)
-        show(table_id, midnight, {f"{position:🐋>200}": (position + day) % tiles + 1 for position in range(tiles)})
+        table.show(midnight, {f"{position:🐋>200}": (position + day) % tiles + 1 for position in range(tiles)})
         taps = [tap for i in range(500)
                 for tap in visit(day * 500 + i, i % seats + 1, midnight + timedelta(seconds=170 * i), i % tiles + 1)]
-        assert call("POST", "/taps", {"taps": taps}, token) == {"added": 2000, "repeated": 0}
-    assert call("POST", "/taps", {"taps": taps}, token) == {"added": 0, "repeated": 2000}
+        assert table.post_taps(taps) == {"added": 2000, "repeated": 0}
+    assert table.post_taps(taps) == {"added": 0, "repeated": 2000}
 
 
-def add_gallery(name):
-    return call("POST", "/galleries", {"name": name, "time_zone": "UTC"})["id"]
-
-
-def report(gallery_id):
+def report(gallery):
     began = time.monotonic()
-    found = call("GET", f"/galleries/{gallery_id}/report?from=2024-01-01")
+    found = gallery.report("2024-01-01")
     print(f"{found['gallery']}: {found['visits']} visits in {time.monotonic() - began:.1f} s")
     return found
 
 
-def seconds_for_year(gallery_id):
+def seconds_for_year(gallery):
     """Returns the least of a few tries, since other scripts share the machine."""
     def once():
         began = time.monotonic()
-        call("GET", f"/galleries/{gallery_id}/report?from=2024-01-01&to=2024-12-31")
+        gallery.report("2024-01-01", "2024-12-31")
         return time.monotonic() - began
 
     return min(once() for _ in range(3))
 
 
-def check_many_exclusions(gallery_id, table_ids):
+def check_many_exclusions(gallery, table_ids):
     """They fall in the gaps between visits, and the gallery never closes, so the report is spared no work."""
     def add(i):
         start = START + timedelta(days=i % DAYS, seconds=170 * (i // DAYS % 500) + 60, microseconds=i)
         place = (table_ids[i % len(table_ids)], i % 5 + 1)[:i % 3]
-        exclude(gallery_id, start, start + timedelta(seconds=30), *place)
+        gallery.exclude(start, start + timedelta(seconds=30), *place)
 
-    expected, before = report(gallery_id), seconds_for_year(gallery_id)
+    expected, before = report(gallery), seconds_for_year(gallery)
     for i in range(10_000):
         add(i)
     for day in (START + timedelta(days=n) for n in range(366)):
         on = f"{day:%A}".lower()
-        put_hours(gallery_id, day.date(), [(on, "23:59", "24:00")] * 49 + [(on, "00:00", "24:00")])
-    after = seconds_for_year(gallery_id)
+        gallery.put_hours(day.date(), [(on, "23:59", "24:00")] * 49 + [(on, "00:00", "24:00")])
+    after = seconds_for_year(gallery)
     print(f"A year took {before:.2f} s, and {after:.2f} s with 10,000 exclusions and a full schedule for each day")
-    assert report(gallery_id) == expected and after < before + 1
+    assert report(gallery) == expected and after < before + 1
     for listed in ("hours", "exclusions"):
-        assert len(call("GET", f"/galleries/{gallery_id}/{listed}")["items"]) == 100
+        assert len(call("GET", f"{gallery.path}/{listed}")["items"]) == 100
 
 
 with running():
     for story in range(100):
-        call("POST", "/stories", {"title": f"{story:0200}", "length_seconds": 30})
+        add_story(f"{story:0200}", 30)
 
     busy = add_gallery("Busy")
-    tables = [add_table(busy, f"table {i}", 6) for i in range(4)]
+    tables = [busy.add_table(f"table {i}", seats=6) for i in range(4)]
     with ThreadPoolExecutor(4) as pool:
         list(pool.map(lambda table: run_table(table, seats=6, tiles=20, days=DAYS), tables))
         reports = list(pool.map(report, [busy] * 4))
     for found in reports:
         assert found["visits"] == DAYS * 2000 and len(found["stories"]) == 20
         assert all(story["rank"] == 1 and story["attention"] == 100 for story in found["stories"])
-    check_many_exclusions(busy, [table_id for table_id, _ in tables])
+    check_many_exclusions(busy, [table.id for table in tables])
 
     widest = add_gallery("Most seats and tiles")
-    table = add_table(widest, "table", 64)
+    table = widest.add_table(seats=64)
     run_table(table, seats=64, tiles=100, days=10)
     assert len(report(widest)["stories"]) == 100
-    assert len(call("GET", f"/tables/{table[0]}/visits?day=2024-01-01")["visits"]) == 500
+    assert len(table.visits("2024-01-01")) == 500
 
-    # A faulty sensor taps every second for more than a day, which is one very long visit.
-    stuck = add_gallery("Stuck sensor")
-    table_id, token = add_table(stuck, "table", 1)
-    show(table_id, START, {"center": 1})
-    for batch in range(50):
-        taps = [dict(number=i, seat=1, at=(START + timedelta(seconds=i)).isoformat(), action="open", story_id=1)
-                for i in range(batch * 2000, batch * 2000 + 2000)]
-        call("POST", "/taps", {"taps": taps}, token)
-    assert report(stuck)["stories"][0]["openings"] == 1
-    assert call("GET", f"/tables/{table_id}/visits?day=2024-01-01")["visits"][0]["taps"] == 100_000
+    # A tap each second for more than a day makes the longest visit that isn't stuck.
+    longest = add_gallery("Longest visit")
+    table = longest.add_table(seats=1)
+    table.show(START, {"center": 1})
+    table.upload(event(1, START + timedelta(seconds=i), "open", story_id=1) for i in range(100_000))
+    assert report(longest)["stories"][0]["openings"] == 1
+    assert table.visits("2024-01-01")[0]["taps"] == 100_000
 
     # Its tiles were shuffled thousands of times during that visit.
     def shuffle(turn):
-        show(table_id, START + timedelta(seconds=turn * 2), {"center": turn % 2 + 1, "corner": 2 - turn % 2})
+        table.show(START + timedelta(seconds=turn * 2), {"center": turn % 2 + 1, "corner": 2 - turn % 2})
 
     with ThreadPoolExecutor(4) as pool:
         list(pool.map(shuffle, range(5000)))
-    found = report(stuck)
+    found = report(longest)
     assert [(story["visits"], story["openings"]) for story in found["stories"]] == [(1, 1), (1, 0)]
     assert found["off_display_openings"] == 0

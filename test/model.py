@@ -19,7 +19,7 @@ from fractions import Fraction
 from math import floor
 
 sys.dont_write_bytecode = True
-from service import add_table, call, exclude, put_hours, running, show
+from service import add_gallery, add_story, call, running
 
 SEEDS = os.environ.get("SEEDS", "1 2").split()
 SECOND = 1_000_000
@@ -334,7 +334,7 @@ def story_figures(story, own, baseline):
                 pull_percent=pull, visits=len(own), openings=len(readers), reading=reading, tiles=tiles)
 
 
-def check_report(gallery_id, facts, stuck, left_out, faulty, first_reset_days, first, last, kind):
+def check_report(real_gallery, facts, stuck, left_out, faulty, first_reset_days, first, last, kind):
     """Returns the verdicts."""
     baseline_from = min(first, max([last - timedelta(days=89)] + [day for day in first_reset_days if day <= last]))
 
@@ -351,7 +351,7 @@ def check_report(gallery_id, facts, stuck, left_out, faulty, first_reset_days, f
         story["rank"] = None if score is None else 1 + sum(other > score for other in scores)
     stories.sort(key=lambda story: (story["rank"] or 999, story["story_id"]))
 
-    report = call("GET", f"/galleries/{gallery_id}/report?from={first}&to={last}&day_kind={kind}")
+    report = real_gallery.report(first, last, kind)
     assert report["stories"] == stories, (first, last, kind, report["stories"], stories)
     assert report["baseline_from"] == str(baseline_from)
     assert report["visits"] == sum(day >= first for day, _, _ in facts)
@@ -368,7 +368,7 @@ def check_report(gallery_id, facts, stuck, left_out, faulty, first_reset_days, f
     return [story["verdict"] for story in stories]
 
 
-def check_visits(table_id, visits, day):
+def check_visits(table, visits, day):
     """Takes each of the day's visits with why it's left out, and returns how many taps they have."""
     expected = [
         (visit[0]["at"], visit[0]["seat"], visit.ended_at(), len(visit), visit.reset_at is not None, is_stuck(visit), reason,
@@ -379,17 +379,17 @@ def check_visits(table_id, visits, day):
     expected.sort(key=lambda visit: visit[:2])  # A seat's that began together stay as they happened.
     found = [(micros(visit["started_at"]), visit["seat"], micros(visit["ended_at"]), visit["taps"],
               visit["reset"], visit["stuck"], visit["left_out"], visit["readings"])
-             for visit in call("GET", f"/tables/{table_id}/visits?day={day}")["visits"]]
-    assert found == expected, (table_id, day, [pair for pair in zip(found, expected) if pair[0] != pair[1]][:1])
+             for visit in table.visits(day)]
+    assert found == expected, (table.id, day, [pair for pair in zip(found, expected) if pair[0] != pair[1]][:1])
     return sum(visit[3] for visit in found)
 
 
-def upload(rng, token, taps):
+def upload_untidily(rng, table, taps):
     sent = [dict(tap, at=moment(tap["at"]).isoformat()) for tap in taps + rng.sample(taps, 500)]
     rng.shuffle(sent)
     batches = [sent[i:i + 700] for i in range(0, len(sent), 700)]
     with ThreadPoolExecutor(3) as pool:
-        receipts = list(pool.map(lambda batch: call("POST", "/taps", {"taps": batch}, token), batches))
+        receipts = list(pool.map(table.post_taps, batches))
     assert sum(receipt["added"] for receipt in receipts) == len(taps)
 
 
@@ -398,19 +398,19 @@ def check_gallery(seed, gallery):
     name = f"{gallery.zone} with seed {seed}"
     print(name)
     rng = random.Random(name)
-    settings = {"name": name, "time_zone": gallery.zone, "idle_seconds": gallery.idle_seconds}
-    gallery_id = call("POST", "/galleries", settings)["id"]
+    real_gallery = add_gallery(name, gallery.zone, idle_seconds=gallery.idle_seconds)
     days = [moment(micros(gallery.start)).date() + timedelta(days=n) for n in range(-1, gallery.days + 2)]
 
-    tables, layouts, tokens, sent = {}, {}, {}, {}
+    tables, layouts, real_tables, sent = {}, {}, {}, {}
     for number, seats in enumerate(gallery.seats):
-        table_id, token = add_table(gallery_id, f"table {number}", seats)
+        table = real_gallery.add_table(f"table {number}", seats)
         taps = random_taps(rng, gallery, seats)
-        layouts[table_id] = random_layouts(rng, gallery, taps)
-        upload(rng, token, taps)
-        for at, tiles in layouts[table_id].items():
-            show(table_id, moment(at), tiles)
-        tables[table_id], tokens[table_id], sent[table_id] = visits_of(taps, gallery.idle_seconds * SECOND), token, taps
+        layouts[table.id] = random_layouts(rng, gallery, taps)
+        upload_untidily(rng, table, taps)
+        for at, tiles in layouts[table.id].items():
+            table.show(moment(at), tiles)
+        tables[table.id] = visits_of(taps, gallery.idle_seconds * SECOND)
+        real_tables[table.id], sent[table.id] = table, taps
 
     faulty = [found for table_id, taps in sent.items() for found in days_to_check(gallery, table_id, taps)]
     print(f"  Seats look faulty on {len(faulty)} days in all")
@@ -434,10 +434,10 @@ def check_gallery(seed, gallery):
                     left_out[reason].append(day)
                 else:
                     facts.append(facts_of(gallery, visit, layouts[table_id]))
-            assert sum(check_visits(table_id, by_day[day], day) for day in days) == len(sent[table_id])
+            assert sum(check_visits(real_tables[table_id], by_day[day], day) for day in days) == len(sent[table_id])
         print(f"  {len(facts)} visits count, and these are left out:", {reason: len(left_out[reason]) for reason in REASONS})
         with ThreadPoolExecutor(3) as pool:
-            reports = [pool.submit(check_report, gallery_id, facts, stuck, left_out, faulty, first_reset_days, first, last, kind)
+            reports = [pool.submit(check_report, real_gallery, facts, stuck, left_out, faulty, first_reset_days, first, last, kind)
                        for first, last in runs for kind in [""] + KINDS]
         return [verdict for report in reports for verdict in report.result()]
 
@@ -445,15 +445,15 @@ def check_gallery(seed, gallery):
 
     first_table = min(tables)
     resets = random_resets(rng, gallery, sent[first_table], tables[first_table])
-    upload(rng, tokens[first_table], resets)
+    upload_untidily(rng, real_tables[first_table], resets)
     tables[first_table] = visits_of(sent[first_table] + resets, gallery.idle_seconds * SECOND)
 
     schedules = random_schedules(rng, gallery, days, [visit for visits in tables.values() for visit in visits])
     exclusions = random_exclusions(rng, gallery, tables)
     for starts_on, periods in schedules.items():
-        put_hours(gallery_id, starts_on, periods)
+        real_gallery.put_hours(starts_on, periods)
     for start, until, table_id, seat in exclusions:
-        exclude(gallery_id, moment(start), moment(until), table_id, seat)
+        real_gallery.exclude(moment(start), moment(until), table_id, seat)
     return verdicts + check(runs[::4], schedules, exclusions, [gallery.day_of(min(reset["at"] for reset in resets))])
 
 
@@ -461,7 +461,7 @@ with running():
     for holiday in HOLIDAYS:
         call("PUT", f"/holidays/{holiday}")
     for story, length in LENGTHS.items():
-        call("POST", "/stories", {"title": f"story {story}", "length_seconds": length})
+        add_story(f"story {story}", length)
 
     verdicts = Counter(verdict for seed in SEEDS for gallery in GALLERIES for verdict in check_gallery(seed, gallery))
     print(dict(verdicts))

@@ -8,18 +8,14 @@ import time
 from concurrent.futures import ThreadPoolExecutor
 
 sys.dont_write_bytecode = True
-from service import Refused, add_table, call, running, send
+from service import MAX_UPLOAD, Refused, add_gallery, call, running, send
 
 TOUCH = dict(seat=1, at="2025-06-02T10:00:00Z", action="touch")
-FULL_UPLOAD = json.dumps({"taps": [dict(TOUCH, number=10_000 + i) for i in range(2000)]}).encode()
+FULL_UPLOAD = json.dumps({"taps": [dict(TOUCH, number=10_000 + i) for i in range(MAX_UPLOAD)]}).encode()
 
 
-def new_table(gallery):
-    return add_table(call("POST", "/galleries", {"name": gallery, "time_zone": "UTC"})["id"], "North", 2)
-
-
-def saved_taps(table_id):
-    return sum(visit["taps"] for visit in call("GET", f"/tables/{table_id}/visits?day=2025-06-02")["visits"])
+def saved_taps(table):
+    return sum(visit["taps"] for visit in table.visits("2025-06-02"))
 
 
 def flood(token, prefixes, stop):
@@ -35,22 +31,22 @@ def flood(token, prefixes, stop):
     return added, None
 
 
-def send_single_taps(token, stop):
+def send_single_taps(table, stop):
     for number in itertools.takewhile(lambda _: not stop.is_set(), itertools.count()):
-        assert call("POST", "/taps", {"taps": [dict(TOUCH, number=number)]}, token)["added"] == 1
+        assert table.post_taps([dict(TOUCH, number=number)])["added"] == 1
 
 
 def check_a_table(connections, repeats):
     name = f"{connections} connections with {'one upload' if repeats else 'new taps'}"
-    (north, stolen), (_, other) = new_table(name), new_table(f"Beside {name}")
+    north, other = add_gallery(name).add_table(), add_gallery(f"Beside {name}").add_table()
     prefixes, stop = itertools.repeat(1) if repeats else itertools.count(1), threading.Event()
     with ThreadPoolExecutor(connections + 1) as pool:
         try:
             bystander = pool.submit(send_single_taps, other, stop)
-            floods = [pool.submit(flood, stolen, prefixes, stop) for _ in range(connections)]
+            floods = [pool.submit(flood, north.token, prefixes, stop) for _ in range(connections)]
             time.sleep(1)
             began = time.monotonic()
-            token = call("POST", f"/tables/{north}/token")["token"]
+            north.replace_token()
             seconds = time.monotonic() - began
             saved = saved_taps(north)
             added, statuses = zip(*(each.result(timeout=60) for each in floods))
@@ -60,8 +56,8 @@ def check_a_table(connections, repeats):
     print(f"{name}: replaced in {seconds:.2f} s, after {saved} taps")
     bystander.result()
     assert seconds < 5 and set(statuses) == {401}, set(statuses)
-    assert sum(added) == saved == saved_taps(north) and saved % 2000 == 0
-    assert call("POST", "/taps", {"taps": [dict(TOUCH, number=0)]}, token)["added"] == 1
+    assert sum(added) == saved == saved_taps(north) and saved % MAX_UPLOAD == 0
+    assert north.post_taps([dict(TOUCH, number=0)])["added"] == 1
 
 
 def check_an_admin(connections):
