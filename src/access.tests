@@ -2,7 +2,7 @@ import tasks
 import server/scenarios { anonymous, served_routes }
 import server/test_db
 import server/two_worlds
-import ./scenes { add_gallery, add_person, add_table, touch, with_server }
+import ./scenes { add_gallery, add_person, add_table, touch, visit_list, with_server }
 
 with scenarios
 with Keys, KeyChecks = scenes.test_keys()
@@ -197,7 +197,7 @@ test "a table's taps are saved as its own, and it can't name another" {
     expect south.upload([tap.replace(`"seat"`, `"table_id":1,"seat"`)]).status() == 400
     expect south.upload([tap]).status() == 200
     for (id, count) in [(north.id, 0), (south.id, 1)] {
-      expect scenes.admin().get("/tables/{id}/visits?day=2027-02-01").int_at("visits.size") == count
+      expect visit_list("2027-02-01", id).int_at("visits.size") == count
     }
   })
 }

@@ -2,8 +2,8 @@
 import json
 import keys
 import server/scenarios
-import ./oceans { monday, report, set_up, tuesday, utc, whales }
-import ./scenes { add_story, admin, open, progress, touch, with_server }
+import ./oceans { day_report, monday, set_up, tuesday, utc, whales }
+import ./scenes { add_story, admin, open, progress, report, touch, visit_list, with_server }
 
 with scenarios
 with Keys, KeyChecks = scenes.test_keys()
@@ -11,8 +11,8 @@ with Keys, KeyChecks = scenes.test_keys()
 // Returns how many visits each day has in its list, and in the report on its kind of day.
 fn friday_and_saturday() -> List<(Int, Int)> {
   [("2025-06-06", "weekday"), ("2025-06-07", "weekend")].map(((day, day_kind)) => {
-    listed = admin().get("/tables/1/visits?day={day}")
-    reported = admin().get("/galleries/1/report?from=2025-06-06&to=2025-06-07&day_kind={day_kind}")
+    listed = visit_list(day)
+    reported = report("from=2025-06-06&to=2025-06-07&day_kind={day_kind}")
     (listed.int_at("visits.size"), reported.int_at("visits"))
   })
 }
@@ -36,7 +36,7 @@ test "a story's new length changes its stay and hold, but not its readers' time"
       body = json.object().put("title", "Whales").put("length_seconds", length).finish()
       expect admin().put("/stories/{whales}", body).status() == 200
 
-      found = report()
+      found = day_report()
       expect found.int_at("stories.0.reading.stay_percent") == stay
       expect found.int_at("stories.0.reading.hold_percent") == hold
       expect found.json_at("stories.0.reading.mean_seconds").to_float() == 45.0
@@ -47,7 +47,7 @@ test "a story's new length changes its stay and hold, but not its readers' time"
 data Standing is json.Json { title: Text, pull_percent: Int?, verdict: Text }
 
 fn standings() -> List<Standing> {
-  found = admin().get("/galleries/1/report?from={monday}&to={tuesday}")
+  found = report("from={monday}&to={tuesday}")
   json.decode<List<Standing>>(found.json_at("stories"))
 }
 

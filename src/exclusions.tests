@@ -7,13 +7,13 @@ with scenarios
 with Keys, KeyChecks = scenes.test_keys()
 
 // Galleries 1 and 2 each have a table with that id, and two seats.
-fn set_up() {
+fn add_two_galleries() {
   for name in ["Oceans", "Space"] { _ = add_table(add_gallery(name), "{name} table", seats: 2) }
 }
 
 test "exclusions are listed by id, with null for what wasn't given" {
   with_server(() => {
-    set_up()
+    add_two_galleries()
     (whole, one_seat) = (exclude(60, 120), exclude(0, 1, table_id: 1, seat: 2))
     expect whole.status() == 201
     expect whole.body
@@ -31,7 +31,7 @@ test "exclusions are listed by id, with null for what wasn't given" {
 
 test "an exclusion is only found at its own gallery's path" {
   with_server(() => {
-    set_up()
+    add_two_galleries()
     _ = exclude(0, 60)
     expect admin().get("/galleries/2/exclusions").json_at("items") == "[]"
     expect admin().get("/galleries/9/exclusions").status() == 404
@@ -45,7 +45,7 @@ test "an exclusion is only found at its own gallery's path" {
 
 test "a bad exclusion is refused, and isn't saved" {
   with_server(() => {
-    set_up()
+    add_two_galleries()
     for refused in [
       exclude(60, 60),
       exclude(60, 59),
@@ -69,7 +69,7 @@ test "a bad exclusion is refused, and isn't saved" {
 
 test "an exclusion can last from the first moment that can be written until the last" {
   with_server(() => {
-    set_up()
+    add_two_galleries()
     times = `"from":"0000-01-01T00:00:00.000Z","until":"9999-12-31T23:59:59.999999Z"`
     expect admin().post("/galleries/1/exclusions", `{"reason":"Shut",` + times + "}").status()
       == 201
@@ -79,7 +79,7 @@ test "an exclusion can last from the first moment that can be written until the 
 
 test "the same moments and place are saved once, even if they're sent at once for other reasons" {
   with_server(() => {
-    set_up()
+    add_two_galleries()
     places: [(Int, Int?, Int?)] = [
       (1, none, none),
       (1, 1, none),

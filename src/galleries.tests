@@ -1,6 +1,6 @@
 import keys
 import server/scenarios { anonymous, kill, start }
-import ./scenes { add_gallery, add_story, add_table, admin, open, progress, with_server }
+import ./scenes { add_gallery, add_story, add_table, admin, open, progress, report, with_server }
 
 with scenarios
 with Keys, keys.KeyChecks = scenes.test_keys()
@@ -50,9 +50,9 @@ test "renaming a gallery keeps its idle gap, and so its past reports" {
       (`{"name":"Seas","time_zone":"UTC","idle_seconds":90}`, 90, 2, 0),
     ] {
       expect admin().put("/galleries/1", body).int_at("idle_seconds") == idle_seconds
-      report = admin().get("/galleries/1/report")
-      expect report.int_at("visits") == visits
-      expect report.int_at("stories.0.reading.hold_percent") == hold
+      found = report()
+      expect found.int_at("visits") == visits
+      expect found.int_at("stories.0.reading.hold_percent") == hold
     }
 
     expect admin().post("/galleries", `{"name":"Space","time_zone":"UTC"}`).int_at("idle_seconds")

@@ -7,32 +7,23 @@ import server/test_db
 import ./database
 import ./main
 import ./oceans {
-  at, completion_and_stay, counts, monday, report, second_of, set_up, table_showing, tuesday, utc,
-  whales,
+  at, completion_and_stay, counts, day_report, monday, reader, second_of, set_up, staff_check,
+  table_showing, tuesday, utc, whales,
 }
 import ./scenes {
-  TestTable, add_gallery, add_story, add_table, admin, exclude, period, put_hours, with_server,
+  TestTable, add_gallery, add_story, add_table, admin, exclude, listed_visits, period, put_hours,
+  report, visit_list, with_server,
 }
 
 with scenarios
 with Keys, KeyChecks = scenes.test_keys()
 
-fn tap_number(second: Int, seat: Int) -> Int { second * 2 + seat }
-
-fn TestTable.reader(self, second: Int, seat: Int = 1) {
-  sent = [
-    scenes.open(tap_number(second, seat), second, whales, seat),
-    scenes.progress(tap_number(second + 45, seat), second + 45, whales, 100, seat),
-  ]
-
-  expect @upload(sent).status() == 200
+fn TestTable.add_reader(self, second: Int, seat: Int = 1) {
+  expect @upload(reader(second, seat)).status() == 200
 }
 
-// Staff check seat 1 at 08:00, and a visitor reads there at 11:00.
-fn TestTable.check_and_reader(self) {
-  second = at("08:00:00")
-  expect @upload([scenes.open(1, second, whales), scenes.close(2, second + 2)]).status() == 200
-  @reader(at("11:00:00"))
+fn TestTable.add_check_and_reader(self) {
+  expect @upload(staff_check(at("08:00:00")) + reader(at("11:00:00"))).status() == 200
 }
 
 fn open_on_mondays(also: [Text] = []) {
@@ -40,27 +31,24 @@ fn open_on_mondays(also: [Text] = []) {
 }
 
 fn listed_reasons(day: Str = monday) -> List<Reason?> {
-  listed = admin().get("/tables/1/visits?day={day}")
-  List.filled_by(listed.int_at("visits.size"), i => {
-    json.decode<Reason?>(listed.json_at("visits.{i}.left_out"))
-  })
+  listed_visits(day).map(visit => visit.left_out)
 }
 
 test "a schedule leaves out a check before opening, until it's deleted" {
   with_server(() => {
-    set_up().check_and_reader()
-    before = report()
+    set_up().add_check_and_reader()
+    before = day_report()
     expect before.int_at("visits") == 2 and completion_and_stay(before) == (50, 39)
     expect before.json_at("left_out") == `{"stuck":0,"excluded":0,"out_of_hours":0}`
 
     open_on_mondays()
-    expect counts(report()) == (1, ReasonCounts { out_of_hours: 1 })
-    expect completion_and_stay(report()) == (100, 75)
+    expect counts(day_report()) == (1, ReasonCounts { out_of_hours: 1 })
+    expect completion_and_stay(day_report()) == (100, 75)
     expect listed_reasons() == [:out_of_hours, none]
-    expect admin().get("/tables/1/visits?day={monday}").int_at("visits.0.readings.0.seconds") == 2
+    expect visit_list(monday).int_at("visits.0.readings.0.seconds") == 2
 
     expect admin().delete("/galleries/1/hours/2025-06-01").status() == 204
-    expect report().body == before.body
+    expect day_report().body == before.body
   })
 }
 
@@ -69,41 +57,40 @@ test "a visit is judged at its first tap, by the schedule for its day" {
     north = set_up()
     open_on_mondays()
     for (clock, seat) in [("09:59:59", 1), ("10:00:00", 2), ("16:59:59", 1), ("17:00:00", 2)] {
-      north.reader(at(clock), seat)
+      north.add_reader(at(clock), seat)
     }
 
-    before = report()
+    before = day_report()
     expect counts(before) == (2, ReasonCounts { out_of_hours: 2 })
     expect completion_and_stay(before) == (100, 75)
     expect listed_reasons() == [:out_of_hours, none, none, :out_of_hours]
 
     _ = put_hours("2025-06-09", [period("monday", "12:00", "24:00")])
-    expect report().body == before.body
+    expect day_report().body == before.body
 
-    north.reader(at("03:00:00", "2025-05-31"))
-    north.reader(at("11:00:00", "2025-06-03"))
-    north.reader(at("11:00:00", "2025-06-09"))
-    north.reader(at("23:59:59", "2025-06-09"))
+    north.add_reader(at("03:00:00", "2025-05-31"))
+    north.add_reader(at("11:00:00", tuesday))
+    north.add_reader(at("11:00:00", "2025-06-09"))
+    north.add_reader(at("23:59:59", "2025-06-09"))
     expect listed_reasons("2025-05-31") == [none]
-    expect listed_reasons("2025-06-03") == [:out_of_hours]
+    expect listed_reasons(tuesday) == [:out_of_hours]
     expect listed_reasons("2025-06-09") == [:out_of_hours, none]
-    expect counts(admin().get("/galleries/1/report?from=2025-05-31&to=2025-06-09"))
-      == (4, ReasonCounts { out_of_hours: 4 })
+    expect counts(report("from=2025-05-31&to=2025-06-09")) == (4, ReasonCounts { out_of_hours: 4 })
   })
 }
 
 test "a holiday has the hours of its day of the week, unless the schedule has some for holidays" {
   with_server(() => {
-    set_up().check_and_reader()
+    set_up().add_check_and_reader()
     open_on_mondays()
     _ = admin().put("/holidays/{monday}", "")
-    expect report().int_at("visits") == 1 and completion_and_stay(report()) == (100, 75)
+    expect day_report().int_at("visits") == 1 and completion_and_stay(day_report()) == (100, 75)
 
     open_on_mondays(also: [period("holiday", "07:00", "09:00")])
-    expect counts(report()) == (1, ReasonCounts { out_of_hours: 1 })
-    expect completion_and_stay(report()) == (0, 3)
+    expect counts(day_report()) == (1, ReasonCounts { out_of_hours: 1 })
+    expect completion_and_stay(day_report()) == (0, 3)
     expect listed_reasons() == [none, :out_of_hours]
-    expect counts(report(day_kind: "weekday")) == (0, ReasonCounts {})
+    expect counts(day_report(day_kind: "weekday")) == (0, ReasonCounts {})
   })
 }
 
@@ -112,11 +99,11 @@ test "a period comes twice when the clocks go back over it" {
     north = set_up()
     _ = put_hours("2025-06-01", [period("sunday", "01:00", "01:45")])
     for utc in ["00:30", "00:50", "01:30", "01:50"] {
-      north.reader(second_of("2025-10-26T{utc}:00Z"))
+      north.add_reader(second_of("2025-10-26T{utc}:00Z"))
     }
 
     expect listed_reasons("2025-10-26") == [none, :out_of_hours, none, :out_of_hours]
-    expect counts(report("2025-10-26")) == (2, ReasonCounts { out_of_hours: 2 })
+    expect counts(day_report("2025-10-26")) == (2, ReasonCounts { out_of_hours: 2 })
   })
 }
 
@@ -124,14 +111,13 @@ test "a schedule with no periods closes its gallery every day, and no other gall
   with_server(() => {
     north = set_up()
     other = table_showing(whales, add_gallery("Space", "Europe/London"), "Other")
-    other.reader(at("11:00:00"))
-    for date in 1..=7 { north.reader(at("11:00:00", "2025-06-0{date}")) }
+    other.add_reader(at("11:00:00"))
+    for date in 1..=7 { north.add_reader(at("11:00:00", "2025-06-0{date}")) }
 
     expect put_hours("2025-06-01", []).status() == 204
-    expect counts(admin().get("/galleries/1/report?from=2025-06-01&to=2025-06-07"))
-      == (0, ReasonCounts { out_of_hours: 7 })
-    expect counts(report()) == (0, ReasonCounts { out_of_hours: 1 })
-    expect counts(report(gallery_id: 2)) == (1, ReasonCounts {})
+    expect counts(report("from=2025-06-01&to=2025-06-07")) == (0, ReasonCounts { out_of_hours: 7 })
+    expect counts(day_report()) == (0, ReasonCounts { out_of_hours: 1 })
+    expect counts(day_report(gallery_id: 2)) == (1, ReasonCounts {})
   })
 }
 
@@ -143,7 +129,7 @@ test "a seat is named on the kind of day asked for, even if all of its visits ar
     _ = north.upload(List.filled_by(95, i => scenes.touch(i, utc("00:30:00") + i * 1800)))
 
     for (day_kind, out_of_hours, days) in [("", 95, 2), ("weekday", 47, 1), ("holiday", 48, 1)] {
-      found = admin().get("/galleries/1/report?from={monday}&to={tuesday}&day_kind={day_kind}")
+      found = report("from={monday}&to={tuesday}&day_kind={day_kind}")
       expect counts(found) == (0, ReasonCounts { out_of_hours })
       seat = json.object().put("table_id", north.id).put("seat", 1).put("days", days).finish()
       expect found.json_at("seats_to_check") == "[{seat}]"
@@ -154,20 +140,20 @@ test "a seat is named on the kind of day asked for, even if all of its visits ar
 test "exclusions leave out the visits that they touch, in their own seats and gallery" {
   with_server(() => {
     north = set_up()
-    for clock in ["10:59:15", "11:30:00", "12:00:00"] { north.reader(at(clock)) }
-    north.reader(at("11:30:00"), seat: 2)
-    table_showing(whales, add_gallery("Space", "Europe/London"), "Other").reader(at("11:30:00"))
-    other_report = report(gallery_id: 2)
+    for clock in ["10:59:15", "11:30:00", "12:00:00"] { north.add_reader(at(clock)) }
+    north.add_reader(at("11:30:00"), seat: 2)
+    table_showing(whales, add_gallery("Space", "Europe/London"), "Other").add_reader(at("11:30:00"))
+    other_report = day_report(gallery_id: 2)
     expect counts(other_report) == (1, ReasonCounts {})
 
     first = exclude(at("11:00:00"), at("12:00:00"), table_id: north.id, seat: 1).int_at("id")
-    expect counts(report()) == (2, ReasonCounts { excluded: 2 })
+    expect counts(day_report()) == (2, ReasonCounts { excluded: 2 })
     expect listed_reasons() == [:excluded, :excluded, none, none]
 
     second = exclude(at("11:15:00"), at("11:45:00")).int_at("id")
-    expect counts(report()) == (1, ReasonCounts { excluded: 3 })
+    expect counts(day_report()) == (1, ReasonCounts { excluded: 3 })
     expect exclude(at("11:15:00"), at("11:45:00")).status() == 409
-    expect report(gallery_id: 2).body == other_report.body
+    expect day_report(gallery_id: 2).body == other_report.body
 
     expect admin().delete("/galleries/1/exclusions/{first}").status() == 204
     expect admin().delete("/galleries/2/exclusions/{second}").status() == 404
@@ -188,7 +174,7 @@ test "a visit that's left out isn't in the baseline, or in the counts of a later
     south = table_showing(squid, 1, "South")
     south.crowd(at("09:00:00", may), squid, 30, visits: 30, seconds_apart: 120)
     south.crowd(at("14:00:00", may), squid, 10, visits: 30, seconds_apart: 120)
-    expect expected_openings_and_pull(report()) == (20.0, 75)
+    expect expected_openings_and_pull(day_report()) == (20.0, 75)
 
     if is_excluded {
       _ = exclude(at("00:00:00", may), at("12:00:00", may))
@@ -197,8 +183,8 @@ test "a visit that's left out isn't in the baseline, or in the counts of a later
       open_on_mondays()
     }
 
-    expect expected_openings_and_pull(report()) == (10.0, 150)
-    expect counts(report()) == (30, ReasonCounts {})
+    expect expected_openings_and_pull(day_report()) == (10.0, 150)
+    expect counts(day_report()) == (30, ReasonCounts {})
   })
 }
 
@@ -206,27 +192,27 @@ test "an exclusion comes before opening hours, and covers a visit that runs on i
   with_server(() => {
     north = set_up()
     open_on_mondays()
-    _ = exclude(at("00:00:15", "2025-06-03"), at("01:00:00", "2025-06-03"))
+    _ = exclude(at("00:00:15", tuesday), at("01:00:00", tuesday))
     _ = north.upload([scenes.touch(1, at("23:59:30"))])
     expect listed_reasons() == [:out_of_hours]
 
-    _ = north.upload([scenes.touch(2, at("00:00:15", "2025-06-03"))])
+    _ = north.upload([scenes.touch(2, at("00:00:15", tuesday))])
     expect listed_reasons() == [:excluded]
-    expect counts(report()) == (0, ReasonCounts { excluded: 1 })
-    expect counts(report("2025-06-03")) == (0, ReasonCounts {})
+    expect counts(day_report()) == (0, ReasonCounts { excluded: 1 })
+    expect counts(day_report(tuesday)) == (0, ReasonCounts {})
   })
 }
 
 test "a report that's made while an exclusion is saved applies it to every table or to none" {
   with_server(() => {
-    set_up().reader(at("11:00:00"))
-    table_showing(whales, 1, "South").reader(at("11:00:00"))
+    set_up().add_reader(at("11:00:00"))
+    table_showing(whales, 1, "South").add_reader(at("11:00:00"))
     found = tasks.map_index(8, i => {
       if i == 4 {
         expect exclude(at("11:00:00"), at("12:00:00")).status() == 201
       }
 
-      counts(report())
+      counts(day_report())
     })
 
     before = (2, ReasonCounts {})
@@ -243,7 +229,8 @@ test "a database from before hours and exclusions keeps its visits, and can leav
       values (1, 1, 1, '2025-06-02T08:00+01', 'touch'), (1, 2, 1, '2025-06-02T11:00+01', 'touch')
     """
 
-  test_db.run(main.main, database.Migrations.steps[..10], inserts: [rows], () => {
+  steps_before_create_schedule = database.Migrations.steps[..10]
+  test_db.run(main.main, steps_before_create_schedule, inserts: [rows], () => {
     expect listed_reasons() == [none, none]
     open_on_mondays()
     _ = exclude(at("11:00:00"), at("12:00:00"))

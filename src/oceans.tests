@@ -4,7 +4,7 @@ import json
 import time
 import server/scenarios { Reply }
 import ./left_out { ReasonCounts }
-import ./scenes { TestTable, add_gallery, add_story, add_table, admin }
+import ./scenes { TestTable, add_gallery, add_story, add_table, close, open, progress, report }
 
 pub const whales = 1
 pub const monday: Str = "2025-06-02"
@@ -29,8 +29,25 @@ pub fn set_up(time_zone: Str = "Europe/London") -> TestTable {
   table_showing(add_story("Whales"), add_gallery("Oceans", time_zone), "North")
 }
 
-pub fn report(day: Str = monday, day_kind: Str = "", gallery_id: Int = 1) -> Reply {
-  admin().get("/galleries/{gallery_id}/report?from={day}&to={day}&day_kind={day_kind}")
+// Each second of each seat has its own.
+fn tap_number(second: Int, seat: Int = 1) -> Int { second * 2 + seat }
+
+// The taps of a visitor who reads all of Whales, and closes it after 45 seconds.
+pub fn reader(second: Int, seat: Int = 1) -> List<Text> {
+  [
+    open(tap_number(second, seat), second, whales, seat),
+    progress(tap_number(second + 44, seat), second + 44, whales, 100, seat),
+    close(tap_number(second + 45, seat), second + 45, seat),
+  ]
+}
+
+// The taps of staff who open Whales on seat 1, and close it after two seconds.
+pub fn staff_check(second: Int) -> List<Text> {
+  [open(tap_number(second), second, whales), close(tap_number(second + 2), second + 2)]
+}
+
+pub fn day_report(day: Str = monday, day_kind: Str = "", gallery_id: Int = 1) -> Reply {
+  report("from={day}&to={day}&day_kind={day_kind}", gallery_id)
 }
 
 pub fn counts(found: Reply) -> (Int, ReasonCounts) {

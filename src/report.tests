@@ -2,8 +2,8 @@ import keys
 import tasks
 import server/scenarios { Reply }
 import ./scenes {
-  Progress, TestTable, add_gallery, add_story, add_table, admin, open, progress, reset, touch,
-  with_server,
+  Progress, TestTable, add_gallery, add_story, add_table, admin, open, progress, report, reset,
+  touch, visit_list, with_server,
 }
 
 with scenarios
@@ -15,7 +15,7 @@ const gives_up = Progress { seconds: 6, percent: 10 }
 fn february(date: Int, hour: Int = 0) -> Int { (date - 1) * 86_400 + hour * 3600 }
 
 // Whales has the center on Monday the 1st, and Kelp from Tuesday the 2nd.
-fn set_up() -> TestTable {
+fn whales_then_kelp() -> TestTable {
   north = add_table(add_gallery("Oceans"), "North")
   (whales, kelp) = (add_story("Whales"), add_story("Kelp"))
   north.crowd(february(1), whales, 30, gives_up)
@@ -25,13 +25,9 @@ fn set_up() -> TestTable {
   north
 }
 
-fn report(query: Str = "", gallery_id: Int = 1) -> Reply {
-  admin().get("/galleries/{gallery_id}/report?{query}")
-}
-
 test "a report singles out stories, and judges each on the visits that could see it" {
   with_server(() => {
-    _ = set_up()
+    _ = whales_then_kelp()
     found = report()
     expect found.text_at("from") == "2027-01-31" and found.text_at("to") == "2027-03-01"
     expect found.int_at("visits") == 80 and found.int_at("off_display_openings") == 0
@@ -45,7 +41,7 @@ test "a report singles out stories, and judges each on the visits that could see
 
 test "a short report takes its baseline from the last 90 days, and its figures from its own" {
   with_server(() => {
-    _ = set_up()
+    _ = whales_then_kelp()
     found = report("from=2027-02-02&to=2027-02-02")
     expect found.int_at("visits") == 40 and found.int_at("stories.size") == 1
     expect found.int_at("stories.0.pull_percent") == 33
@@ -103,7 +99,7 @@ test "no visit from before the day of a table's first reset sets a later report'
 
 test "a report can be for one kind of day" {
   with_server(() => {
-    set_up().crowd(february(6), 2, 15, finishes)
+    whales_then_kelp().crowd(february(6), 2, 15, finishes)
     _ = admin().put("/holidays/2027-02-01", "")
     for (kind, openings) in [("holiday", 30), ("weekday", 10), ("weekend", 15)] {
       found = report("day_kind={kind}")
@@ -114,7 +110,7 @@ test "a report can be for one kind of day" {
 
 test "a corrected layout changes the report, and openings of a missing tile are pointed out" {
   with_server(() => {
-    _ = set_up().show(february(2), [])
+    _ = whales_then_kelp().show(february(2), [])
     found = report()
     expect found.int_at("stories.size") == 1 and found.int_at("stories.0.visits") == 40
     expect found.int_at("visits") == 80 and found.int_at("off_display_openings") == 10
@@ -124,7 +120,7 @@ test "a corrected layout changes the report, and openings of a missing tile are 
 test "a report needs a gallery, and days in order" {
   with_server(() => {
     expect report().status() == 404
-    _ = set_up()
+    _ = whales_then_kelp()
     expect report("from=2027-02-02&to=2027-02-01").text_at("code") == "bad_dates"
     expect report("day_kind=rainy").status() == 400
     expect report("from=1900-01-01&to=9998-12-31").int_at("visits") == 80
@@ -134,7 +130,7 @@ test "a report needs a gallery, and days in order" {
 
 test "a report that's made during an upload has all of its taps or none" {
   with_server(() => {
-    north = set_up()
+    north = whales_then_kelp()
     counts = tasks.map_index(8, i => {
       if i == 4 {
         expect north.upload([touch(1, 0, seat: 2), touch(2, 0, seat: 4)]).status() == 200
@@ -155,7 +151,7 @@ test "a visit is in one day's report, even if the clocks went back over midnight
         .status()
       == 200
     for (date, count) in [("2010-11-06", 0), ("2010-11-07", 1)] {
-      expect admin().get("/tables/1/visits?day={date}").int_at("visits.size") == count
+      expect visit_list(date).int_at("visits.size") == count
       expect report("from={date}&to={date}").int_at("visits") == count
     }
   })

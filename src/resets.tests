@@ -1,5 +1,4 @@
 // What resets do to visit lists and reports.
-import json
 import keys
 import sql
 import tasks
@@ -10,28 +9,19 @@ import ./database
 import ./left_out { ReasonCounts }
 import ./main
 import ./oceans {
-  at, completion_and_stay, counts, monday, report, set_up, table_showing, tuesday, whales,
+  at, completion_and_stay, counts, day_report, monday, reader, set_up, staff_check, table_showing,
+  tuesday, whales,
 }
-import ./scenes { admin, close, open, progress, reset, touch, with_server }
+import ./scenes {
+  admin, close, listed_visits, open, progress, reset, touch, visit_list, with_server,
+}
 
 with scenarios
 with Keys, KeyChecks = scenes.test_keys()
 
-fn reader(second: Int) -> List<Text> {
-  [open(11, second, whales), progress(12, second + 44, whales, 100), close(13, second + 45)]
-}
-
-fn staff_check(second: Int) -> List<Text> { [open(21, second, whales), close(22, second + 2)] }
-
-fn visit_list(day: Str = monday, table_id: Int = 1) -> Reply {
-  admin().get("/tables/{table_id}/visits?day={day}")
-}
-
-data Listed is json.Json { taps: Int, reset: Bool, ended_at: Moment }
-
 // Returns each visit's `taps`, `reset` and `ended_at`.
-fn listed(day: Str = monday, table_id: Int = 1) -> List<(Int, Bool, Int)> {
-  json.decode<List<Listed>>(visit_list(day, table_id).json_at("visits"))
+fn endings(day: Str = monday, table_id: Int = 1) -> List<(Int, Bool, Int)> {
+  listed_visits(day, table_id)
     .map(visit => (visit.taps, visit.reset, (visit.ended_at - scenes.moment(0)).seconds()))
 }
 
@@ -44,14 +34,14 @@ test "a late reset parts two people who had made one visit" {
   with_server(() => {
     north = set_up()
     _ = north.upload(reader(at("11:00:00")) + staff_check(at("11:01:30")))
-    expect listed() == [(5, false, at("11:01:32"))]
-    expect report().int_at("visits") == 1 and completion_and_stay(report()) == (100, 78)
+    expect endings() == [(5, false, at("11:01:32"))]
+    expect day_report().int_at("visits") == 1 and completion_and_stay(day_report()) == (100, 78)
 
     for receipt in [`{"added":1,"repeated":0}`, `{"added":0,"repeated":1}`] {
       expect north.upload([reset(1, at("11:01:15"))]).body == receipt
-      expect listed() == [(3, true, at("11:01:15")), (2, false, at("11:01:32"))]
-      expect visit_list().int_at("visits.0.readings.0.seconds") == 45
-      expect report().int_at("visits") == 2 and completion_and_stay(report()) == (50, 39)
+      expect endings() == [(3, true, at("11:01:15")), (2, false, at("11:01:32"))]
+      expect visit_list(monday).int_at("visits.0.readings.0.seconds") == 45
+      expect day_report().int_at("visits") == 2 and completion_and_stay(day_report()) == (50, 39)
     }
   })
 }
@@ -60,13 +50,13 @@ test "a reset of another seat or table changes no visit" {
   with_server(() => {
     (north, south) = (set_up(), table_showing(whales, 1, "South"))
     _ = north.upload(reader(at("11:00:00")) + staff_check(at("11:01:30")))
-    (list_before, report_before) = (visit_list(), report())
+    (list_before, report_before) = (visit_list(monday), day_report())
 
     expect north.upload([reset(1, at("11:01:15"), seat: 2)]).status() == 200
     expect south.upload([reset(1, at("11:01:15"))]).status() == 200
-    expect visit_list().body == list_before.body
-      and report().body == with_baseline_from_monday(report_before)
-    expect listed(table_id: south.id) == []
+    expect visit_list(monday).body == list_before.body
+      and day_report().body == with_baseline_from_monday(report_before)
+    expect endings(table_id: south.id) == []
   })
 }
 
@@ -78,8 +68,8 @@ test "a reset after another, or after the whole idle gap, ends no visit" {
       expect north.upload([reset(3 + i, at(clock))]).status() == 200
     }
 
-    expect report().int_at("visits") == 3
-    expect listed()
+    expect day_report().int_at("visits") == 3
+    expect endings()
       == [(1, true, at("12:01:29")), (1, false, at("13:00:00")), (1, false, at("13:01:31"))]
   })
 }
@@ -95,7 +85,7 @@ test "taps and resets at one moment go by their numbers, whether they come backw
       for tap in sent { _ = north.upload([tap]) }
     }
 
-    expect listed() == [(2, true, noon), (1, false, noon)]
+    expect endings() == [(2, true, noon), (1, false, noon)]
   })
 }
 
@@ -104,16 +94,16 @@ test "a reset after staff keeps the next visitor, and exclusions still go by tap
     north = set_up()
     _ = scenes.put_hours("2025-06-01", [scenes.period("monday", "10:00", "17:00")])
     _ = north.upload(staff_check(at("09:59:20")) + reader(at("10:00:10")))
-    expect counts(report()) == (0, ReasonCounts { out_of_hours: 1 })
+    expect counts(day_report()) == (0, ReasonCounts { out_of_hours: 1 })
 
     _ = north.upload([reset(1, at("09:59:52"))])
-    parted = report()
+    parted = day_report()
     expect counts(parted) == (1, ReasonCounts { out_of_hours: 1 })
     expect completion_and_stay(parted) == (100, 75)
 
     expect north.upload([reset(2, at("10:01:25"))]).status() == 200
     expect scenes.exclude(at("10:01:00"), at("10:05:00")).status() == 201
-    expect report().body == parted.body
+    expect day_report().body == parted.body
   })
 }
 
@@ -122,8 +112,8 @@ test "a reset on either side of midnight leaves each day its own visit" {
   with_server(() => {
     next = at("00:00:20", tuesday)
     _ = set_up().upload([touch(1, at("23:59:50")), reset(2, reset_at), touch(3, next)])
-    expect listed() == [(1, true, reset_at)] and listed(tuesday) == [(1, false, next)]
-    expect report().int_at("visits") == 1 and report(tuesday).int_at("visits") == 1
+    expect endings() == [(1, true, reset_at)] and endings(tuesday) == [(1, false, next)]
+    expect day_report().int_at("visits") == 1 and day_report(tuesday).int_at("visits") == 1
   })
 }
 
@@ -132,12 +122,13 @@ test "the wait for a reset isn't reading, and a tile that appears during it isn'
     (north, noon) = (set_up(), at("12:00:00"))
     _ = north.upload([open(1, noon, whales), progress(2, noon + 30, whales, 50)])
     expect north.show(noon + 40, [("center", scenes.add_story("Krill"))]).status() == 204
-    before = report()
+    before = day_report()
 
     _ = north.upload([reset(3, noon + 90)])
-    expect listed() == [(2, true, noon + 90)]
-    expect visit_list().int_at("visits.0.readings.0.seconds") == 30
-    expect report().body == with_baseline_from_monday(before) and before.int_at("stories.size") == 1
+    expect endings() == [(2, true, noon + 90)]
+    expect visit_list(monday).int_at("visits.0.readings.0.seconds") == 30
+    expect day_report().body == with_baseline_from_monday(before)
+      and before.int_at("stories.size") == 1
   })
 }
 
@@ -149,10 +140,11 @@ test "a database from before resets keeps its visits, and takes resets" {
       values (1, 1, 1, '2025-06-02T11:00+01', 'touch'), (1, 2, 1, '2025-06-02T11:01+01', 'touch')
     """
 
-  test_db.run(main.main, database.Migrations.steps[..12], inserts: [rows], () => {
-    expect listed() == [(2, false, at("11:01:00"))]
+  steps_before_allow_reset = database.Migrations.steps[..12]
+  test_db.run(main.main, steps_before_allow_reset, inserts: [rows], () => {
+    expect endings() == [(2, false, at("11:01:00"))]
     client = scenes.with_token("North", admin().post("/tables/1/token", "").text_at("token"))
     _ = scenes.TestTable { id: 1, client }.upload([reset(3, at("11:00:30"))])
-    expect listed() == [(1, true, at("11:00:30")), (1, false, at("11:01:00"))]
+    expect endings() == [(1, true, at("11:00:30")), (1, false, at("11:01:00"))]
   })
 }

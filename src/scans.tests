@@ -50,34 +50,12 @@ fn scanned(stored: [Event], span: Span, page_size: PageSize) -> (List<List<Event
   (found, next - first)
 }
 
-test "spans that follow each other have every visit once, whole, in the span where it began" (
-  pauses: Pauses,
-  days: (Steps, Steps),
-  page_size: PageSize,
-) {
-  step = each(1us, 30s, 20m)
-  stored = taps_after(pauses, step)
-  starts = List.filled_by(pauses.size, i => i).filter(i => i == 0 or pauses[i] >= 3)
-  all = List.filled_by(
-    starts.size,
-    i => copy stored[starts[i]..(starts.get(i + 1) else stored.size)],
-  )
-
-  edges = [0, days.0, days.0 + days.1, 200].map(steps => Moment.epoch() + step * steps)
-  for i in 1..edges.size {
-    span = Span { from: edges[i - 1], until: edges[i], idle_gap: step * 3 }
-    expect scanned(stored, span, page_size).0
-      == all.filter(taps => span.from <= moment_of(taps[0]) < span.until)
-  }
-}
-
-test "a visit has the reset that ended it, wherever pages and spans end" (
-  pauses: Pauses,
-  is_reset: [Bool; 30],
-  days: (Steps, Steps),
-  page_size: PageSize,
-) {
-  step = each(1us, 30s, 20m)
+// Returns a tap or a reset after each pause, and the visits that those should make.
+fn events_and_visits(
+  pauses: [Pause],
+  is_reset: [Bool],
+  step: Duration,
+) -> (List<Event>, List<List<Event>>) {
   var stored = taps_after(pauses, step), all = List<List<Event>>()
   for i, pause in pauses {
     if is_reset[i] { stored[i] = :reset(Reset { seat, at: moment_of(stored[i]) }) }
@@ -88,11 +66,26 @@ test "a visit has the reset that ended it, wherever pages and spans end" (
     }
   }
 
+  (stored, all)
+}
+
+test "spans that follow each other have every visit once, whole and with its reset, where it began" (
+  pauses: Pauses,
+  drawn_resets: [Bool; 30],
+  days: (Steps, Steps),
+  page_size: PageSize,
+) {
+  step = each(1us, 30s, 20m)
   edges = [0, days.0, days.0 + days.1, 200].map(steps => Moment.epoch() + step * steps)
-  for i in 1..edges.size {
-    span = Span { from: edges[i - 1], until: edges[i], idle_gap: step * 3 }
-    expect scanned(stored, span, page_size).0
-      == all.filter(events => span.from <= moment_of(events[0]) < span.until)
+
+  // Visits are much longer if there are no resets.
+  for is_reset in [drawn_resets, [false; 30]] {
+    (stored, all) = events_and_visits(pauses, is_reset, step)
+    for i in 1..edges.size {
+      span = Span { from: edges[i - 1], until: edges[i], idle_gap: step * 3 }
+      expect scanned(stored, span, page_size).0
+        == all.filter(events => span.from <= moment_of(events[0]) < span.until)
+    }
   }
 }
 

@@ -7,6 +7,7 @@ import server/db { Schema }
 import server/scenarios { Reply, TestClient, as_user }
 import server/test_db
 import ./database
+import ./left_out { Reason }
 import ./main
 
 const admin_token: Str = "the admin's token for tests"
@@ -105,8 +106,8 @@ pub fn progress(number: Int, second: Int, story_id: Int, percent: Int, seat: Int
   json.encode(SentTap { number, seat, at: moment(second), action: "progress", story_id, percent })
 }
 
-pub fn close(number: Int, second: Int) -> Text {
-  json.encode(SentTap { number, seat: 1, at: moment(second), action: "close" })
+pub fn close(number: Int, second: Int, seat: Int = 1) -> Text {
+  json.encode(SentTap { number, seat, at: moment(second), action: "close" })
 }
 
 pub fn reset(number: Int, second: Int, seat: Int = 1) -> Text {
@@ -178,4 +179,18 @@ pub fn exclude(
 ) -> Reply {
   sent = SentExclusion { from: moment(from), until: moment(until), reason, table_id, seat }
   admin().post("/galleries/{gallery_id}/exclusions", json.encode(sent))
+}
+
+pub fn report(query: Str = "", gallery_id: Int = 1) -> Reply {
+  admin().get("/galleries/{gallery_id}/report?{query}")
+}
+
+pub fn visit_list(day: Str, table_id: Int = 1) -> Reply {
+  admin().get("/tables/{table_id}/visits?day={day}")
+}
+
+pub data ListedVisit is json.Json { taps: Int, reset: Bool, ended_at: Moment, left_out: Reason? }
+
+pub fn listed_visits(day: Str, table_id: Int = 1) -> List<ListedVisit> {
+  json.decode<List<ListedVisit>>(visit_list(day, table_id).json_at("visits"))
 }

@@ -6,7 +6,8 @@ import server/scenarios
 import server/test_db
 import ./oceans
 import ./scenes {
-  TestTable, add_gallery, add_story, add_table, admin, open, reset, touch, with_server,
+  TestTable, add_gallery, add_story, add_table, admin, open, report, reset, touch, visit_list,
+  with_server,
 }
 
 with scenarios
@@ -66,7 +67,7 @@ test "an upload can have 2,000 taps, and no more" {
     north = oceans.set_up("UTC")
     sent = List.filled_by(2001, i => touch(i, oceans.utc("10:00:00")))
     expect north.upload(sent).status() == 400
-    expect admin().get("/tables/1/visits?day={oceans.monday}").json_at("visits") == "[]"
+    expect visit_list(oceans.monday).json_at("visits") == "[]"
     expect north.upload(sent[..2000]).int_at("added") == 2000
   })
 }
@@ -126,8 +127,7 @@ test "a tap is in a reported visit just if it was accepted, whatever its time an
     for zone in ["Etc/GMT+12", "UTC", "Etc/GMT-14"] {
       body = json.object().put("name", "Oceans").put("time_zone", zone).finish()
       expect admin().put("/galleries/1", body).status() == 200
-      report = admin().get("/galleries/1/report?from=1900-01-01&to=9998-12-31")
-      expect report.int_at("visits") == accepted
+      expect report("from=1900-01-01&to=9998-12-31").int_at("visits") == accepted
     }
 
     // Those around 1970 and 2027 are all accepted, as are any from 2 January 1900.

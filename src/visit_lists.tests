@@ -1,7 +1,10 @@
 import keys
 import tasks
 import server/scenarios { Reply }
-import ./scenes { add_gallery, add_story, add_table, admin, open, progress, touch, with_server }
+import ./scenes {
+  add_gallery, add_story, add_table, admin, listed_visits, open, progress, touch, visit_list,
+  with_server,
+}
 import ./taps
 
 with scenarios
@@ -9,25 +12,20 @@ with Keys, KeyChecks = scenes.test_keys()
 
 const day = 86_400
 
-fn visits_on(date: Str, table_id: Int = 1) -> Reply {
-  admin().get("/tables/{table_id}/visits?day={date}")
-}
-
 fn tap_counts(date: Str, table_id: Int = 1) -> List<Int> {
-  reply = visits_on(date, table_id)
-  List.filled_by(reply.int_at("visits.size"), i => reply.int_at("visits.{i}.taps"))
+  listed_visits(date, table_id).map(visit => visit.taps)
 }
 
 test "a visit shows its seat, its times and its readings" {
   with_server(() => {
     (north, whales) = (add_table(add_gallery("Oceans"), "North"), add_story("Whales"))
     _ = north.upload([open(1, 10, whales, seat: 3), progress(2, 40, whales, 80, seat: 3)])
-    expect visits_on("2027-02-01").json_at("visits.0")
+    expect visit_list("2027-02-01").json_at("visits.0")
       == `{"seat":3,"started_at":"2027-02-01T00:00:10.000Z","ended_at":"2027-02-01T00:00:40.000Z",`
         + `"reset":false,"taps":2,"stuck":false,"left_out":null,`
         + `"readings":[{"story_id":1,"seconds":30,"percent":80}]}`
-    expect visits_on("2027-02-01", 9).status() == 404
-    expect visits_on("9999-12-31").status() == 400
+    expect visit_list("2027-02-01", 9).status() == 404
+    expect visit_list("9999-12-31").status() == 400
   })
 }
 
@@ -57,7 +55,7 @@ test "taps at the same moment are in the order of their numbers" {
     (north, whales) = (add_table(add_gallery("Oceans"), "North"), add_story("Whales"))
     _ = north.upload([progress(2, 0, whales, 100)])
     _ = north.upload([open(1, 0, whales)])
-    expect visits_on("2027-02-01").int_at("visits.0.readings.0.percent") == 100
+    expect visit_list("2027-02-01").int_at("visits.0.readings.0.percent") == 100
   })
 }
 
