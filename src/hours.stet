@@ -9,7 +9,7 @@ import ./access { Bearer, Curator, Employee }
 import ./api { Paging }
 import ./calendar { Day }
 import ./galleries
-import ./schedules { OpeningHours, Period, Schedule }
+import ./opening_hours { OpeningHours, Period, Schedule }
 
 pub fn add_routes(edit router: http.Router<Bearer>) {
   router.query("GET /galleries/:id/hours", list_schedules)

@@ -4,7 +4,7 @@ import time { Date }
 import zone { Zone }
 import ./calendar
 import ./excluded_times { ExcludedTimes }
-import ./schedules { OpeningHours }
+import ./opening_hours { OpeningHours }
 import ./visits { AnyVisit, taps_of }
 
 // A visit is left out for the first of these that applies.
@@ -26,7 +26,12 @@ pub fn Rules.reason_for(self, visit: AnyVisit) -> Reason? {
     excluded_times.applies(each, first.seat, first.at, last.at)
   } {
     result == :excluded
-  } else if schedules.is_in_hours(@hours, day, @holidays.has(day), @zone.to_local(first.at).time) {
+  } else if opening_hours.is_in_hours(
+    @hours,
+    day,
+    @holidays.has(day),
+    @zone.to_local(first.at).time,
+  ) {
     result is none
   } else {
     result == :out_of_hours
