@@ -6,9 +6,9 @@ import ./access { Employee }
 import ./calendar
 import ./exclusions
 import ./galleries { Gallery }
-import ./hours
 import ./left_out { Rules }
 import ./scans { Scan }
+import ./schedules
 import ./taps
 import ./touch_tables { TouchTable }
 import ./visits { AnyVisit, Event, Seat }
@@ -74,7 +74,7 @@ pub fn rules_for(
   Rules {
     zone,
     holidays: calendar.holidays(edit tx, employee),
-    hours: hours.between(edit tx, employee, gallery.id, first, last),
+    hours: schedules.between(edit tx, employee, gallery.id, first, last),
     excluded: exclusions.since(edit tx, employee, gallery.id, zone.start_of_day(first)),
   }
 }

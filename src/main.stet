@@ -14,9 +14,9 @@ import ./calendar
 import ./database
 import ./exclusions
 import ./galleries
-import ./hours
 import ./layouts
 import ./report
+import ./schedules
 import ./stories
 import ./taps
 import ./touch_tables
@@ -44,7 +44,7 @@ fn add_routes(edit router: http.Router<Bearer>) {
   taps.add_routes(edit router)
   layouts.add_routes(edit router)
   calendar.add_routes(edit router)
-  hours.add_routes(edit router)
+  schedules.add_routes(edit router)
   exclusions.add_routes(edit router)
   visit_lists.add_routes(edit router)
   report.add_routes(edit router)

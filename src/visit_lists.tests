@@ -1,6 +1,6 @@
 import keys
 import tasks
-import server/scenarios { Reply }
+import server/scenarios
 import ./scenes {
   add_gallery, add_story, add_table, admin, listed_visits, open, progress, touch, visit_list,
   with_server,
