@@ -73,7 +73,9 @@ pub Admin is verbs.Caller<Bearer> {
   }
 }
 
-// An admin who may end tokens. The writes that were in progress have finished, and later ones wait.
+// An admin who has `tokens_lock` alone: earlier writes have finished, and later ones wait. Only a
+// Keyholder can write to the SQL tables that hold tokens, so that no handler can end one without
+// the lock. That's why adding a touch table or an account needs one too, though it ends no token.
 pub check Keyholder {}
 
 pub Keyholder is verbs.Caller<Bearer> {

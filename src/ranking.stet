@@ -8,6 +8,8 @@ import ./stories { Story }
 import ./tally { Readers, Slot, SlotTally, StoryTally, Tally, are_baselines, in_slot, total_in }
 import ./visits { Percent }
 
+const micros_per_second = 1_000_000
+
 pub type Hundredths = Decimal(2)
 
 // `expected_openings` is none if other stories have had too few visits in the position.
@@ -329,7 +331,7 @@ fn reading_figures(readers: Readers, length: Duration) -> ReadingFigures? {
   completion = Percent(readers.finished * 100 / readers.count)
   stay = Percent(readers.stay * 100 / (length * readers.count))
   ReadingFigures {
-    mean_seconds: hundredths(readers.time.micros(), readers.count * scores.million),
+    mean_seconds: hundredths(readers.time.micros(), readers.count * micros_per_second),
     mean_progress_percent: Percent(readers.progress / readers.count),
     completion_percent: completion,
     stay_percent: stay,

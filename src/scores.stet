@@ -10,6 +10,7 @@ pub const min_visits = 30
 pub const min_readers = 10
 const min_openings = 10
 
+// Expected openings are counted in millionths.
 pub const million = 1_000_000
 
 // A tile's own counts, beside those that other stories got in its position.

@@ -4,7 +4,8 @@ import zone { Zone }
 import ./calendar
 import ./visits { Event, Seat }
 
-const max_taps = 100_000
+// A seat looks faulty on a day when it has more taps than this, or never rests for this long.
+const max_daily_taps = 100_000
 const shortest_rest = 1h
 
 // One seat's taps so far on one local day.
@@ -45,7 +46,7 @@ fn SeatDay.add(edit self, at: Moment) {
 fn SeatDay.looks_faulty(self) -> Bool {
   claim result == (@times.size > 100_000 or not has_quiet_hour([@from] + @times + [@until]))
 
-  @tap_count > max_taps or (not @has_rested and @until - @quiet_since < shortest_rest)
+  @tap_count > max_daily_taps or (not @has_rested and @until - @quiet_since < shortest_rest)
 }
 
 // It keeps only the day of the latest tap, and the faulty days that haven't been taken yet.

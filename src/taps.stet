@@ -111,7 +111,7 @@ fn check_taps(edit tx: Tx, uploader: Uploader, taps: [TapRecord]) {
   }
 }
 
-// A table whose counter was reset would lose its new taps if they passed as repeats.
+// A table that restarted its counter would lose its new taps if they passed as repeats.
 fn check_repeats(edit tx: Tx, uploader: Uploader, taps: [TapRecord]) {
   numbers = taps.map(tap => tap.number)
   saved = Set.of(
@@ -144,8 +144,8 @@ pub fn prefer_index_order(edit tx: Tx) {
   )
 }
 
-// A place in one seat's taps, which are in order of time and then of number. It has the time and
-// the number of the last tap that was read, or at first just the time to start from.
+// A place in one seat's taps and resets, which are in order of time and then of number. It has the
+// time and the number of the last one that was read, or at first just the time to start from.
 pub type Cursor { seat: Seat, at: Moment, number: Int? }
 
 pub fn Cursor.new(seat: Seat, from: Moment) -> Cursor { Cursor { seat, at: from, number: none } }

@@ -15,7 +15,7 @@ pub data Reset { seat: Seat, at: Moment }
 pub type Event = tap(Tap) | reset(Reset)
 
 // A visit with more taps than this is stuck.
-const max_taps = 100_000
+const max_visit_taps = 100_000
 
 // A visit that isn't stuck. It has a `reset_at` if a reset ended it.
 pub type Visit { pub readonly taps: List<Tap>, pub readonly reset_at: Moment? = none }
@@ -222,7 +222,10 @@ fn AnyVisit.add(edit self, tap: Tap) {
   proved require tap.seat == @seat() and @last_tap_at() <= tap.at and @reset_at() is none
   claim taps_of(self) == taps_of(old self) + [tap] and @reset_at() is none
 
-  if edit self is :ordinary(visit) and visit.taps.size < max_taps { return visit.taps.push(tap) }
+  if edit self is :ordinary(visit) and visit.taps.size < max_visit_taps {
+    return visit.taps.push(tap)
+  }
+
   self = :stuck(StuckVisit {
     seat: tap.seat,
     started_at: @started_at(),
