@@ -7,7 +7,7 @@ import ./galleries { Gallery }
 import ./history
 import ./left_out { Reason, ReasonCounts, Rules, count_for }
 import ./on_display
-import ./scopes { Scope }
+import ./scopes { DayUse, Scope }
 import ./seat_days { Watch }
 import ./stories { Story }
 import ./tally { Tally }
@@ -63,15 +63,14 @@ fn Findings.keep_visitors(
   claim every reason: Reason {
     count_for(@left_out, reason)
       == count_for(old @left_out, reason) + (old batch).count(visit => {
-        day = calendar.day_of(visit.started_at(), rules.zone)
-        rules.reason_for(visit) == reason and scope.use_of(day, rules.holidays) is :reported
+        rules.reason_for(visit) == reason and use_of_its_day(visit, rules, scope) is :reported
       })
   }
 
   var kept = List<Visit>()
   for visit in take batch {
     if rules.reason_for(visit) is some(reason) {
-      day_use = scope.use_of(calendar.day_of(visit.started_at(), rules.zone), rules.holidays)
+      day_use = use_of_its_day(visit, rules, scope)
       if day_use is :reported { @left_out.add(reason) }
       if reason is :stuck and day_use is not :unused { @stuck.push(visit) }
     } else {
@@ -81,6 +80,10 @@ fn Findings.keep_visitors(
   }
 
   kept
+}
+
+fn use_of_its_day(visit: AnyVisit, rules: Rules, scope: Scope) -> DayUse {
+  scope.use_of(calendar.day_of(visit.started_at(), rules.zone), rules.holidays)
 }
 
 fn Findings.count_visit(
