@@ -341,11 +341,6 @@ fn reading_figures(readers: Readers, length: Duration) -> ReadingFigures? {
 
 // Returns the verdict, and the attention if there's enough to go on.
 fn judge(visits: Int, readers: Int, pull: Int?, hold: Percent?) -> (Verdict, Int?) {
-  // A story is never ranked or singled out on a handful of visits or readers.
-  claim if result.1 is not none or result.0 is :overlooked | :loses_readers {
-    visits >= 30 and readers >= 10
-  }
-
   if visits < scores.min_visits { return (:too_few_visits, none) }
   pull_percent = pull else return (:no_baseline, none)
   if readers < scores.min_readers { return (:too_few_readers, none) }

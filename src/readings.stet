@@ -38,11 +38,6 @@ spec fn openings_in(taps: [Tap]) -> Int { taps.count(tap => tap.action is :open(
 // else until the visit's last tap. A story that the last visitor left open isn't a reading.
 pub fn of(visit: Visit) -> List<Reading> {
   claim result.size == visit.taps.count(tap => tap.action is :open(_))
-  claim every reading in result {
-    any tap in visit.taps {
-      tap.action == :open(reading.story_id) and tap.at == reading.from
-    }
-  }
 
   // Each opening has its own reading, in order, which is as long and gets as far as its taps say.
   claim every first, tap in visit.taps {

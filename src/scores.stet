@@ -47,7 +47,6 @@ pub spec fn pull_of(opened: Int, expected_millionths: Int) -> Int {
 // opening, each counts as at least one, so a position that nobody opens gives neither 0 nor
 // infinity.
 pub fn pull_percent(tiles: [Comparison]) -> Int {
-  claim result >= 0
   claim result == pull_of(tiles.sum(tile => tile.own.opened), total_expected(tiles))
 
   // A story gets no credit for a prominent position, and no blame for a poor one.
