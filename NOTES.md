@@ -13,8 +13,8 @@ None.
 4. Idle time after a visit's last tap never counts as reading, even if a reset ends the visit. No moment counts
    for two stories.
 5. A story is judged only on visits during which its tile was on display.
-6. A story gets no credit for a prominent position, and no blame for a poor one, within the limits for curators
-   that README.md gives.
+6. A story gets no credit for a prominent position, and no blame for a poor one. README.md gives the one
+   limit that the owner has accepted, for tiles that move the same way in every visit.
 7. No story is ranked or singled out when both the openings and the expected openings behind its pull are under 10.
 8. A visit is left out whole, for the first that applies of `stuck`, `excluded` and `out_of_hours`. A report's `visits`
    and its three `left_out` counts add up to the visits that its tables' lists show for those days, reason by reason.

@@ -1,32 +1,146 @@
 # Touch Table Attention Report
 
-An HTTP service on Postgres that rebuilds anonymous visits from a museum's touch table taps, and ranks
-stories by attention, allowing for the advantage of a prominent screen position.
+This service tells a museum's curators which stories on their touch tables hold people's interest. Tables upload
+anonymous taps, and designers record which story's tile was displayed where. The service rebuilds visits from the
+taps, and ranks the stories by attention, allowing for the advantage of a prominent position on the screen.
+It has an HTTP API, and keeps its data in Postgres.
 
-## Running it
-It needs Postgres 14 or later. `stet build` writes the program to tmp/main.
+## Try it
+You need Stet, Postgres 14 or later, curl 7.82 or later, jq and openssl. Paste these blocks into a shell, in the
+project's folder. The first builds the service, starts it on a new, empty database, and waits until it answers.
 
-    export ADMIN_TOKEN=$(openssl rand -hex 16)
-    kit/bin/with-database tmp/main &    # serves http://127.0.0.1:8080, on a development database
+```sh
+stet build
+export ADMIN_TOKEN=$(openssl rand -hex 16)
+DATABASE_URL= DATA=$(mktemp -d) kit/bin/with-database tmp/main > server.log 2>&1 &
+curl -s -o /dev/null --retry 60 --retry-delay 1 --retry-connrefused 127.0.0.1:8080/healthz || cat server.log
+```
 
-In production, set DATABASE_URL and run the program directly. HOST and PORT say where it listens, and
-HOSTS lists the names that it answers to. Several copies can share a database.
+Next, set up a gallery with one table and two stories. Their tiles swap places after a day.
 
-Set up a gallery, upload a visit, and read the report:
+```sh
+api() {
+  route=$1; shift
+  curl -sS --fail-with-body -w '\n' "127.0.0.1:8080$route" -H "Authorization: Bearer ${TOKEN:-$ADMIN_TOKEN}" "$@"
+}
+api /galleries --json '{"name": "Oceans", "time_zone": "Europe/London"}'
+api /galleries/1/tables --json '{"name": "North", "seats": 2}'
+api /stories --json '{"title": "Whales", "length_seconds": 60}'
+api /stories --json '{"title": "Kelp", "length_seconds": 60}'
+api /tables/1/layouts/2025-06-02T00:00:00Z -X PUT \
+  --json '{"tiles": [{"position": "center", "story_id": 1}, {"position": "corner", "story_id": 2}]}'
+api /tables/1/layouts/2025-06-03T00:00:00Z -X PUT \
+  --json '{"tiles": [{"position": "center", "story_id": 2}, {"position": "corner", "story_id": 1}]}'
+table_token=$(api /tables/1/token -X POST | jq -r .token)
+```
 
-    api() { path=$1; shift; curl -s "127.0.0.1:8080$path" -H "Authorization: Bearer ${TOKEN:-$ADMIN_TOKEN}" "$@"; }
-    api /galleries --json '{"name": "Oceans", "time_zone": "Europe/London"}'
-    api /galleries/1/tables --json '{"name": "North", "seats": 4}'
-    api /stories --json '{"title": "Whales", "length_seconds": 60}'
-    api /tables/1/layouts/2025-06-01T00:00:00Z -X PUT --json '{"tiles": [{"position": "center", "story_id": 1}]}'
-    table_token=$(api /tables/1/token -X POST | cut -d'"' -f4)
-    (TOKEN=$table_token; api /taps --json '{"taps": [
-      {"number": 1, "seat": 2, "at": "2025-06-02T10:00:00Z", "action": "open", "story_id": 1},
-      {"number": 2, "seat": 2, "at": "2025-06-02T10:00:45Z", "action": "progress", "story_id": 1, "percent": 100}]}')
-    api '/tables/1/visits?day=2025-06-02'
-    api '/galleries/1/report?from=2025-06-01&to=2025-06-30&day_kind=weekday'
+Now play the table's part, with 40 visitors on each day. `visitors` uploads the same taps for a number of people,
+five minutes apart. Those who open Whales soon give up, those who open Kelp finish it, and the rest open nothing.
 
-## Routes
+```sh
+visitors() {
+  jq -n --arg start "$1" --argjson count "$2" --argjson taps "$3" '{taps: [
+    range($count) as $visitor | $taps[] | (($start | fromdate) + 300 * $visitor + .second) as $time
+    | del(.second) + {number: $time, seat: 1, at: ($time | todate)}]}' |
+    (TOKEN=$table_token; api /taps --json @-)
+}
+skim_whales='[{"second": 0, "action": "open", "story_id": 1},
+  {"second": 6, "action": "progress", "story_id": 1, "percent": 10}]'
+read_kelp='[{"second": 0, "action": "open", "story_id": 2},
+  {"second": 45, "action": "progress", "story_id": 2, "percent": 100}]'
+pass_by='[{"second": 0, "action": "touch"}]'
+visitors 2025-06-02T09:00:00Z 24 "$skim_whales"
+visitors 2025-06-02T12:00:00Z 4 "$read_kelp"
+visitors 2025-06-02T14:00:00Z 12 "$pass_by"
+visitors 2025-06-03T09:00:00Z 8 "$skim_whales"
+visitors 2025-06-03T12:00:00Z 12 "$read_kelp"
+visitors 2025-06-03T14:00:00Z 20 "$pass_by"
+```
+
+Last, ask for the report, and pick out the part that a curator reads first.
+
+```sh
+api '/galleries/1/report?from=2025-06-02&to=2025-06-03' | jq -c '.stories[]
+  | {rank, title, verdict, openings, pull_percent, hold_percent: .reading.hold_percent, attention}'
+```
+```json
+{"rank":1,"title":"Kelp","verdict":"overlooked","openings":16,"pull_percent":50,"hold_percent":87,"attention":43}
+{"rank":2,"title":"Whales","verdict":"loses_readers","openings":32,"pull_percent":200,"hold_percent":5,"attention":10}
+```
+
+- **Pull** compares a story's openings with what other stories got in the same positions, and 100 is usual.
+  Whales was opened twice as often as Kelp, both in the center and in the corner.
+- **Hold** says how well a story keeps those who open it, from 0 to 100. All of Kelp's readers finished it, and they
+  stayed for 75 percent of its length. Nobody finished Whales, and its readers stayed for 10 percent.
+- **Attention** is pull times hold, over 100, and decides the rank.
+
+So Kelp is `overlooked`: few people open it, but it holds those who do. Whales `loses_readers`: its tile draws
+people in, and then they leave. When you've finished, `kill $!` stops the server.
+
+In production, set DATABASE_URL and ADMIN_TOKEN, and run the program directly. HOST and PORT say where it listens,
+and HOSTS lists the names that it answers to. Several copies can share a database.
+
+## What's proved, and what's only tested
+Each step from taps to ranks is proved by itself, for every input. No proof sees what a SQL statement does, how one
+step's answer is passed to the next, or how a reply is written as JSON. Some proofs take it that the database gives
+them taps and layouts in order of time. All of that is only tested, as are local times, days and kinds of day.
+
+- **Uploads.** It's proved that only an upload saves taps, and that it hands the database just those that were sent,
+  as its own table's and in seats that the table has. Spotting repeats and other bad taps is only tested.
+- **Visits.** It's proved that each tap goes in exactly one visit, and that no visit has two seats or tables in it.
+  A seat's taps are split at every idle gap and reset, and nowhere else, and a reset changes no other seat's visits.
+  Reading the taps a page at a time finds just the visits that began in the time asked for, each whole and once.
+- **Visit lists.** It's proved that a listed visit has the right `taps`, `reset`, `ended_at` and `left_out`.
+  Its other fields and the list's order are only tested.
+- **Leaving visits out.** It's proved that a visit is stuck, excluded, out of hours or kept just as the reference
+  says. None is kept if it has a tap during an exclusion of its seat, and none is lost to another seat's exclusions.
+  A report keeps just the visits with no reason to be left out, and counts each of its others once, under its reason.
+  Which visits fall on a report's days or in its baseline is only tested, as is the list `stuck_visits`.
+- **Faulty seats.** It's proved that a seat's taps on a day look faulty just when the reference says so.
+  Sorting taps into seats and days, and listing them in `seats_to_check`, are only tested.
+- **Reading time.** It's proved that each opening has one reading, with the right end and furthest point. No reading
+  goes on after its visit's last tap, and no moment counts for two stories.
+- **Tiles on display.** It's proved that a visit counts once for each story that was on display during it, in the
+  right position, and for no other story. It's that story's reader just if it opened the story while the tile was on
+  display, and every other opening counts as off display. A visit that's only in the baseline adds no reader.
+- **The baseline.** It's proved to include the report's own days, and that only those take it back before a first
+  reset that came by `to`. Finding first resets, and that it otherwise has 90 days, are only tested.
+- **Pull.** It's proved that pull follows its formula, and that only other stories set what's expected. It's 100 if the
+  story matched their rate wherever it was compared, no more if it never beat them, and no less if it never fell
+  short. The figures shown in `tiles` are only tested.
+- **Ranks.** It's proved that each story that was on display is listed once, with its own readers' completion and
+  stay. Verdicts, ranks, the order, and a ranked story's hold and attention follow the reference. No story is ranked
+  if both the openings and the expected openings behind its pull are under 10. Titles, `mean_seconds`, an unranked
+  story's hold, and the lists `overlooked` and `loses_readers` are only tested.
+
+Who may call what is only tested, by trying each route with each kind of caller. So are ending tokens, uploads under
+races and crashes, and that reports and lists don't hold up uploads. Two things are checked at run time: the
+database refuses to change or delete a tap, and arithmetic that overflows fails its request. The proofs are about
+the requests that don't fail in that way.
+
+`stet prove` runs the proofs, and `stet test --scripts` runs the tests. Those include test/model.py, which compares
+the built program with a plain model on random taps. `slow/run.sh` runs that on more seeds, and tries the limits on size.
+
+## Limits that curators should know
+- **Tiles have to move before any story is ranked, and one reshuffle can mislead.** A position's usual rate is just that
+  of the other stories that sat there, on the same gallery's tables. In a simulated gallery, a story with 55 percent
+  of the usual appeal got pull 116 after one reshuffle, and 44 with weekly rotation.
+- **Tiles that move the same way in every visit aren't compared fairly.** A tile that moves in mid-visit counts
+  where it was first opened, or else where it first was. That flatters a story that always moves to a better position.
+- **Pull is inflated where other stories were never opened.** Less than one expected opening counts as one, so a
+  story's pull there grows with the crowd.
+- **Reading without a touch for a whole idle gap isn't seen.** The reader is taken to have left at their last tap,
+  so a long story that needs no touches seems to lose its readers. Give its gallery a longer `idle_seconds`.
+- **Staff and a table's own demonstrations count as visitors,** unless opening hours or an exclusion leave them out.
+  A visitor who takes the seat within the idle gap is then left out with them, so staff should press Finish as they leave.
+- **A table's wrong date isn't noticed.** Its taps count on the days that it gives, and can't be corrected. Only those
+  before 2 January 1900, or over an hour in the future, are refused.
+- **A mildly faulty seat isn't noticed.** Only the worst reach `stuck_visits` or `seats_to_check`.
+- **A first reset that shortens the baseline also drops earlier visits from `stuck_visits`.**
+- **A misspelt query name, such as `daykind`, is ignored.** The report's `from`, `to` and `day_kind` show what it used.
+
+## Reference
+### Routes
 Each takes a bearer token, apart from `GET /healthz`. An admin may do all that a curator or a designer may.
 
 | Route | Who | Body or query |
@@ -45,40 +159,34 @@ Each takes a bearer token, apart from `GET /healthz`. An admin may do all that a
 | `GET /tables/:id/visits` | any person | `day` |
 | `GET /galleries/:id/report` | any person | `from`, `to` (the last 30 days if left out), `day_kind` (weekday, weekend or holiday) |
 
+### What a table sends
 A tap's `action` is `open` with a `story_id`, `progress` with a `story_id` and the `percent` reached,
 `close`, or `touch` for anything else. A table gives each of its taps a different `number`, so it can
 send taps late, in any order, and again if it's unsure that they arrived.
 
-When a seat goes back to its welcome page, because a visitor pressed Finish or the screen timed out, its table sends
-the action `reset`, with no `story_id` or `percent`. That's numbered and sent as a tap is. When a visitor presses
-Finish, send a `close` before the reset, so that their reading lasts until then. A timeout shouldn't send a `close`,
-which would count as the visitor's own tap. Upgrade every copy of the service before tables send resets, since an
-older build can't read them.
+When a seat goes back to its welcome page, its table sends the action `reset`, with no `story_id` or `percent`.
+That's numbered and sent as a tap is. If a visitor pressed Finish, send a `close` first, so that their reading lasts
+until then. If the screen timed out, don't, since a `close` would count as the visitor's own tap.
 
-Replacing a token or deleting an account takes under 5 seconds, however busy the token is. Each write in progress is
-saved whole before the reply, or refused. Other callers' writes wait for that moment, as they do when a table or an
-account is added, and don't fail. That needs every copy of the service to be upgraded.
-
-Each copy of the service works on up to 4 reports and 6 visit lists at once, which leaves the rest of its 16
-database connections for uploads. A list that has waited 30 seconds for its turn gets 503, and can be asked
-for again. A flood of uploads can hold up lists, even a lone one.
-
-## Reading the report
+### Visits
 A **visit** is one seat's taps with no reset between them, and no pause of `idle_seconds` or more. It belongs to the
-gallery's local day on which it began. A **reading** lasts from an opening until the story is closed or another is
-tapped, or else until the visit's last tap. Percentages are rounded down, and a figure that's unknown is null.
+gallery's local day on which it began. A list is in order of start, then seat, then as the visits happened.
 
-A **reset** ends its seat's visit, so the next tap begins a new one however soon it comes. It changes nothing if the seat
-has had no tap, or its visit has already ended at an idle gap or another reset. It never makes a visit, and doesn't count
-in `taps` or toward being stuck. If a reset ended a visit, a list shows it with `reset` true, and its `ended_at` is
-the reset's time, in `stuck_visits` too. Otherwise `reset` is false, and it ends at its last tap. Readings, tiles on
-display, hours and exclusions all go by taps alone. A list is in order of start, then seat, then as the visits happened.
+A **reset** ends any visit that's still going on at its seat, so the next tap begins a new one however soon it comes.
+That visit has `reset` true, and its `ended_at` is the reset's time. Any other visit ends at its last tap.
+
+Readings, tiles, hours and exclusions go by taps alone. A visit's tiles are those on display from its first tap to its
+last. A **reading** lasts from an opening until the next close, the next opening or progress in another story, or else
+until the visit's last tap.
+
+### The report
+Percentages are rounded down, and a figure that's unknown is null.
 
 | A story's figure | What it is |
 |-|-|
 | `visits`, `openings` | The visits during which its tile was on display, and how many of them opened it (its readers) |
 | `tiles` | The same for each position and kind of day, with the `expected_openings` at the rate that other stories got there. That needs 30 visits of theirs since `baseline_from` |
-| `pull_percent` | Its openings over its expected openings, in the tiles that have an expectation. 100 is usual for its positions |
+| `pull_percent` | Its openings over its expected openings, in the tiles that have an expectation |
 | `completion_percent` | The share of its readers who reached 100 percent |
 | `stay_percent` | Their mean time as a share of its length, with nobody counted for more than all of it |
 | `hold_percent` | The mean of completion and stay |
@@ -91,43 +199,31 @@ display, hours and exclusions all go by taps alone. A list is in order of start,
 | `unremarkable` | Any other ranked story |
 | `too_few_visits`, `no_baseline`, `too_few_readers` | It's listed last, with no rank: it had under 30 visits, under 30 in tiles that have an expectation, or under 10 readers |
 
-A story that passes those three tests also needs 10 openings or 10 expected openings, in its tiles that have an
-expectation taken together. That goes by the expected openings that its pull uses, and not the rounded ones
-shown. With neither it gets `no_baseline`, and has no pull, attention or rank.
+A story that passes those three tests also needs 10 openings, or 10 expected openings before they're rounded for show,
+in its tiles that have an expectation taken together. With neither it gets `no_baseline`, and has no pull, attention or rank.
 
 The **baseline** is the days from `baseline_from` to `to`. It always includes the report's own days, and otherwise
 reaches back to make 90. But it stops at the latest local day, up to `to`, on which one of the gallery's tables had its
-first reset ever, even one that ended no visit. Before that, one visit could be several people's. So a baseline can be
-under 90 days. Only a table's first reset is noticed, and not whether it later stops sending them or starts again.
+first reset ever, even one that ended no visit. Before that, one visit could be several people's. It makes no difference
+whether the table later stops sending resets, or starts again.
 
 `off_display_openings` counts openings of tiles that no layout had on display then. They count for no
 story, and usually mean that a layout is missing or wrong.
 
-A visit of more than 100,000 taps is **stuck**, on whatever days those fall. Its taps stay saved, but it counts
-in none of a report's figures, nor in the baseline. `stuck_visits` says which seats to repair. It has each
-that began from `baseline_from` to `to`, on the kind of day asked for, with its `table_id`, `seat`, `started_at`,
-`ended_at` and `taps`. The order is by start, then table, then seat. A table's visit list has it on the day
-that it began, with `stuck` true and no readings.
+### Visits that are left out
+A visit is left out whole, for the first of these reasons that applies. It then counts in none of a report's figures,
+nor in the baseline, though its taps stay saved.
 
-`seats_to_check` names the seats that look faulty, so that curators can exclude them. On one of the days from `from` to
-`to`, of the kind asked for, each had over 100,000 taps, or never went an hour without one from that local day's start to
-its end. Every tap counts, on the day that it happened, whenever its visit began and even if that's left out. Resets don't
-count. An entry has the `table_id`, the `seat` and how many such `days` it had, in order of table and then seat.
-It changes no figure. Milder faults aren't noticed.
+| Reason | When |
+|-|-|
+| `stuck` | It has more than 100,000 taps, on whatever days those fall |
+| `excluded` | An exclusion covers its seat, its first tap is before `until`, and its last tap is at or after `from` |
+| `out_of_hours` | At its first tap, the gallery's clock wasn't in any of its day's periods |
 
-Curators should know of these limits:
-- **Tiles that move the same way in every visit aren't compared fairly.** A tile that moves in mid-visit counts
-  where it was first opened, or else where it first was. That flatters a story that always moves to a better position.
-- **Reading without a touch for a whole idle gap isn't seen.** The reader is taken to have left at their last tap,
-  so a long story that needs no touches seems to lose its readers. Give its gallery a longer `idle_seconds`.
-- **Pull is inflated where other stories were never opened.** Less than one expected opening counts as one, so a
-  story's pull there grows with the crowd.
-- **A table's wrong date isn't noticed.** Its taps count on the days that it gives, and can't be corrected. Only those
-  before 2 January 1900, or over an hour in the future, are refused.
+A report's `left_out` counts these for the days from `from` to `to`, of the kind asked for. A table's list still
+has every visit, with its reason or null in `left_out`. A stuck one has `stuck` true, and no readings.
 
-## Counting only visitors
-A table can't tell staff from visitors, so curators give a gallery opening hours and exclusions, beforehand or
-afterward. Those change past reports too, but never which taps are saved or how they're split into visits.
+Curators can set hours and exclusions beforehand or afterward, and past reports change to match.
 
     api /galleries/1/hours/2025-06-01 -X PUT --json '{"periods": [{"on": "monday", "opens": "10:00", "closes": "17:00"}]}'
     api /galleries/1/exclusions --json '{"from": "2025-06-02T10:00:00Z", "until": "2025-06-02T10:30:00Z",
@@ -139,80 +235,39 @@ not `closes`, and may overlap others. A holiday uses just the schedule's `holida
 otherwise those for its day of the week. A day with no periods is closed. So closing for a holiday takes an exclusion.
 
 An **exclusion** covers the whole gallery, one of its tables, or one of that table's seats. One with the same
-moments, table and seat as another in its gallery gets 409.
+moments, table and seat as another in its gallery gets 409, whatever its reason.
 
-A visit is left out whole, for the first of these reasons that applies. It then counts in none of a report's
-figures, nor in the baseline.
+### Faulty seats
+`stuck_visits` says which seats to repair. It has each stuck visit that began from `baseline_from` to `to`, on the kind
+of day asked for, with its `table_id`, `seat`, `started_at`, `ended_at` and `taps`, in order of start, table and seat.
 
-| Reason | When |
-|-|-|
-| `stuck` | It has more than 100,000 taps |
-| `excluded` | An exclusion covers its seat, its first tap is before `until`, and its last tap is at or after `from` |
-| `out_of_hours` | At its first tap, the gallery's clock wasn't in any of its day's periods |
+`seats_to_check` names the seats that curators may want to exclude, and changes no figure. On one of the days from `from`
+to `to`, of the kind asked for, each had over 100,000 taps, or never went an hour without one from that local day's start
+to its end. Every tap counts on the day that it happened, even if its visit is left out, and resets don't count.
+An entry has the `table_id`, the `seat` and how many such `days` it had, in order of table and seat.
 
-A report's `left_out` counts these for the days from `from` to `to`, of the kind asked for. A table's list still
-has every visit, with its reason or null in `left_out`.
+### Under load
+Each copy of the service works on up to 4 reports and 6 visit lists at once, which leaves the rest of its 16
+database connections for uploads. A list that has waited 30 seconds for its turn gets 503, and can be asked
+for again. A flood of uploads can hold up lists, even a lone one.
 
-**A visitor who takes a seat within the idle gap after staff is left out with them,** since their taps make one visit.
-A reset after staff keeps the next visitor from being left out with them, so staff should press Finish as they leave.
+Replacing a token or deleting an account takes under 5 seconds, however busy the token is. Each write in progress is
+saved whole before the reply, or refused. Other callers' writes wait for that moment, as they do when a table or an
+account is added, and don't fail. Upgrade every copy before you rely on that, and before tables send resets, which
+an older build can't read.
 
-## What's proved, and what's tested
-Each step from taps to ranks is proved by itself. No proof sees what a SQL statement does, how the routes
-pass one step's answer to the next, or how a reply is written as JSON. Some proofs take it that a seat's taps and
-resets come together and in order of time, and that a table's layouts come in order, with no overlap.
-All of that is only tested, as is the last column here.
-
-| Step | What's proved | What's only tested |
-|-|-|-|
-| Uploading | Only an upload saves taps. It hands the database just the taps that were sent, as its own table's, and in seats that the table has | Spotting repeats, and which uploads are refused for other reasons |
-| Splitting | Each tap goes in exactly one visit. No visit has two seats, two tables or an idle gap in it. A seat's taps are split only at an idle gap or a reset | The order of visits in a list |
-| Resets | Two taps with a reset of their seat between them are never in one visit. A reset ends only a visit that's still going on. It joins no visits, and changes no other seat's or table's | |
-| Stuck seats | A visit is stuck just if it has over 100,000 taps. It keeps its true seat, times and count | Which stuck visits a report or a list shows, a report's count of them, and the fields in `stuck_visits` |
-| Seats to check | Given a seat's taps on a day, it looks faulty just if they're over 100,000, or no pause between the day's start, those taps and its end lasts an hour | Sorting taps into seats and local days, leaving out resets, and counting and listing the report's days |
-| Finding a day's visits | Taps and resets are read a page at a time. That finds just the visits that began in the time asked for, each whole and once, with any reset that ended it | Asking the database for the right pages, and where a local day begins |
-| Leaving out | A visit that isn't stuck is excluded, out of hours or kept just as the rules above say. None is kept if it has a tap during an exclusion of its seat. None is lost to another seat's exclusions, or to hours that hadn't begun. A report keeps just the visits with no reason to be left out, and counts each of its others once, under its reason | Finding the hours, holidays and exclusions. A visit's local day and time. Which left-out visits fall on the report's days |
-| Listing | A listed visit has the right `taps`, `reset` and `ended_at`. If it isn't stuck, it has the right `left_out` | Its other fields, including the readings as they're shown |
-| Readings | Each opening has one reading, with the furthest progress made in it. It ends at the next close, the next opening or progress in another story, or else at the visit's last tap. No two in a visit overlap | |
-| Displays | A visit is matched with just the tiles that its table displayed from its first tap to its last. It's a story's reader just if it opened the story while that was on display, with the total time and furthest point of those readings. Every other opening counts as off display. A tile that moved counts where it was first opened, or else where it first was. The stories together never get more time than the visit took | Finding the layouts |
-| Counting | A visit counts once for each story on display during it, in that position and kind of day, and changes no other story. One that's only in the baseline adds no reader | Which visits belong to the report or its baseline, and their kinds of day |
-| Baseline | It includes the report's own days, and only those take it back before the day of a table's first reset, unless that's after `to` | Finding first resets and their local days, and that it otherwise has 90 days |
-| Pull | It's a story's openings over its expected openings, in the tiles that have an expectation. Only other stories' rates set that expectation. Pull is 100 if the story matched their rate in each of those tiles, and at most 100 if it never beat it. It's at least 100 if the story never fell short, or if less than one opening was expected | The figures shown in `tiles` |
-| Ranking | Each story that was on display in one of the report's visits is listed once. Its completion, stay and mean progress come from its own readers and length. Verdicts, ranks and the order follow the tables above, as do a ranked story's hold and attention. No story is ranked or singled out if both the openings and the expected openings behind its pull are under 10 | The hold of a story with no rank, `mean_seconds`, titles, and the lists `overlooked` and `loses_readers` |
-
-Who may call what is only tested. Each route that the server has is tried with each kind of caller, and a test checks
-that an upload's reply doesn't depend on another table's taps. Each route that writes is also tested with a token that
-ends while its request is arriving. A route that's open to anyone doesn't build, apart from a health check.
-
-Code that took readings from a stuck visit wouldn't build, since its taps aren't kept in memory.
-
-It's proved that taps are read back for visits only by a list, or by the kind of long database read that a report uses.
-That those leave connections for uploads, and that a list gets 503 in a crowd, is only tested.
-
-test/model.py compares the built program with a plain model on random taps, to the microsecond. It has
-several galleries, idle gaps, clock changes, stuck seats, resets, hours and exclusions, and more days than a baseline.
-slow/model_seeds.py runs it on more seeds. test/stuck.py has a seat that's stuck for a month, and
-slow/shapes.py tries long visits and tiles that often move. slow/limits.sh asks for the largest lists and reports,
-alone and in crowds. test/rotation.py turns resets on in mid-season, and test/stolen_token.py replaces tokens
-while they're in heavy use. Uploads are also tested under races, crashes
-and lost replies.
-
-Checked at run time: the database refuses an `update`, a `delete` or a `truncate` of taps, whoever
-sends it. Arithmetic that overflows fails its request, and the proofs are about calls that return.
-
-## Limits on size
-Reports and visit lists are worked out from the taps each time, at about a million taps a second, and one that
-takes over five minutes gets 504. That includes all the taps of a stuck visit that began in its days or baseline.
-In a trial, one of 40 million taps took 16 seconds, with the whole service in 20 MB. Tiles that often move slow a
-report: with 20 that moved each minute, 86,400 taps and resets took up to 16 seconds.
+### Limits on size
+Reports and lists are worked out from the taps each time, at about a million taps a second, and one that takes over
+five minutes gets 504. That includes all the taps of a stuck visit that began in its days or baseline. Tiles that often
+move slow a report: with 20 that moved each minute, 86,400 taps and resets took up to 16 seconds.
 
 A report gets 507 if it needs more than 256 MiB, and a list if it needs more than 512, which no stuck visit can cause.
-A list holds all of its day's readings and visits, of which a faulty seat that keeps resetting can make many:
-3.2 million readings in 864,000 visits fit. A report holds all the layouts shown during
-one visit: 20,000 of 100 tiles each fit, and over 20,000 may get 507. It holds every entry in its stories' `tiles`
-too: those of 3,000 stories in 100 positions for a year fit, if the positions have short names.
+One that's within the following sizes is always answered, apart from a list's 503 in a crowd.
 
-Ten thousand exclusions add under 0.1 seconds to a year's report, and 100,000 add about 0.4. A report or a list
-loads all of its gallery's that end after its first day or baseline begins: a million fit, and three million don't.
-A report also loads its days' schedules: 36,600 of 50 periods each fit.
-
-A list or a report within these limits is always answered, apart from a list's 503 in a crowd.
+| What it holds | What fits |
+|-|-|
+| A list's visits and readings | 3.2 million readings in 864,000 visits |
+| The layouts shown during one visit in a report | 20,000 of 100 tiles each |
+| The entries in a report's `tiles` | Those of 3,000 stories in 100 positions for a year, if the positions have short names |
+| The gallery's exclusions that end after the first day or baseline begins | A million, but not three million |
+| The schedules for a report's days | 36,600 of 50 periods each |
