@@ -2,8 +2,8 @@ import keys
 import tasks
 import server/scenarios { Reply }
 import ./scenes {
-  Progress, TestTable, add_gallery, add_story, add_table, admin, open, progress, report, reset,
-  touch, visit_list, with_server,
+  Progress, TestTable, add_gallery, add_story, add_table, admin, report, reset, touch, visit_list,
+  with_server,
 }
 
 with scenarios

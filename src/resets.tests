@@ -12,9 +12,7 @@ import ./oceans {
   at, completion_and_stay, counts, day_report, monday, reader, set_up, staff_check, table_showing,
   tuesday, whales,
 }
-import ./scenes {
-  admin, close, listed_visits, open, progress, reset, touch, visit_list, with_server,
-}
+import ./scenes { admin, listed_visits, open, progress, reset, touch, visit_list, with_server }
 
 with scenarios
 with Keys, KeyChecks = scenes.test_keys()
